@@ -1,0 +1,175 @@
+// Periods and sets of days, which are exact however long they are.
+import time
+
+pub type Day = time.DayNumber
+
+// The first day of the calendar. What has no starting day has been in force since then.
+pub const first_day: Day = -719_528
+
+pub fn parse_day(text: Str) -> Day? { (try time.Date.parse(text)).day_number() }
+
+pub fn day_text(day: Day) -> Text { "{time.Date.from_day_number(day)}" }
+
+// The days from `from` up to, but excluding, `until`. With no `until`, it never ends.
+pub data Period { from: Day, until: Day? = none } where until is not some(end) or from < end
+
+pub fn Period.has(self, day: Day) -> Bool {
+  @from <= day and (@until is not some(end) or day < end)
+}
+
+pub fn Period.text(self) -> Text {
+  match @until {
+    none if @from == first_day => "on every day"
+    none => "from {day_text(@from)} onward"
+    some(end) if @from == first_day => "before {day_text(end)}"
+    some(end) =>
+      "from {day_text(@from)} until {day_text(end)} ({(end - @from).with_noun("day", "days")})"
+  }
+}
+
+// A set of days. Its edges are the days on which it starts, stops, starts again and so on.
+pub type Days { edges: List<Day> }
+  claim is_rising(@edges)
+
+spec fn is_rising(edges: [Day]) -> Bool {
+  every j in 0..edges.size {
+    every i in 0..j { edges[i] < edges[j] }
+  }
+}
+
+spec fn is_inside(edges: [Day], day: Day) -> Bool { edges.count(edge => edge <= day) % 2 == 1 }
+
+pub spec fn Days.includes(self, day: Day) -> Bool { is_inside(@edges, day) }
+
+pub fn no_days() -> Days {
+  claim every day: Day { not result.includes(day) }
+
+  Days { edges: [] }
+}
+
+pub fn all_days() -> Days {
+  claim every day: Day { result.includes(day) }
+
+  Days { edges: [first_day] }
+}
+
+pub fn Period.days(self) -> Days {
+  claim every day: Day { result.includes(day) == @has(day) }
+
+  if @until is some(end) { Days { edges: [@from, end] } } else { Days { edges: [@from] } }
+}
+
+pub fn Days.has(self, day: Day) -> Bool {
+  claim result == @includes(day)
+
+  @edges.partition_point(edge => edge <= day) % 2 == 1
+}
+
+pub fn Days.is_empty(self) -> Bool {
+  claim result == every day: Day { not @includes(day) }
+
+  @edges.is_empty()
+}
+
+pub fn Days.union(self, other: Days) -> Days {
+  claim every day: Day {
+    result.includes(day) == (@includes(day) or other.includes(day))
+  }
+
+  combine(self, other, :union)
+}
+
+pub fn Days.intersection(self, other: Days) -> Days {
+  claim every day: Day {
+    result.includes(day) == (@includes(day) and other.includes(day))
+  }
+
+  combine(self, other, :intersection)
+}
+
+pub fn Days.difference(self, other: Days) -> Days {
+  claim every day: Day {
+    result.includes(day) == (@includes(day) and not other.includes(day))
+  }
+
+  combine(self, other, :difference)
+}
+
+type Operation = union | intersection | difference
+
+fn Operation.keeps(self, is_in_left: Bool, is_in_right: Bool) -> Bool {
+  match self {
+    :union => is_in_left or is_in_right
+    :intersection => is_in_left and is_in_right
+    :difference => is_in_left and not is_in_right
+  }
+}
+
+// Walks both lists of edges in order, and keeps those at which the answer changes.
+fn combine(left: Days, right: Days, operation: Operation) -> Days {
+  claim every day: Day {
+    result.includes(day) == operation.keeps(left.includes(day), right.includes(day))
+  }
+
+  var edges = List<Day>(), i = 0, j = 0
+  spec var reached: Int = first_day - 1
+  while next_edge(left.edges.get(i), right.edges.get(j)) is some(edge) {
+    invariant splits_at(left.edges, i, reached) and splits_at(right.edges, j, reached)
+    invariant is_rising(edges) and every kept in edges { kept <= reached }
+    invariant (edges.size % 2 == 1) == operation.keeps(i % 2 == 1, j % 2 == 1)
+    invariant every day: Day {
+      if day <= reached {
+        is_inside(edges, day) == operation.keeps(left.includes(day), right.includes(day))
+      }
+    }
+
+    proof count_at_split(left.edges, i)
+    proof count_at_split(right.edges, j)
+    proof count_at_split(edges, edges.size)
+    if left.edges.get(i) == edge { i += 1 }
+    if right.edges.get(j) == edge { j += 1 }
+    if operation.keeps(i % 2 == 1, j % 2 == 1) != (edges.size % 2 == 1) { edges.push(edge) }
+    spec reached = edge
+    proof count_at_split(left.edges, i)
+    proof count_at_split(right.edges, j)
+    proof count_at_split(edges, edges.size)
+  }
+
+  proof count_at_split(left.edges, i)
+  proof count_at_split(right.edges, j)
+  proof count_at_split(edges, edges.size)
+  Days { edges }
+}
+
+// Whether just the first `at` edges have come by this day.
+spec fn splits_at(edges: [Day], at: Int, day: Int) -> Bool {
+  0 <= at <= edges.size
+    and (at == 0 or edges[at - 1] <= day)
+    and (at == edges.size or day < edges[at])
+}
+
+proof fn count_at_split(edges: [Day], at: Int) {
+  require is_rising(edges)
+  claim every day: Day {
+    if splits_at(edges, at, day) { edges.count(edge => edge <= day) == at }
+  }
+}
+
+fn next_edge(left: Day?, right: Day?) -> Day? {
+  if left is some(a) and right is some(b) { min(a, b) } else { left else right }
+}
+
+// Returns the set's unbroken periods, in order.
+pub fn Days.periods(self) -> List<Period> {
+  claim every day: Day {
+    @includes(day) == any period in result { period.has(day) }
+  }
+
+  // No period could be longer, since there's always a day between one and the next.
+  claim every i in 1..result.size { result[i - 1].until is some(end) and end < result[i].from }
+
+  List.filled_by((@edges.size + 1) / 2, i => Period {
+    from: @edges[2 * i],
+    until: @edges.get(2 * i + 1),
+  })
+}
