@@ -1,0 +1,77 @@
+fn effect_of(id: Str, list: Str) -> Text {
+  notices = parse(list)
+  notice = notices.get(id) else panic("the test dates this notice")
+  notice.period.text()
+}
+
+fn refusal_of(list: Str) -> Text {
+  _ = parse(list) catch e { return "{e.line}:{e.column}: {e.message}" }
+  "accepted"
+}
+
+const base = "N1 effective 2021-03-01\nT1 trial 2022-01-10 until 2022-07-11\n"
+
+test "a list has comments, blank lines and titles" {
+  notices =
+    parse("# Notices\n\n  N/21(a) effective 2021-03-01 : Lots: # of them \nN2 effective 9999-12-31")
+  expect notices.keys() == ["N/21(a)", "N2"]
+  expect notices.values().map(notice => notice.title) == ["Lots: # of them", ""]
+  expect parse("").is_empty()
+}
+
+test "a notice lasts, and a trial expires" {
+  expect effect_of("N1", base) == "from 2021-03-01 onward"
+  expect effect_of("T1", base) == "from 2022-01-10 until 2022-07-11 (182 days)"
+}
+
+test "the last of several postponements stands" {
+  list = base + "P1 postpones N1 to 2021-04-01: Not ready\nP2 postpones N1 to 2021-06-01"
+  expect effect_of("N1", list) == "from 2021-06-01 onward"
+}
+
+test "a postponed trial keeps its expiry, unless it's given a new one" {
+  expect effect_of("T1", base + "P postpones T1 to 2022-07-10")
+    == "from 2022-07-10 until 2022-07-11 (1 day)"
+  expect effect_of("T1", base + "P postpones T1 to 2022-08-01 until 2022-09-01")
+    == "from 2022-08-01 until 2022-09-01 (31 days)"
+}
+
+test "one notice can have a date of its own, and move several others" {
+  list =
+    base + "X effective 2021-02-01\nX postpones N1 to 2021-04-01\nX extends T1 until 2023-01-10"
+  expect effect_of("X", list) == "from 2021-02-01 onward"
+  expect effect_of("N1", list) == "from 2021-04-01 onward"
+  expect effect_of("T1", list) == "from 2022-01-10 until 2023-01-10 (365 days)"
+}
+
+test "a line that can't be read is refused" {
+  expect refusal_of(": x") == "1:1: expected a notice's name"
+  expect refusal_of("N starts 2021-01-01") == "1:3: expected effective, trial, postpones or extends"
+  expect refusal_of("N effective 2021-02-29") == "1:13: expected a real date, written as YYYY-MM-DD"
+  expect refusal_of("N effective\n2021-02-28")
+    == "1:12: expected a real date, written as YYYY-MM-DD"
+  expect refusal_of("T trial 2021-01-01") == "1:19: expected 'until'"
+  expect refusal_of("N effective 2021-01-01 until 2022-01-01")
+    == "1:24: expected ': TITLE' or the end of the line"
+  expect refusal_of(base + "P postpones") == "3:12: expected a notice's name"
+  expect refusal_of(base + "P postpones N1 2022-01-01") == "3:16: expected 'to'"
+}
+
+test "dates that contradict each other are refused" {
+  expect refusal_of(base + "N1 effective 2021-03-02") == "3:1: N1 already has a date"
+  expect refusal_of("P postpones N1 to 2022-01-01\n" + base)
+    == "1:1: no earlier line gives N1 a date"
+  expect refusal_of("T trial 2021-01-01 until 2021-01-01")
+    == "1:1: the trial would expire before it had a day in force"
+
+  notice = "N1 has effect from 2021-03-01 onward"
+  trial = "T1 has effect from 2022-01-10 until 2022-07-11 (182 days)"
+  expect refusal_of(base + "P postpones N1 to 2021-03-01")
+    == "3:1: {Refusal.not_later.message}: {notice}"
+  expect refusal_of(base + "P extends N1 until 2030-01-01")
+    == "3:1: {Refusal.not_a_trial.message}: {notice}"
+  expect refusal_of(base + "P extends T1 until 2022-07-11")
+    == "3:1: {Refusal.not_later.message}: {trial}"
+  expect refusal_of(base + "P postpones T1 to 2022-07-11")
+    == "3:1: {Refusal.no_days_left.message}: {trial}"
+}
