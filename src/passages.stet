@@ -1,0 +1,130 @@
+// Dated passages, which nest, and the days on which each is in force.
+import ./days { Day, Days, Period }
+
+// A notice that a passage names, and the days on which that notice has effect.
+pub data Mark { notice: Text, period: Period }
+
+pub data Marks { began_by: List<Mark> = [], ended_by: List<Mark> = [] }
+
+// A passage's position among those of its rulebook.
+pub type PassageId = Size
+
+pub data Passage { parent: PassageId?, marks: Marks }
+
+pub type Passages { pub readonly all: List<Passage> = [] }
+  claim every id, passage in @all { passage.parent is not some(parent) or parent < id }
+
+pub fn Passages.new() -> Passages { Passages {} }
+
+pub fn Passages.add(edit self, take passage: Passage) -> PassageId {
+  require passage.parent is not some(parent) or parent < @all.size
+
+  @all.push(passage)
+  @all.size - 1
+}
+
+pub spec fn Marks.allow(self, day: Day) -> Bool {
+  (@began_by.size == 0 or any mark in @began_by { mark.period.has(day) })
+    and not any mark in @ended_by { mark.period.has(day) }
+}
+
+pub spec fn Passages.is_in_force(self, id: Int, day: Day) -> Bool {
+  decreases id
+
+  0 <= id < @all.size
+    and @all[id].marks.allow(day)
+    and (@all[id].parent is not some(parent) or @is_in_force(parent, day))
+}
+
+pub fn Passages.days_in_force(self) -> List<Days> {
+  claim result.size == @all.size
+  claim every id in 0..@all.size {
+    every day: Day { result[id].includes(day) == @is_in_force(id, day) }
+  }
+
+  var in_force = List<Days>()
+  for id, passage in @all {
+    invariant in_force.size == id
+    invariant every earlier in 0..id {
+      every day: Day {
+        in_force[earlier].includes(day) == @is_in_force(earlier, day)
+      }
+    }
+
+    own = passage.marks.allowed_days()
+    in_force.push(
+      if passage.parent is some(parent) { own.intersection(in_force[parent]) } else { own }
+    )
+  }
+
+  in_force
+}
+
+fn Marks.allowed_days(self) -> Days {
+  claim every day: Day { result.includes(day) == @allow(day) }
+
+  begun = if @began_by.is_empty() { days.all_days() } else { days_of_any(@began_by) }
+  begun.difference(days_of_any(@ended_by))
+}
+
+fn days_of_any(marks: [Mark]) -> Days {
+  claim every day: Day {
+    result.includes(day) == any mark in marks { mark.period.has(day) }
+  }
+
+  var found = days.no_days()
+  for at, mark in marks {
+    invariant every day: Day {
+      found.includes(day) == any i in 0..at { marks[i].period.has(day) }
+    }
+
+    found = found.union(mark.period.days())
+  }
+
+  found
+}
+
+// The rules below are worded as a reader of the rulebook would put them, apart from `is_in_force`.
+
+// A passage between two lasting notices has the day of the first, and not the day of the second.
+pub proof fn starts_and_ends_on_its_days(
+  passages: Passages,
+  id: PassageId,
+  start: Day,
+  end: Day,
+  day: Day,
+) {
+  require id < passages.all.size
+  require passages.all[id].marks.began_by is [began] and began.period == Period { from: start }
+  require passages.all[id].marks.ended_by is [ended] and ended.period == Period { from: end }
+  require passages.all[id].parent is not some(parent) or passages.is_in_force(parent, day)
+  claim passages.is_in_force(id, day) == (start <= day < end)
+}
+
+pub proof fn never_outlives_its_parent(passages: Passages, id: PassageId, day: Day) {
+  require id < passages.all.size
+  claim if passages.all[id].parent is some(parent) and passages.days_in_force()[id].has(day) {
+    passages.days_in_force()[parent].has(day)
+  }
+}
+
+// Whether the notice either misses both days, as a trial between them does, or has effect on both.
+spec fn Mark.is_same_on(self, before: Day, after: Day) -> Bool {
+  (@period.from > before and @period.until is some(expiry) and expiry <= after)
+    or @period.has(before) == @period.has(after)
+}
+
+// If nothing but whole trials came between two days, the same passages are in force on both.
+pub proof fn earlier_wording_returns(passages: Passages, id: PassageId, before: Day, after: Day) {
+  require every passage in passages.all {
+    (every mark in passage.marks.began_by { mark.is_same_on(before, after) })
+      and every mark in passage.marks.ended_by { mark.is_same_on(before, after) }
+  }
+
+  claim passages.is_in_force(id, after) == passages.is_in_force(id, before)
+  decreases id
+
+  if id < passages.all.size and passages.all[id].parent is some(parent) {
+    earlier_wording_returns(passages, parent, before, after)
+  }
+}
