@@ -1,0 +1,60 @@
+const list = "A effective 2020-01-01\nB effective 2021-01-01\nP postpones B to 2022-01-01"
+
+fn parsed(text: Str) -> Rulebook { parse(text, notices.parse(list)) }
+
+fn refusal_of(text: Str) -> Text {
+  _ = parsed(text) catch e { return "{e.line}:{e.column}: {e.message}" }
+  "accepted"
+}
+
+test "headings nest by their level, and a repeated number is another version" {
+  book = parsed("Title\n# 1: a\n### 1.1 until A: b\n## 1.1 from A: c\n# §2(a):")
+  expect book.passages.all.map(passage => passage.parent) == [none, 0, 1, 1, 0]
+  expect book.rules == Map.of_pairs([("1", [1]), ("1.1", [2, 3]), ("§2(a)", [4])])
+  expect book.places[3] == Place { line: 4, rule: "1.1" }
+}
+
+test "braces hold versions, which nest" {
+  book = parsed(`x {until A: y | from A: {from B: {ref 9}} } z`)
+  expect book.choices == [[1, 2], [3]]
+  expect book.pieces.map(piece => (piece.passage, piece.content)) == [
+    (0, :words("x ")),
+    (0, :choice_start(0)),
+    (1, :version_start(0)),
+    (1, :words("y")),
+    (2, :version_start(0)),
+    (2, :choice_start(1)),
+    (3, :version_start(1)),
+    (3, :reference("9", 1)),
+    (2, :choice_end(1)),
+    (0, :choice_end(0)),
+    (0, :words(" z")),
+  ]
+}
+
+test "marks in braces may be wrapped over lines, and take their notices' final dates" {
+  book = parsed("\{ from\nA ,\nB until\nB\n: x}")
+  expect book.in_force[1].periods().map(period => period.text())
+    == ["from 2020-01-01 until 2022-01-01 (731 days)"]
+}
+
+test "mistakes in the markup are refused where they are" {
+  expect refusal_of("a\nb }") == "2:3: this } closes nothing"
+  expect refusal_of(`a {from A: b`) == `1:3: this { isn't closed before the end of the file`
+  expect refusal_of("\{from A:\n# 1: b}") == `1:1: this { isn't closed before the next heading`
+  expect refusal_of(`{form A: b}`) == "1:2: expected 'from' or 'until'"
+  expect refusal_of(`{from A: b | c}`) == "1:14: expected 'from' or 'until'"
+  expect refusal_of(`{until B from A: b}`) == "1:10: expected ':'"
+  expect refusal_of(`{from A,: b}`) == "1:9: expected a notice's name"
+  expect refusal_of(`{ref}`) == "1:5: expected a rule's number"
+  expect refusal_of(`{ref 1 2}`) == "1:8: expected '}'"
+  expect refusal_of("# 1 Orders") == "1:5: expected ':'"
+  expect refusal_of("# 1\nfrom A: x") == "1:4: expected ':'"
+  expect refusal_of("#\n1: x") == "1:2: expected a rule's number"
+  expect refusal_of("# 1: a\n## 1: b") == "2:1: rule 1 is inside itself"
+}
+
+test "a notice with no date is refused, even one that postpones another" {
+  expect refusal_of(`{from C: b}`) == "1:7: the list of notices gives C no date"
+  expect refusal_of("# 1 until A, P: b") == "1:14: the list of notices gives P no date"
+}
