@@ -1,0 +1,56 @@
+import ./notices
+
+// On the day that these tests ask about, Past has effect and Future doesn't.
+const list = "Past effective 2020-01-01\nFuture effective 2030-01-01"
+
+fn printed(text: Str, rule: Str? = none) -> Text {
+  book = rulebook.parse(text, notices.parse(list))
+  tops = if rule is some(number) { book.rules.get(number) else [] } else { [rulebook.whole_book] }
+  text_on(book, scope_of(book, tops), days.parse_day("2025-01-01") else panic("that's a date"))
+}
+
+test "plain text keeps its lines, indentation and columns" {
+  table_text = "  Price  | Tick\n\n\n  <1 €   | #1 \\ 2"
+  expect printed("\n{table_text} \n") == table_text
+  expect printed(each("", " \n")) == ""
+}
+
+test "a backslash makes markup plain" {
+  expect printed(`\#1 \{a\} {from Past: \| \\}`) == `#1 {a} | \`
+}
+
+test "only the version in force is printed" {
+  expect printed(`At most {until Past: 5 | from Past until Future: 10 | from Future: 20} lots.`)
+    == "At most 10 lots."
+  expect printed(`order{from Past: s}, see Rule {ref 7.2}.`) == "orders, see Rule 7.2."
+  expect printed(`a {from Future: b {from Past: c}} d`) == "a d"
+}
+
+test "absent words leave no stray space" {
+  expect printed(`{from Future: Big} orders {until Past: or quotes}.`) == "orders."
+  expect printed(`a ({from Future: b} c {until Past: d}) {until Past: e | from Past:}; f`)
+    == "a (c); f"
+  expect printed("a\n\{from Future: b}.") == "a."
+  expect printed(`a {from Future: b} {from Future: c}, d`) == "a, d"
+  expect printed(`at {from Future: least} .5 or {from Past: .25}`) == "at .5 or .25"
+}
+
+test "absent lines and paragraphs leave no blank ones" {
+  expect printed("a\n  (i) b\n  \{from Future: (ii) c}\n  (iii) d") == "a\n  (i) b\n  (iii) d"
+  expect printed("a\n\n\{from Future:\nb\n\nc\n}\n\nd") == "a\n\nd"
+  expect printed("a\n\n\{from Past:\nb\n\nc\n}\n\nd") == "a\n\nb\n\nc\n\nd"
+  expect printed("a\n\n\{from Future: b} c") == "a\n\nc"
+}
+
+test "overlapping versions are all printed, and set apart" {
+  expect printed(`At most {until Future: 5 | until Past: 7 | from Past: 10} lots.`)
+    == `At most {5 | 10} lots.`
+}
+
+test "a rule is printed with the rules inside it" {
+  book = "Title\n# 1:One\nText\n## 1.1 until Past: Old\n## 1.1 from Past:\nNew\n# 2: Two\n"
+  expect printed(book) == "Title\n\n1 One\nText\n\n1.1\nNew\n\n2 Two"
+  expect printed(book, "1") == "1 One\nText\n\n1.1\nNew"
+  expect printed(book, "1.1") == "1.1\nNew"
+  expect printed("# 1 from Future: One\n## 1.1: Inner", "1.1") == ""
+}
