@@ -173,3 +173,113 @@ pub fn Days.periods(self) -> List<Period> {
     until: @edges.get(2 * i + 1),
   })
 }
+
+// Returns the days from the set's first to its last, with its breaks filled in.
+pub fn Days.extent(self) -> Days {
+  claim every day: Day {
+    result.includes(day)
+      == ((any earlier: Day { earlier <= day and @includes(earlier) })
+        and (any later: Day { later >= day and @includes(later) }))
+  }
+
+  from = @edges.first() else return no_days()
+  Period { from, until: if @edges.size % 2 == 0 { @edges.last() } else { none } }.days()
+}
+
+pub fn union_of(sets: [Days]) -> Days {
+  claim every day: Day {
+    result.includes(day) == any set in sets { set.includes(day) }
+  }
+
+  var found = no_days()
+  for at, set in sets {
+    invariant every day: Day {
+      found.includes(day) == any i in 0..at { sets[i].includes(day) }
+    }
+
+    found = found.union(set)
+  }
+
+  found
+}
+
+// Cuts the whole calendar into periods, at each day on which one of the sets starts or stops.
+pub fn steady_periods(sets: [Days]) -> List<Period> {
+  claim every day: Day {
+    any period in result { period.has(day) }
+  }
+
+  claim every i in 1..result.size { result[i - 1].until == result[i].from }
+  claim every period in result {
+    every set in sets {
+      every day: Day {
+        if period.has(day) { set.includes(day) == set.includes(period.from) }
+      }
+    }
+  }
+
+  cuts = cuts_of(sets)
+  periods = periods_from(cuts)
+  prove every i in 0..cuts.size {
+    every set in sets {
+      every day: Day {
+        if periods[i].has(day) { set.includes(day) == set.includes(cuts[i]) }
+      }
+    }
+  } by {
+    steady_after_cut(set, cuts, i, day)
+  }
+
+  periods
+}
+
+fn cuts_of(sets: [Days]) -> List<Day> {
+  claim is_rising(result) and result.has(first_day)
+  claim every set in sets {
+    every edge in set.edges { result.has(edge) }
+  }
+
+  var cuts: List<Day> = [first_day]
+  for at, set in sets {
+    invariant cuts.has(first_day)
+    invariant every i in 0..at {
+      every edge in sets[i].edges { cuts.has(edge) }
+    }
+
+    cuts.extend(set.edges)
+  }
+
+  cuts.sort()
+  cuts.dedup()
+  cuts
+}
+
+fn periods_from(cuts: [Day]) -> List<Period> {
+  proved require is_rising(cuts) and cuts.has(first_day)
+  claim result.size == cuts.size
+  claim every i in 0..cuts.size {
+    result[i].from == cuts[i] and result[i].until == cuts.get(i + 1)
+  }
+
+  claim every day: Day {
+    any period in result { period.has(day) }
+  }
+
+  periods = List.filled_by(cuts.size, i => Period { from: cuts[i], until: cuts.get(i + 1) })
+  prove every day: Day {
+    any period in periods { period.has(day) }
+  } by {
+    spec passed = cuts.partition_point(cut => cut <= day)
+    prove passed > 0 and periods[passed - 1].has(day)
+  }
+
+  periods
+}
+
+proof fn steady_after_cut(set: Days, cuts: [Day], at: Int, day: Day) {
+  require is_rising(cuts), every edge in set.edges { cuts.has(edge) }
+  require 0 <= at < cuts.size and splits_at(cuts, at + 1, day)
+  claim set.includes(day) == set.includes(cuts[at])
+
+  count_same(set.edges, edge => edge <= day, edge => edge <= cuts[at])
+}
