@@ -1,25 +1,44 @@
 // What each command answers. Nothing here reads or prints.
 import ./days { Day, day_text }
 import ./passages { PassageId }
+import ./problems { Problem }
 import ./rulebook { Rulebook }
 import ./wording
 
-// `warnings` are for standard error, so that the output is only the rulebook's wording.
-pub data Answer { output: Text = "", warnings: List<Text> = [] }
+// `warnings` are for standard error, so that they can't be taken for the rulebook's wording.
+pub data Answer { output: Text = "", warnings: List<Text> = [], is_clean: Bool }
 
 pub data UnknownRule { number: Text }
 
-pub fn show(book: Rulebook, day: Day, rule: Str?) -> Answer {
+pub fn show(book: Rulebook, file_name: Str, day: Day, rule: Str?) -> Answer {
   tops = if rule is some(number) { versions_of(book, number) } else { [rulebook.whole_book] }
-  text = wording.text_on(book, wording.scope_of(book, tops), day)
+  scope = wording.scope_of(book, tops)
+  text = wording.text_on(book, scope, day)
 
-  var answer = Answer {}
-  if not text.is_empty() { answer.output = "{text}\n" }
+  var warnings = problems_in(book, scope)
+    .filter(problem => problem.period is some(period) and period.has(day))
+    .map(problem => problem.text(file_name))
   if rule is some(number) and not tops.any(top => book.in_force[top].has(day)) {
-    answer.warnings.push("rule {number} is not in force on {day_text(day)}")
+    warnings.push("rule {number} is not in force on {day_text(day)}")
   }
 
-  answer
+  Answer {
+    output: if text.is_empty() { "" } else { "{text}\n" },
+    is_clean: warnings.is_empty(),
+    warnings,
+  }
+}
+
+pub fn check(book: Rulebook, file_name: Str) -> Answer {
+  found = problems.find(book)
+  Answer {
+    output: found.map(problem => "{problem.text(file_name)}\n").join(""),
+    is_clean: found.is_empty(),
+  }
+}
+
+fn problems_in(book: Rulebook, scope: wording.Scope) -> List<Problem> {
+  problems.find(book).filter(problem => problem.passages.any(id => scope.has_passage[id]))
 }
 
 fn versions_of(book: Rulebook, number: Str) -> List<PassageId> {

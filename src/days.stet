@@ -71,6 +71,16 @@ pub fn Days.is_empty(self) -> Bool {
   @edges.is_empty()
 }
 
+// Returns the last day, up to and including this one, on which the set starts or stops.
+pub fn Days.last_change(self, day: Day) -> Day? {
+  @edges.get(@edges.partition_point(edge => edge <= day) - 1)
+}
+
+// Returns the first day after this one on which the set starts or stops.
+pub fn Days.next_change(self, day: Day) -> Day? {
+  @edges.get(@edges.partition_point(edge => edge <= day))
+}
+
 pub fn Days.union(self, other: Days) -> Days {
   claim every day: Day {
     result.includes(day) == (@includes(day) or other.includes(day))

@@ -13,6 +13,8 @@ data Options { command: Command }
 type Command =
   // print the wording in force on a date, given as YYYY-MM-DD
   | show(rulebook: cli.File, notices: cli.File, date: time.Date, Show)
+  // list gaps, overlaps, broken references and passages that are never in force
+  | check(rulebook: cli.File, notices: cli.File)
 
 data Show {
   rule: Text?,  // print only this rule, with the rules inside it
@@ -37,13 +39,16 @@ fn load<T: Owned>(file: cli.File, parse: fn(Str) -> T fails scan.ParseError) -> 
   }
 }
 
+fn load_rulebook(book_file: cli.File, list_file: cli.File) -> rulebook.Rulebook {
+  list = load(list_file, notices.parse)
+  load(book_file, text => rulebook.parse(text, list))
+}
+
 fn run(command: Command) -> Answer {
   match command {
-    :show(book_file, list_file, date, show) => {
-      list = load(list_file, notices.parse)
-      book = load(book_file, text => rulebook.parse(text, list))
-      commands.show(book, date.day_number(), show.rule)
-    }
+    :show(book, list, date, show) =>
+      commands.show(load_rulebook(book, list), book.text(), date.day_number(), show.rule)
+    :check(book, list) => commands.check(load_rulebook(book, list), book.text())
   }
 }
 
@@ -62,5 +67,5 @@ fn main() -> u8 {
 
   io.write_stdout(answer.output) catch e { return io.report(3, "rulebook: output was lost: {e}") }
   for warning in answer.warnings { print_message(warning) }
-  if answer.warnings.is_empty() { 0 } else { 1 }
+  if answer.is_clean { 0 } else { 1 }
 }

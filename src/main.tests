@@ -104,3 +104,32 @@ test "output that's lost is reported" with scenarios {
     expect process.wait_for_exit(1m) == 3
   })
 }
+
+const broken_reference = "book:7: broken reference: rule 4.1 cites rule 7.2, which is not in force from 2021-03-01 until 2021-06-01 (92 days)\n"
+const overlap = "book:18: overlap: a passage in rule 4.3 has 2 versions from 2023-02-06 until 2023-02-13 (7 days): \"until N23-02\" (line 18), \"from N23-01\" (line 18)\n"
+const gap = "book:25: gap: rule 7.2 has no version from 2021-03-01 until 2021-06-01 (92 days), between \"until N20-11\" (line 22) and \"from N21-04\" (line 25)\n"
+
+test "check lists what a postponement broke, and an overlap" with scenarios {
+  with_example(() => {
+    expect run_command("check book list")
+      == CommandResult { exit_code: 1, stdout: broken_reference + overlap + gap }
+    write_file("empty", "")
+    expect run_command("check empty empty") == CommandResult {}
+  })
+}
+
+test "show warns of the problems with what it prints on that day" with scenarios {
+  with_example(() => {
+    expect run_command("show book list 2023-02-12 --rule 4.3") == CommandResult {
+      exit_code: 1,
+      stdout: "4.3 Cancellation\nAn order may be canceled until \{16:30 | 17:00}.\n",
+      stderr: "rulebook: {overlap}",
+    }
+
+    expect run_command("show book list 2023-02-13").exit_code == 0
+    expect run_command("show book list 2021-03-01").stderr
+      == "rulebook: {broken_reference}rulebook: {gap}"
+    expect run_command("show book list 2021-03-01 --rule 7").stderr == "rulebook: {gap}"
+    expect run_command("show book list 2021-03-01 --rule 4.2").exit_code == 0
+  })
+}

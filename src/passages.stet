@@ -23,6 +23,28 @@ pub fn Passages.add(edit self, take passage: Passage) -> PassageId {
   @all.size - 1
 }
 
+// Returns the innermost passage that is or holds each of the two, if there's one.
+pub fn Passages.common_ancestor(self, one: PassageId, other: PassageId) -> PassageId? {
+  var a = one, b = other
+  while a != b {
+    if a > b { a = try @all[a].parent } else { b = try @all[b].parent }
+  }
+
+  a
+}
+
+// Returns the marks as the rulebook has them, such as "from N1 until N2, N3".
+pub fn Marks.text(self) -> Text {
+  var parts = List<Text>()
+  for (keyword, marks) in [("from", @began_by), ("until", @ended_by)] {
+    if not marks.is_empty() {
+      parts.push("{keyword} {marks.map(mark => mark.notice).join(", ")}")
+    }
+  }
+
+  if parts.is_empty() { "undated" } else { parts.join(" ") }
+}
+
 pub spec fn Marks.allow(self, day: Day) -> Bool {
   (@began_by.size == 0 or any mark in @began_by { mark.period.has(day) })
     and not any mark in @ended_by { mark.period.has(day) }

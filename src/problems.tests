@@ -1,0 +1,56 @@
+import ./notices
+
+const list = """
+  A effective 2020-01-01
+  B effective 2020-02-01
+  C effective 2020-03-01
+  T trial 2020-01-10 until 2020-02-10
+  """
+
+fn report(text: Str) -> List<Text> {
+  find(rulebook.parse(text, notices.parse(list))).map(problem => problem.text("book"))
+}
+
+test "replacements, insertions, repeals and suspensions are no problem" {
+  expect report(`{until A: a | from A until B: b | from B: c} {until T: d | from T: e}`) == []
+  expect report(`{from A until B: a | from B until C: b} {until T: c}`) == []
+  expect report("# 1 until T: \{until A: a | from A: b}") == []
+}
+
+test "a gap names the versions on each side of it" {
+  expect report("\{from C: c\n| until A: a\n| from A until B: b}") == [
+    `book:1: gap: a passage in the preamble has no version from 2020-02-01 until 2020-03-01 (29 days), between "from A until B" (line 3) and "from C" (line 1)`,
+  ]
+}
+
+test "a rule that moves to another chapter can leave a gap" {
+  expect report("# 1 until A:\n## 9:\n# 2 from B:\n## 9:") == [
+    `book:4: gap: rule 9 has no version from 2020-01-01 until 2020-02-01 (31 days), between "undated" (line 2) and "undated" (line 4)`,
+  ]
+}
+
+test "wording that returns from a trial can overlap its successor" {
+  expect report("# 1: \{until T: a | from T until B: b | from B: c}") == [
+    `book:1: overlap: a passage in rule 1 has 2 versions from 2020-02-10 onward: "until T" (line 1), "from B" (line 1)`,
+  ]
+  expect report("# 1: \{until T, B: a | from T until B: b | from B: c}") == []
+}
+
+test "a reference is broken only while it's in force and its rule isn't" {
+  expect report("# 1: \{from B: \{ref 2.1}}\n# 2 until T:\n## 2.1 until C:") == [
+    "book:1: broken reference: rule 1 cites rule 2.1, which is not in force from 2020-02-01 until 2020-02-10 (9 days)",
+    "book:1: broken reference: rule 1 cites rule 2.1, which is not in force from 2020-03-01 onward",
+  ]
+  expect report("\{ref 2}\n# 2 until A:\n# 2 from A:") == []
+}
+
+test "a reference to a rule that never existed is broken" {
+  expect report(`{ref 9}`) == [
+    "book:1: broken reference: the preamble cites rule 9, which is not in the rulebook, on every day",
+  ]
+}
+
+test "only the outermost passage that's never in force is reported" {
+  expect report("# 1 until A:\n\{from B: \{from C: \{ref 9}}}")
+    == [`book:2: never in force: "from B" (line 2) in rule 1`]
+}
