@@ -1,5 +1,6 @@
 // What each command answers. Nothing here reads or prints.
 import ./days { Day, day_text }
+import ./history as rule_history
 import ./passages { PassageId }
 import ./problems { Problem }
 import ./rulebook { Rulebook }
@@ -27,6 +28,32 @@ pub fn show(book: Rulebook, file_name: Str, day: Day, rule: Str?) -> Answer {
     is_clean: warnings.is_empty(),
     warnings,
   }
+}
+
+pub fn history(book: Rulebook, file_name: Str, rule: Str) -> Answer {
+  scope = wording.scope_of(book, versions_of(book, rule))
+  warnings = problems_in(book, scope).map(problem => problem.text(file_name))
+  Answer {
+    output: rule_history.entries(book, scope).map(entry => entry_text(book, entry)).join("\n"),
+    is_clean: warnings.is_empty(),
+    warnings,
+  }
+}
+
+// Only the rule's own wording is indented, so that it can't be taken for the lines about it.
+fn entry_text(book: Rulebook, entry: rule_history.Entry) -> Text {
+  status = if entry.text.is_empty() { "Not in force" } else { "In force" }
+  var text = "{status} {entry.period.text()}\n"
+  for id in entry.causes {
+    notice = book.notices.get(id) else panic("the parser refuses a mark with no notice")
+    text.add("- {notice.event_text(entry.period.from)}\n")
+  }
+
+  for line in entry.text.lines() {
+    text.add(if line.is_empty() { "\n" } else { "    {line}\n" })
+  }
+
+  text
 }
 
 pub fn check(book: Rulebook, file_name: Str) -> Answer {

@@ -13,6 +13,8 @@ data Options { command: Command }
 type Command =
   // print the wording in force on a date, given as YYYY-MM-DD
   | show(rulebook: cli.File, notices: cli.File, date: time.Date, Show)
+  // print each wording that a rule has had, with its dates and notices
+  | history(rulebook: cli.File, notices: cli.File, rule: Text)
   // list gaps, overlaps, broken references and passages that are never in force
   | check(rulebook: cli.File, notices: cli.File)
 
@@ -48,6 +50,7 @@ fn run(command: Command) -> Answer {
   match command {
     :show(book, list, date, show) =>
       commands.show(load_rulebook(book, list), book.text(), date.day_number(), show.rule)
+    :history(book, list, rule) => commands.history(load_rulebook(book, list), book.text(), rule)
     :check(book, list) => commands.check(load_rulebook(book, list), book.text())
   }
 }

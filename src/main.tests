@@ -133,3 +133,49 @@ test "show warns of the problems with what it prints on that day" with scenarios
     expect run_command("show book list 2021-03-01 --rule 4.2").exit_code == 0
   })
 }
+
+test "history tells of a trial, its extension and the wording that returns" with scenarios {
+  expected = """
+    In force before 2022-01-10
+        4.2 Priority
+        Orders at the same price are filled in the order of their arrival.
+
+    In force from 2022-01-10 until 2022-10-03 (266 days)
+    - T22-01 takes effect as a trial: Pro-rata matching
+        4.2 Priority
+        Orders at the same price are filled in proportion to their size.
+
+        An order that first set the best price is filled before all others.
+
+    In force from 2022-10-03 onward
+    - T22-01 expires, extended from 2022-07-11 by N22-09: Pro-rata matching
+        4.2 Priority
+        Orders at the same price are filled in the order of their arrival.
+
+    """
+  with_example(() => {
+    expect run_command("history book list 4.2") == CommandResult { stdout: expected }
+    expect run_command("history book list 4.9") == refusal("the rulebook has no rule 4.9")
+  })
+}
+
+test "history tells of a postponement and the gap that it left" with scenarios {
+  expected = """
+    In force before 2021-03-01
+        7.2 Block trades
+        A block trade must be reported within 15 minutes.
+
+    Not in force from 2021-03-01 until 2021-06-01 (92 days)
+    - N20-11 takes effect: Old block trade rule withdrawn
+
+    In force from 2021-06-01 onward
+    - N21-04 takes effect, postponed from 2021-03-01 by N21-06: Larger orders and faster reports
+        7.2 Block trades
+        A block trade must be reported within 5 minutes.
+
+    """
+  with_example(() => {
+    expect run_command("history book list 7.2")
+      == CommandResult { exit_code: 1, stdout: expected, stderr: "rulebook: {gap}" }
+  })
+}

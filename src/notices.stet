@@ -50,6 +50,25 @@ fn Notice.extend(edit self, moved_by: Str, expiry: Day) {
   @period = Period { from: @period.from, until: expiry }
 }
 
+// Says what happens to the notice on a day when it takes effect or expires.
+pub fn Notice.event_text(self, day: Day) -> Text {
+  (event, verb, moves) = if @period.until == day {
+    ("expires", "extended", @extensions[..])
+  } else if @period.until is none {
+    ("takes effect", "postponed", @postponements[..])
+  } else {
+    ("takes effect as a trial", "postponed", @postponements[..])
+  }
+
+  var text = "{@id} {event}"
+  for move in moves {
+    text.add(", {verb} from {day_text(move.was)} by {move.moved_by}")
+  }
+
+  if not @title.is_empty() { text.add(": {@title}") }
+  text
+}
+
 // Reads a notice's name or a rule's number, which is empty if none comes next.
 pub fn eat_name(edit input: scan.Scanner) -> Text {
   input.skip_while(blanks)

@@ -22,6 +22,7 @@ pub data Piece { passage: PassageId, content: Content }
 pub data Place { line: Int, rule: Text? }
 
 pub data Rulebook {
+  notices: Notices,
   passages: Passages,
   in_force: List<Days>,  // for each passage
   places: List<Place>,   // for each passage
@@ -41,7 +42,7 @@ pub fn parse(text: Str, notices: Notices) -> Rulebook {
   parser.expect_all_closed("the end of the file")
 
   Parser { passages, places, pieces, choices, rules, .. } = take parser
-  Rulebook { in_force: passages.days_in_force(), passages, places, pieces, choices, rules }
+  Rulebook { notices, in_force: passages.days_in_force(), passages, places, pieces, choices, rules }
 }
 
 type OpenRule { level: Size, number: Text, passage: PassageId }

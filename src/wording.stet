@@ -17,6 +17,15 @@ pub fn scope_of(book: Rulebook, tops: [PassageId]) -> Scope {
   Scope { pieces: book.pieces.filter(piece => has_passage[piece.passage]), has_passage }
 }
 
+pub fn Scope.passages(self) -> List<PassageId> {
+  var ids = List<PassageId>()
+  for id, is_inside in @has_passage {
+    if is_inside { ids.push(id) }
+  }
+
+  ids
+}
+
 // The text has no blank lines at either end, and is empty if nothing is in force.
 pub fn text_on(book: Rulebook, scope: Scope, day: Day) -> Text {
   lay_out(scope.pieces.filter(piece => book.in_force[piece.passage].has(day)))
