@@ -48,7 +48,7 @@ fn among_versions(book: Rulebook, subject: Str, ids: [PassageId]) -> List<Proble
       kind: :gap,
       line: book.places[after].line,
       period,
-      passages: ids,
+      passages: [before, after],
       detail: "{subject} has no version {period.text()}, between {sides}",
     })
   }

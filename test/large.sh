@@ -1,0 +1,50 @@
+#!/bin/sh
+# Runs each command on rulebooks that are far larger, deeper and more amended than a real one.
+set -eu
+
+count_is() {
+  [ "$(grep -c -- "$2" out)" = "$1" ] || { echo "expected $1 lines with '$2'"; exit 1; }
+}
+
+finds_problems() {
+  code=0
+  "$PROGRAM" "$@" > out 2> err || code=$?
+  [ "$code" = 1 ] || { echo "$*: expected exit code 1, but got $code"; exit 1; }
+}
+
+# Notice Ni takes effect in the year 1000 + i.
+awk 'BEGIN { for (i = 0; i <= 5000; i++) printf "N%d effective %d-01-01\n", i, 1000 + i }' > list
+
+# 50,000 rules. Each cites the next, so the last one's reference is broken.
+awk 'BEGIN {
+  for (i = 0; i < 50000; i++) {
+    if (i % 100 == 0) printf "# C%d: Chapter\n\n", i / 100
+    printf "## %d: Order size\nAt most {until N%d: few | from N%d: many} lots.\n", i, i % 5000, i % 5000
+    printf "A member that exceeds this limit must report it under Rule {ref %d}.\n\n", i + 1
+  }
+}' > wide
+finds_problems check wide list
+count_is 1 'rule 49999 cites rule 50000'
+count_is 1 ''
+finds_problems show wide list 3499-12-31
+count_is 25000 'At most many lots'
+"$PROGRAM" history wide list C7 > out
+count_is 101 '^In force'
+
+# One rule with 2,500 versions, and a gap after each but the last.
+awk 'BEGIN { for (i = 0; i < 5000; i += 2) printf "# 1 from N%d until N%d: v%d\n", i, i + 1, i }' > amended
+finds_problems check amended list
+count_is 2499 ': gap: '
+finds_problems history amended list 1
+count_is 2500 '^In force'
+
+# Passages nested 100,000 deep.
+awk 'BEGIN {
+  print "# 1:"
+  for (i = 0; i < 100000; i++) printf "{from N1: "
+  printf "core"
+  for (i = 0; i < 100000; i++) printf "}"
+}' > deep
+"$PROGRAM" check deep list
+"$PROGRAM" history deep list 1 > out
+count_is 1 core
