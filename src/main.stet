@@ -36,7 +36,7 @@ fn load<T: Owned>(file: cli.File, parse: fn(Str) -> T fails scan.ParseError) -> 
     fail BadInput { message: "{file.text()}:{index + 1}: this line isn't UTF-8" }
   }
 
-  parse(text.trim_prefix("\u{feff}").replace("\r\n", "\n")) catch e {
+  parse(text.trim_prefix("\u{feff}").replace("\r\n", "\n").replace("\r", "\n")) catch e {
     fail BadInput { message: "{file.text()}:{e.line}:{e.column}: {e.message}" }
   }
 }

@@ -73,11 +73,12 @@ test "a rule that isn't in force is told apart from one that never existed" with
   })
 }
 
-test "files saved on Windows are read alike" with scenarios {
+test "a byte-order mark and other line endings change nothing" with scenarios {
+  ending = each("\r\n", "\r")
   with_example(() => {
     expected = run_command("show book list 2022-02-01")
-    write_file("book", "\u{feff}" + example_book.replace("\n", "\r\n"))
-    write_file("list", "\u{feff}" + example_list.replace("\n", "\r\n"))
+    write_file("book", "\u{feff}" + example_book.replace("\n", ending))
+    write_file("list", "\u{feff}" + example_list.replace("\n", ending))
     expect run_command("show book list 2022-02-01") == expected
   })
 }
