@@ -22,3 +22,23 @@ change answers, and the owner may want them otherwise.
 5. I'm told of every overlap, gap and reference to nothing, with its exact dates, and of no false one.
 6. A rule's history and its text on any one day never disagree.
 7. A file that can't be understood is refused, with its line. No date is ever guessed.
+
+## Other rules
+
+- Files are UTF-8. A byte-order mark is ignored, and a line ends with LF, CR LF or CR.
+- Names of notices and numbers of rules are compared exactly, and can't hold whitespace or any of
+  `: , | { } \`. A rule's parent comes from its `#`s, and never from its number.
+- A notice has one `effective` or `trial` line at most, and may also move any number of others. A
+  mark can only name a notice that has such a line. A notice that no mark names is allowed.
+- Braces have to close before the next heading, and a rule can't be inside one with its own number.
+- Lines are printed as they're written. Whitespace just inside a version is dropped, absent words
+  leave no doubled space, blank line or space before punctuation, and one blank line comes before
+  each heading.
+- A passage with only one version has no gaps, even while a trial suspends it. To leave a break on
+  purpose, write an empty version for it.
+- If a rule's versions are in different chapters, their parent is the innermost passage that holds
+  them all.
+- An overlap is reported again whenever a version joins or leaves it.
+- Only the outermost passage that's never in force is reported, and `show` doesn't warn of it.
+- `show --rule` and `history` include the rules inside the one that's named. A history has a new
+  entry only where the printed text changes.
