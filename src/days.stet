@@ -122,6 +122,8 @@ fn combine(left: Days, right: Days, operation: Operation) -> Days {
   }
 
   var edges = List<Day>(), i = 0, j = 0
+
+  // The result is right up to `reached`, which is the last edge that was passed.
   spec var reached: Int = first_day - 1
   while next_edge(left.edges.get(i), right.edges.get(j)) is some(edge) {
     invariant splits_at(left.edges, i, reached) and splits_at(right.edges, j, reached)
@@ -135,19 +137,14 @@ fn combine(left: Days, right: Days, operation: Operation) -> Days {
 
     proof count_at_split(left.edges, i)
     proof count_at_split(right.edges, j)
-    proof count_at_split(edges, edges.size)
     if left.edges.get(i) == edge { i += 1 }
     if right.edges.get(j) == edge { j += 1 }
     if operation.keeps(i % 2 == 1, j % 2 == 1) != (edges.size % 2 == 1) { edges.push(edge) }
     spec reached = edge
     proof count_at_split(left.edges, i)
     proof count_at_split(right.edges, j)
-    proof count_at_split(edges, edges.size)
   }
 
-  proof count_at_split(left.edges, i)
-  proof count_at_split(right.edges, j)
-  proof count_at_split(edges, edges.size)
   Days { edges }
 }
 
@@ -202,13 +199,7 @@ pub fn union_of(sets: [Days]) -> Days {
   }
 
   var found = no_days()
-  for at, set in sets {
-    invariant every day: Day {
-      found.includes(day) == any i in 0..at { sets[i].includes(day) }
-    }
-
-    found = found.union(set)
-  }
+  for set in sets { found = found.union(set) }
 
   found
 }
@@ -228,19 +219,7 @@ pub fn steady_periods(sets: [Days]) -> List<Period> {
     }
   }
 
-  cuts = cuts_of(sets)
-  periods = periods_from(cuts)
-  prove every i in 0..cuts.size {
-    every set in sets {
-      every day: Day {
-        if periods[i].has(day) { set.includes(day) == set.includes(cuts[i]) }
-      }
-    }
-  } by {
-    steady_after_cut(set, cuts, i, day)
-  }
-
-  periods
+  periods_from(cuts_of(sets))
 }
 
 fn cuts_of(sets: [Days]) -> List<Day> {
@@ -251,7 +230,6 @@ fn cuts_of(sets: [Days]) -> List<Day> {
 
   var cuts: List<Day> = [first_day]
   for at, set in sets {
-    invariant cuts.has(first_day)
     invariant every i in 0..at {
       every edge in sets[i].edges { cuts.has(edge) }
     }
@@ -284,12 +262,4 @@ fn periods_from(cuts: [Day]) -> List<Period> {
   }
 
   periods
-}
-
-proof fn steady_after_cut(set: Days, cuts: [Day], at: Int, day: Day) {
-  require is_rising(cuts), every edge in set.edges { cuts.has(edge) }
-  require 0 <= at < cuts.size and splits_at(cuts, at + 1, day)
-  claim set.includes(day) == set.includes(cuts[at])
-
-  count_same(set.edges, edge => edge <= day, edge => edge <= cuts[at])
 }

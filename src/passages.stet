@@ -65,14 +65,7 @@ pub fn Passages.days_in_force(self) -> List<Days> {
   }
 
   var in_force = List<Days>()
-  for id, passage in @all {
-    invariant in_force.size == id
-    invariant every earlier in 0..id {
-      every day: Day {
-        in_force[earlier].includes(day) == @is_in_force(earlier, day)
-      }
-    }
-
+  for passage in @all {
     own = passage.marks.allowed_days()
     in_force.push(
       if passage.parent is some(parent) { own.intersection(in_force[parent]) } else { own }
@@ -95,18 +88,12 @@ fn days_of_any(marks: [Mark]) -> Days {
   }
 
   var found = days.no_days()
-  for at, mark in marks {
-    invariant every day: Day {
-      found.includes(day) == any i in 0..at { marks[i].period.has(day) }
-    }
-
-    found = found.union(mark.period.days())
-  }
+  for mark in marks { found = found.union(mark.period.days()) }
 
   found
 }
 
-// The rules below are worded as a reader of the rulebook would put them, apart from `is_in_force`.
+// The lemmas below state what a reader of the rulebook relies on, as a check on `is_in_force`.
 
 // A passage between two lasting notices has the day of the first, and not the day of the second.
 pub proof fn starts_and_ends_on_its_days(

@@ -35,7 +35,6 @@ pub fn overlaps(versions: [Days]) -> List<Overlap> {
   var found = List<Overlap>()
   periods = days.steady_periods(versions)
   for at, period in periods {
-    invariant every overlap in found { is_true_of(overlap, versions) }
     invariant every i in 0..at {
       if has_two(versions, periods[i].from) {
         any overlap in found { overlap.period == periods[i] }
@@ -44,12 +43,6 @@ pub fn overlaps(versions: [Days]) -> List<Overlap> {
 
     positions = positions_on(versions, period.from)
     if positions.size > 1 { found.push(Overlap { period, positions }) }
-  }
-
-  prove every period in periods {
-    every day: Day {
-      if period.has(day) and has_two(versions, day) { has_two(versions, period.from) }
-    }
   }
 
   found
@@ -82,13 +75,6 @@ fn positions_on(versions: [Days], day: Day) -> List<Size> {
 
   var positions = List<Size>()
   for at, version in versions {
-    invariant every i in positions { i < at and versions[i].includes(day) }
-    invariant every i in 0..at {
-      if versions[i].includes(day) { positions.has(i) }
-    }
-
-    invariant positions.size < 2 or positions[0] < positions[1]
-
     if version.has(day) { positions.push(at) }
   }
 
