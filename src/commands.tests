@@ -70,6 +70,10 @@ fn Dates.text(self) -> Text {
 type Node { line: Int, group: Text, dates: Dates, path: List<Int>, level: Int = 0 }
 type Word { text: Text, node: Int, line: Int, cites: Text? = none }
 
+// These stand around each version in braces. What they print depends on the other versions.
+const version_start = "<"
+const version_end = ">"
+
 type Model {
   datings: Datings,
   lines: List<Text> = [],
@@ -93,14 +97,14 @@ fn Model.begin(edit self, markup: Str, group: Str, dates: Dates, level: Int = 0)
   @lines.push("{markup}{dates.text()}: {word}")
   @path.push(@nodes.size)
   @nodes.push(Node { line: @lines.size, group, dates, path: @path, level })
-  if level > 0 { @say(group) }
+  @say(if level > 0 { group } else { version_start })
   @say(word)
 }
 
 fn Model.close(edit self) {
-  @lines.push("}")
+  @lines.push("} after")
+  @say(version_end)
   _ = @path.pop()
-  @lines[@lines.size - 1] += " after"
   @say("after")
 }
 
@@ -116,6 +120,7 @@ fn Model.take_step(edit self, step: Step) {
     }
     :alternative(dates) if @is_in_braces() and dates.text() != "" => {
       group = @nodes[@top()].group
+      @say(version_end)
       _ = @path.pop()
       @begin("|", group, dates)
     }
@@ -157,17 +162,29 @@ fn Model.members_on(self, group: Str, day: Int) -> List<Int> {
   @members(group).filter(id => @is_on(id, day))
 }
 
-fn Model.words_on(self, group: Str, day: Int) -> Text {
-  @words
-    .filter(
-      word => @is_on(word.node, day) and @nodes[word.node].path.any(id => @nodes[id].group == group)
-    )
-    .map(word => word.text)
-    .join(" ")
+fn Model.is_inside(self, node: Int, group: Str) -> Bool {
+  @nodes[node].path.any(id => @nodes[id].group == group)
 }
 
+fn Model.spell(self, word: Word, day: Int) -> Text {
+  if word.text != version_start and word.text != version_end { return word.text }
+  present = @members_on(@nodes[word.node].group, day)
+  if present.size == 1 { return "" }
+  if word.text == version_start {
+    return if present.first() == word.node { "\{" } else { "|" }
+  }
+
+  if present.last() == word.node { "}" } else { "" }
+}
+
+fn Model.words_on(self, group: Str, day: Int) -> Text {
+  shown = @words.filter(word => @is_on(word.node, day) and @is_inside(word.node, group))
+  plain_words(shown.map(word => @spell(word, day)).join(" "))
+}
+
+// Leaves one space between words, where each brace is a word.
 fn plain_words(text: Str) -> Text {
-  text.replace("\{", " ").replace("}", " ").replace("|", " ").words().list().join(" ")
+  text.replace("\{", " \{ ").replace("}", " } ").words().list().join(" ")
 }
 
 // Asks about each day, and returns each run of days with the same answer, and its dates in words.

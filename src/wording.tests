@@ -40,11 +40,14 @@ test "absent lines and paragraphs leave no blank ones" {
   expect printed("a\n\n\{from Future:\nb\n\nc\n}\n\nd") == "a\n\nd"
   expect printed("a\n\n\{from Past:\nb\n\nc\n}\n\nd") == "a\n\nb\n\nc\n\nd"
   expect printed("a\n\n\{from Future: b} c") == "a\n\nc"
+  expect printed("a\n\n\{from Future: b}; c") == "a\n\n; c"
 }
 
 test "overlapping versions are all printed, and set apart" {
   expect printed(`At most {until Future: 5 | until Past: 7 | from Past: 10} lots.`)
     == `At most {5 | 10} lots.`
+  expect printed(`{from Past: a | until Future: b | from Past: c}`) == `{a | b | c}`
+  expect printed(`{from Past: {from Past: a | from Past: b} | from Past: c}`) == `{{a | b} | c}`
 }
 
 test "a rule is printed with the rules inside it" {
