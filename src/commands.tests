@@ -187,76 +187,110 @@ fn plain_words(text: Str) -> Text {
   text.replace("\{", " \{ ").replace("}", " } ").words().list().join(" ")
 }
 
-// Asks about each day, and returns each run of days with the same answer, and its dates in words.
-fn runs(answer_on: fn(Int) -> Text) -> List<(Text, Text)> {
-  var found = List<(Text, Text)>(), first = 1
+// The days from `first` to `last`, both included, which all have the same answer.
+type Run<T> { answer: T, first: Int, last: Int }
+
+fn Run.dates(self) -> Text {
+  length = @last - @first + 1
+  match (@first == 1, @last == day_count) {
+    (true, true) => "on every day"
+    (true, false) => "before {date(@last + 1)}"
+    (false, true) => "from {date(@first)} onward"
+    (false, false) => "from {date(@first)} until {date(@last + 1)} ({length} day{if length > 1 { "s" } else { "" }})"
+  }
+}
+
+fn runs<T: Equal + Owned>(answer_on: fn(Int) -> T) -> List<Run<T>> {
+  var found = List<Run<T>>(), first = 1
   for day in 1..=day_count {
     if day < day_count and answer_on(day + 1) == answer_on(day) { continue }
-    found.push(
-      (
-        answer_on(day),
-        match (first == 1, day == day_count) {
-          (true, true) => "on every day"
-          (true, false) => "before {date(day + 1)}"
-          (false, true) => "from {date(first)} onward"
-          (false, false) => "from {date(first)} until {date(day + 1)}"
-        },
-      )
-    )
+    found.push(Run { answer: answer_on(day), first, last: day })
     first = day + 1
   }
 
   found
 }
 
-// Returns how the report of a gap or an overlap begins, and for an overlap, its versions.
-fn Model.trouble_on(self, group: Str, day: Int) -> Text {
+// Returns the versions on each side of the gap that this day is in, if it's in one.
+fn Model.gap_on(self, group: Str, day: Int) -> (Int, Int)? {
   members = @members(group)
-  present = @members_on(group, day)
-  if present.size > 1 { return "book:{@nodes[present[1]].line}: overlap:;{present}" }
-
   parents = @nodes[members[0]].path.filter(
     id => members.all(member => member != id and @nodes[member].path.has(id))
   )
-  if present.size == 1 or not parents.all(id => @is_on(id, day)) { return "" }
-  if not List
-      .filled_by(day, earlier => earlier)
-      .any(earlier => not @members_on(group, earlier).is_empty()) {
-    return ""
-  }
+  if members.size == 1 or not @members_on(group, day).is_empty() { return none }
+  if not parents.all(id => @is_on(id, day)) { return none }
 
-  for later in day..=day_count {
-    if @members_on(group, later).first() is some(next) { return "book:{@nodes[next].line}: gap:" }
-  }
-
-  ""
+  var before: Int? = none, after: Int? = none
+  for earlier in 1..day { before = @members_on(group, earlier).last() else before }
+  for later in day..=day_count { after = after else @members_on(group, later).first() }
+  (try before, try after)
 }
 
-// Returns the start of each problem's line, and its dates.
-fn Model.problems(self) -> List<(Text, Text)> {
-  var found = List<(Text, Text)>()
-  for group in Set.of(@nodes.map(node => node.group)) {
-    if @members(group).size > 1 { found.append(runs(day => @trouble_on(group, day))) }
+fn Model.label(self, node: Int) -> Text {
+  marks = @nodes[node].dates.text()
+  "\"{if marks == "" { "undated" } else { marks.trim() }}\" (line {@nodes[node].line})"
+}
+
+fn Model.place(self, node: Int) -> Text {
+  rule = @nodes[node].path.last_where(id => @nodes[id].level > 0) else return "the preamble"
+  "rule {@nodes[rule].group}"
+}
+
+// A problem with some nodes, on the days from `first` to `last`.
+type Finding { line: Int, first: Int, last: Int, nodes: List<Int>, message: Text }
+
+fn Finding.text(self) -> Text { "book:{@line}: {@message}" }
+
+fn Run.finding(self, line: Int, nodes: [Int], message: Str) -> Finding {
+  Finding { line, first: @first, last: @last, nodes, message }
+}
+
+fn Model.gaps_and_overlaps(self, group: Str) -> List<Finding> {
+  one = @members(group)[0]
+  subject = if @nodes[one].level > 0 { "rule {group}" } else { "a passage in {@place(one)}" }
+  var found = List<Finding>()
+  for run in runs(day => @gap_on(group, day)) {
+    (before, after) = run.answer else continue
+    sides = "{@label(before)} and {@label(after)}"
+    message = "gap: {subject} has no version {run.dates()}, between {sides}"
+    found.push(run.finding(@nodes[after].line, [before, after], message))
   }
 
-  for word in @words {
-    target = word.cites else continue
-    found.append(runs(day => {
-      is_broken = @is_on(word.node, day) and @members_on(target, day).is_empty()
-      if is_broken { "book:{word.line}: broken reference:" } else { "" }
-    }))
+  for run in runs(day => @members_on(group, day)) {
+    if run.answer.size < 2 { continue }
+    labels = run.answer.map(id => @label(id)).join(", ")
+    message = "overlap: {subject} has {run.answer.size} versions {run.dates()}: {labels}"
+    found.push(run.finding(@nodes[run.answer[1]].line, run.answer, message))
   }
 
-  every_day = List.filled_by(day_count, i => i + 1)
-  for id in 1..@nodes.size {
-    path = @nodes[id].path
-    if not every_day.any(day => @is_on(id, day))
-        and every_day.any(day => @is_on(path[path.size - 2], day)) {
-      found.push(("book:{@nodes[id].line}: never in force:", ""))
+  found
+}
+
+fn Model.broken_references(self, word: Word) -> List<Finding> {
+  target = word.cites else return []
+  reason = if @members(target).is_empty() { "not in the rulebook," } else { "not in force" }
+  start = "broken reference: {@place(word.node)} cites rule {target}, which is {reason}"
+  runs(day => @is_on(word.node, day) and @members_on(target, day).is_empty())
+    .filter(run => run.answer)
+    .map(run => run.finding(word.line, [word.node], "{start} {run.dates()}"))
+}
+
+fn Model.is_ever_on(self, node: Int) -> Bool {
+  runs(day => @is_on(node, day)).any(run => run.answer)
+}
+
+// Each step has a line to itself, so no two findings have the same line and first day.
+fn Model.findings(self) -> List<Finding> {
+  var found = @words.flat_map(word => @broken_references(word))
+  for group in Set.of(@nodes.map(node => node.group)) { found.append(@gaps_and_overlaps(group)) }
+  for id, node in @nodes {
+    if not @is_ever_on(id) and @is_ever_on(node.path[node.path.size - 2]) {
+      message = "never in force: {@label(id)} in {@place(id)}"
+      found.push(Finding { line: node.line, first: 1, last: 0, nodes: [id], message })
     }
   }
 
-  found.filter(((start, _)) => start != "")
+  found.sorted_by(finding => (finding.line, finding.first))
 }
 
 test "show prints just the words that the model has in force" (
@@ -274,21 +308,16 @@ test "show prints just the words that the model has in force" (
   }
 }
 
-test "check reports just the model's problems, with their dates" (
+test "check prints just the model's problems, word for word and in order" (
   datings: Datings,
   steps: List<Step>,
 ) {
   model = model_of(datings, steps)
-  answer = check(model.book(), "book")
-  var lines: List<Text> = answer.output.lines().map(line => Text(line))
-  expect answer.is_clean == lines.is_empty()
-  for (start, dates) in model.problems() {
-    at = lines.find_where(line => line.starts_with(start.cut(';').0) and line.contains(dates))
-      else panic("{start} {dates} is missing from:\n{answer.output}")
-    _ = lines.remove(at)
+  findings = model.findings()
+  expect check(model.book(), "book") == Answer {
+    output: findings.map(finding => "{finding.text()}\n").join(""),
+    is_clean: findings.is_empty(),
   }
-
-  expect lines == []
 }
 
 test "history has what show prints on each day" (datings: Datings, steps: List<Step>) {
@@ -299,8 +328,8 @@ test "history has what show prints on each day" (datings: Datings, steps: List<S
     )
     entries = rule_history.entries(book, wording.scope_of(book, versions_of(book, rule)))
     expect entries.size == expected.size
-    for at, (text, dates) in expected {
-      expect entries[at].text == text.trim_end() and entries[at].period.text().starts_with(dates)
+    for at, run in expected {
+      expect entries[at].text == run.answer.trim_end() and entries[at].period.text() == run.dates()
       expect entries[at].causes.is_empty() == (at == 0)
     }
   }

@@ -36,6 +36,25 @@ test "wording that returns from a trial can overlap its successor" {
   expect report("# 1: \{until T, B: a | from T until B: b | from B: c}") == []
 }
 
+test "an overlap names all of its versions, as they come and go" {
+  expect report("\{until C: a\n| from A: b\n| from B: c}") == [
+    `book:2: overlap: a passage in the preamble has 2 versions from 2020-01-01 until 2020-02-01 (31 days): "until C" (line 1), "from A" (line 2)`,
+    `book:2: overlap: a passage in the preamble has 3 versions from 2020-02-01 until 2020-03-01 (29 days): "until C" (line 1), "from A" (line 2), "from B" (line 3)`,
+    `book:3: overlap: a passage in the preamble has 2 versions from 2020-03-01 onward: "from A" (line 2), "from B" (line 3)`,
+  ]
+}
+
+test "the problems of one line come in order of date, whatever their kinds" {
+  expect report(`{from C: {ref 9}} {until A: a | from B: b} {until T: c | until B: d}`)
+      .map(line => line.cut(',').0)
+    == [
+      `book:1: overlap: a passage in the preamble has 2 versions before 2020-01-10: "until T" (line 1)`,
+      "book:1: gap: a passage in the preamble has no version from 2020-01-01 until 2020-02-01 (31 days)",
+      "book:1: gap: a passage in the preamble has no version from 2020-02-01 until 2020-02-10 (9 days)",
+      "book:1: broken reference: the preamble cites rule 9",
+    ]
+}
+
 test "a reference is broken only while it's in force and its rule isn't" {
   expect report("# 1: \{from B: \{ref 2.1}}\n# 2 until T:\n## 2.1 until C:") == [
     "book:1: broken reference: rule 1 cites rule 2.1, which is not in force from 2020-02-01 until 2020-02-10 (9 days)",
