@@ -27,6 +27,8 @@ type Step =
 
 fn date(day: Int) -> Text { "2020-01-{day.zero_pad(2)}" }
 
+fn day_number(day: Int) -> Day { days.parse_day(date(day)) else panic("that's a date") }
+
 fn Dating.expiry(self) -> Int { @start + @delay + @trial_days + @extension }
 
 fn Dating.has_effect(self, day: Int) -> Bool {
@@ -293,19 +295,39 @@ fn Model.findings(self) -> List<Finding> {
   found.sorted_by(finding => (finding.line, finding.first))
 }
 
-test "show prints just the words that the model has in force" (
+fn Model.findings_in(self, group: Str) -> List<Finding> {
+  @findings().filter(finding => finding.nodes.any(node => @is_inside(node, group)))
+}
+
+fn Model.rules(self) -> Set<Text> {
+  Set.of(@nodes.filter(node => node.level > 0).map(node => node.group))
+}
+
+fn expect_shown(model: Model, book: Rulebook, rule: Str?) {
+  group = rule else "book"
+  findings = model.findings_in(group)
+  for day in 1..=day_count {
+    var warnings = findings
+      .filter(finding => finding.first <= day <= finding.last)
+      .map(finding => finding.text())
+    if model.members_on(group, day).is_empty() {
+      warnings.push("rule {group} is not in force on {date(day)}")
+    }
+
+    answer = show(book, "book", day_number(day), rule)
+    expect plain_words(answer.output) == model.words_on(group, day)
+    expect answer.warnings == warnings and answer.is_clean == warnings.is_empty()
+  }
+}
+
+test "show has just the model's words and warnings for each day" (
   datings: Datings,
   steps: List<Step>,
 ) {
   model = model_of(datings, steps)
   book = model.book()
-  for day in 1..=day_count {
-    number = days.parse_day(date(day)) else panic("that's a date")
-    expect plain_words(show(book, "book", number, none).output) == model.words_on("book", day)
-    for rule, _ in book.rules {
-      expect plain_words(show(book, "book", number, rule).output) == model.words_on(rule, day)
-    }
-  }
+  expect_shown(model, book, none)
+  for rule in model.rules() { expect_shown(model, book, rule) }
 }
 
 test "check prints just the model's problems, word for word and in order" (
@@ -323,14 +345,25 @@ test "check prints just the model's problems, word for word and in order" (
 test "history has what show prints on each day" (datings: Datings, steps: List<Step>) {
   book = model_of(datings, steps).book()
   for rule, _ in book.rules {
-    expected = runs(
-      day => show(book, "book", days.parse_day(date(day)) else panic("that's a date"), rule).output
-    )
+    expected = runs(day => show(book, "book", day_number(day), rule).output)
     entries = rule_history.entries(book, wording.scope_of(book, versions_of(book, rule)))
     expect entries.size == expected.size
     for at, run in expected {
       expect entries[at].text == run.answer.trim_end() and entries[at].period.text() == run.dates()
       expect entries[at].causes.is_empty() == (at == 0)
     }
+  }
+}
+
+test "history warns of just the model's problems with its rule" (
+  datings: Datings,
+  steps: List<Step>,
+) {
+  model = model_of(datings, steps)
+  book = model.book()
+  for rule in model.rules() {
+    warnings = model.findings_in(rule).map(finding => finding.text())
+    answer = history(book, "book", rule)
+    expect answer.warnings == warnings and answer.is_clean == warnings.is_empty()
   }
 }

@@ -135,6 +135,31 @@ test "show warns of the problems with what it prints on that day" with scenarios
   })
 }
 
+test "each chapter is warned of a gap or an overlap that it shares with another" with scenarios {
+  chapter = each("1", "2")
+  (first, second, problem) = each(
+    (
+      "until N20-11",
+      "from N21-04",
+      `gap: rule 9 has no version from 2021-03-01 until 2021-06-01 (92 days), between "until N20-11" (line 2) and "from N21-04" (line 4)`,
+    ),
+    (
+      "until N21-04",
+      "from N20-11",
+      `overlap: rule 9 has 2 versions from 2021-03-01 until 2021-06-01 (92 days): "until N21-04" (line 2), "from N20-11" (line 4)`,
+    ),
+  )
+  with_example(() => {
+    write_file("book", "# 1:\n## 9 {first}:\n# 2:\n## 9 {second}:\n# 3:")
+    for command in ["show book list 2021-03-01 --rule", "history book list"] {
+      warned = run_command("{command} {chapter}")
+      expect warned.exit_code == 1 and warned.stderr == "rulebook: book:4: {problem}\n"
+      unrelated = run_command("{command} 3")
+      expect unrelated.exit_code == 0 and unrelated.stderr == ""
+    }
+  })
+}
+
 test "history tells of a trial, its extension and the wording that returns" with scenarios {
   expected = """
     In force before 2022-01-10
