@@ -44,3 +44,6 @@ change answers, and the owner may want them otherwise.
   entry only where the printed text changes.
 - They warn of a problem if one of the passages that it names is in that rule: any version in an
   overlap, or either side of a gap. They don't warn of a problem with a rule around it.
+- An entry lists the notices that take effect or expire on its first day, if a passage that starts
+  or stops then names them. That's a passage in the rule, or one around it that changes with it.
+  It doesn't ask whether the day's other notices would have been enough.

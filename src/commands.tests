@@ -342,16 +342,62 @@ test "check prints just the model's problems, word for word and in order" (
   }
 }
 
-test "history has what show prints on each day" (datings: Datings, steps: List<Step>) {
-  book = model_of(datings, steps).book()
-  for rule, _ in book.rules {
-    expected = runs(day => show(book, "book", day_number(day), rule).output)
-    entries = rule_history.entries(book, wording.scope_of(book, versions_of(book, rule)))
-    expect entries.size == expected.size
-    for at, run in expected {
-      expect entries[at].text == run.answer.trim_end() and entries[at].period.text() == run.dates()
-      expect entries[at].causes.is_empty() == (at == 0)
+// Says what happens to a notice on a day, if anything does.
+fn Dating.event_on(self, day: Int) -> Text? {
+  if @has_effect(day) == @has_effect(day - 1) { return none }
+  if not @has_effect(day) {
+    was = @start + @trial_days
+    return if was == day { "expires" } else { "expires, extended from {date(was)} by x" }
+  }
+
+  var text = if @trial_days == 0 { "takes effect" } else { "takes effect as a trial" }
+  for was in @start..day { text.add(", postponed from {date(was)} by p") }
+  text
+}
+
+fn Model.changes_on(self, node: Int, day: Int) -> Bool {
+  @is_on(node, day) != @is_on(node, day - 1)
+}
+
+// Returns a line for each of the day's events that a changing passage names, in or around the rule.
+fn Model.cause_lines(self, rule: Str, day: Int) -> Text {
+  var lines = List<Text>()
+  for id, node in @nodes {
+    if not @is_inside(id, rule) or not @changes_on(id, day) { continue }
+    for changed in node.path.reversed().filter(outer => @changes_on(outer, day)) {
+      for name in @nodes[changed].dates.from + @nodes[changed].dates.until {
+        event = @datings[Int(name)].event_on(day) else continue
+        lines.push_unique("- {name.name} {event}\n")
+      }
     }
+  }
+
+  lines.join("")
+}
+
+test "history prints what show does on each day, with the model's causes" (
+  datings: Datings,
+  steps: List<Step>,
+) {
+  model = model_of(datings, steps)
+  book = model.book()
+  for rule in model.rules() {
+    var entries = List<Text>()
+    for run in runs(day => show(book, "book", day_number(day), rule).output) {
+      causes = model.cause_lines(rule, run.first)
+      expect causes.is_empty() == (run.first == 1)
+
+      status = if model.members_on(rule, run.first).is_empty() {
+        "Not in force"
+      } else {
+        "In force"
+      }
+
+      lines = run.answer.lines().map(line => if line == "" { "\n" } else { "    {line}\n" })
+      entries.push("{status} {run.dates()}\n{causes}{lines.join("")}")
+    }
+
+    expect history(book, "book", rule).output == entries.join("\n")
   }
 }
 

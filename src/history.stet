@@ -6,8 +6,11 @@ import ./wording { Scope }
 
 pub data Entry {
   period: Period,
-  text: Text,          // empty while the rule isn't in force
-  causes: List<Text>,  // the notices that took effect or expired on its first day, and changed it
+  text: Text,  // empty while the rule isn't in force
+
+  // The notices that took effect or expired on its first day, among those that are named by a
+  // passage that started or stopped then.
+  causes: List<Text>,
 }
 
 // The entries cover the whole calendar in order, and each one's text differs from the last one's.

@@ -25,3 +25,11 @@ test "a notice that changes only what's not in force, or another rule, is no cau
   book = "# 1: \{until A: \{from AlsoB: a}} \{from B: b}\n# 2 from AlsoB: c"
   expect history_of("1", book) == ["before 2020-02-01 [] 1", "from 2020-02-01 onward [B] 1 b"]
 }
+
+test "a notice that began a passage isn't blamed for ending it, or the other way around" {
+  expect history_of("1", "# 1 from A until B: a") == [
+    "before 2020-01-01 [] ",
+    "from 2020-01-01 until 2020-02-01 (31 days) [A] 1 a",
+    "from 2020-02-01 onward [B] ",
+  ]
+}
