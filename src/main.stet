@@ -29,14 +29,15 @@ data BadInput { message: Text }
 
 // Reads a file, with LF for each line ending and no byte-order mark, and parses it.
 fn load<T: Owned>(file: cli.File, parse: fn(Str) -> T fails scan.ParseError) -> T {
-  bytes = io.read(file.path()) catch e { fail BadInput { message: e.unquoted().text() } }
+  contents = io.read(file.path()) catch e { fail BadInput { message: e.unquoted().text() } }
+  bytes = contents.replace("\r\n", "\n").replace("\r", "\n")
   text = bytes.utf8() else {
     index = bytes.split('\n').list().find_where(line => line.utf8() is none)
       else panic("a line break never splits a character")
     fail BadInput { message: "{file.text()}:{index + 1}: this line isn't UTF-8" }
   }
 
-  parse(text.trim_prefix("\u{feff}").replace("\r\n", "\n").replace("\r", "\n")) catch e {
+  parse(text.trim_prefix("\u{feff}")) catch e {
     fail BadInput { message: "{file.text()}:{e.line}:{e.column}: {e.message}" }
   }
 }

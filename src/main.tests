@@ -98,6 +98,16 @@ test "bad input is refused, and nothing is printed" with scenarios {
   })
 }
 
+test "a refusal names the right line, whatever the line ending" with scenarios {
+  ending = each("\n", "\r\n", "\r")
+  with_example(() => {
+    write_file("bad", concat(["a", ending, ending, "b", [u8(0xff)], ending, "c"]))
+    expect run_command("check bad list") == refusal("bad:3: this line isn't UTF-8")
+    write_file("bad", "a{ending}{ending}b }{ending}c")
+    expect run_command("check bad list") == refusal("bad:3:3: this } closes nothing")
+  })
+}
+
 test "output that's lost is reported" with scenarios {
   with_example(() => {
     process = start_command("show book list 2021-01-01")
