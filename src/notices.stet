@@ -109,16 +109,16 @@ fn parse_line(edit input: scan.Scanner, edit notices: Notices) {
       if target.is_empty() { fail input.error("expected a notice's name") }
       edit notice = notices.get(target)
         else fail input.error_at(line_start, "no earlier line gives {target} a date")
+
+      // A move that's refused may have changed the expiry already.
+      was = notice.period
       parse_move(
         edit input,
         edit notice,
         id,
         is_postponement: verb == "postpones",
       ) catch Refusal(refusal) {
-        fail input.error_at(
-          line_start,
-          "{refusal.message}: {target} has effect {notice.period.text()}",
-        )
+        fail input.error_at(line_start, "{refusal.message}: {target} has effect {was.text()}")
       }
 
       _ = parse_title(edit input)

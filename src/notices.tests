@@ -75,3 +75,11 @@ test "dates that contradict each other are refused" {
   expect refusal_of(base + "P postpones T1 to 2022-07-11")
     == "3:1: {Refusal.no_days_left.message}: {trial}"
 }
+
+test "a refusal quotes no date from the line that it refuses" {
+  trial = "T1 has effect from 2022-01-10 until 2022-07-11 (182 days)"
+  expect refusal_of(base + "P postpones T1 to 2022-01-01 until 2023-01-01")
+    == "3:1: {Refusal.not_later.message}: {trial}"
+  expect refusal_of(base + "P postpones T1 to 2023-01-01 until 2023-01-01")
+    == "3:1: {Refusal.no_days_left.message}: {trial}"
+}
