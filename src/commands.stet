@@ -49,7 +49,8 @@ fn entry_text(book: Rulebook, entry: rule_history.Entry) -> Text {
     text.add("- {notice.event_text(entry.period.from)}\n")
   }
 
-  for line in entry.text.lines() {
+  if entry.text.is_empty() { return text }
+  for line in entry.text.split('\n') {
     text.add(if line.is_empty() { "\n" } else { "    {line}\n" })
   }
 

@@ -413,3 +413,10 @@ test "history warns of just the model's problems with its rule" (
     expect answer.warnings == warnings and answer.is_clean == warnings.is_empty()
   }
 }
+
+// One can get there by pasting, and `lines` would drop it.
+test "history keeps a byte-order mark in a rule's number, as show does" {
+  book = rulebook.parse("# \u{feff}1: a", notices.parse(""))
+  expect show(book, "book", 0, "\u{feff}1").output == "\u{feff}1 a\n"
+  expect history(book, "book", "\u{feff}1").output == "In force on every day\n    \u{feff}1 a\n"
+}
