@@ -1,6 +1,6 @@
 // The rulebook's markup, read into a flat list of pieces that each belong to a passage.
 import scan
-import ./days { Days }
+import ./days { Day, Days }
 import ./notices { Notices, blanks, eat_name }
 import ./passages { Mark, Marks, Passage, PassageId, Passages }
 
@@ -21,23 +21,56 @@ pub data Piece { passage: PassageId, content: Content }
 // Where a passage begins, and the innermost rule that it's in or is a version of.
 pub data Place { line: Int, rule: Text? }
 
-pub data Rulebook {
-  notices: Notices,
-  passages: Passages,
-  in_force: List<Days>,  // for each passage
-  places: List<Place>,   // for each passage
-  pieces: List<Piece>,
-  choices: List<List<PassageId>>,     // each choice's versions
-  rules: Map<Text, List<PassageId>>,  // each rule number's versions
+pub type Rulebook {
+  pub readonly notices: Notices,
+  pub readonly passages: Passages,
+  pub readonly in_force: List<Days>,  // for each passage
+  pub readonly places: List<Place>,   // for each passage
+  pub readonly pieces: List<Piece>,
+  pub readonly choices: List<List<PassageId>>,     // each choice's versions
+  pub readonly rules: Map<Text, List<PassageId>>,  // each rule number's versions
+}
+  claim @in_force.size == @passages.all.size and @places.size == @passages.all.size
+  claim every id in 0..@in_force.size {
+    every day: Day {
+      @in_force[id].includes(day) == @passages.is_in_force(id, day)
+    }
+  }
+  claim every piece in @pieces { piece.passage < @passages.all.size }
+  claim every passage in @passages.all { are_dated_by(passage.marks, @notices) }
+  claim lists_the_headings(@rules, @pieces)
+
+// Whether each mark has its notice's final days, after every postponement and extension.
+spec fn are_dated_by(marks: Marks, notices: Notices) -> Bool {
+  (every mark in marks.began_by { is_dated_by(mark, notices) })
+    and every mark in marks.ended_by { is_dated_by(mark, notices) }
+}
+
+spec fn is_dated_by(mark: Mark, notices: Notices) -> Bool {
+  notices.get(mark.notice) is some(notice) and notice.period == mark.period
+}
+
+// Whether each rule's versions are just the passages that have a heading with its number.
+pub spec fn lists_the_headings(rules: Map<Text, List<PassageId>>, pieces: [Piece]) -> Bool {
+  (every piece in pieces {
+    if piece.content is :heading(number) {
+      rules.get(number) is some(ids) and ids.has(piece.passage)
+    }
+  })
+    and every number, ids in rules {
+      every id in ids {
+        any piece in pieces { piece.passage == id and piece.content == :heading(number) }
+      }
+    }
 }
 
 // The passage that holds all the others, and is always in force.
 pub const whole_book: PassageId = 0
 
 pub fn parse(text: Str, notices: Notices) -> Rulebook {
-  var parser = Parser { input: scan.new(text), lines: scan.LineIndex.new(text), notices }
-  _ = parser.passages.add(Passage { parent: none, marks: Marks {} })
-  parser.places.push(Place { line: 1, rule: none })
+  claim if succeeds { result.notices == notices }
+
+  var parser = Parser.new(text, notices)
   while not parser.input.is_at_end() { parser.parse_next() }
   parser.expect_all_closed("the end of the file")
 
@@ -55,11 +88,29 @@ type Parser {
   current: PassageId = whole_book,
   open_rules: List<OpenRule> = [],
   open_choices: List<OpenChoice> = [],
-  passages: Passages = Passages.new(),
-  places: List<Place> = [],
+  passages: Passages,
+  places: List<Place>,
   pieces: List<Piece> = [],
   choices: List<List<PassageId>> = [],
   rules: Map<Text, List<PassageId>> = Map(),
+}
+  claim @current < @passages.all.size and @places.size == @passages.all.size
+  claim every choice in @open_choices { choice.parent < @passages.all.size }
+  claim every piece in @pieces { piece.passage < @passages.all.size }
+  claim every passage in @passages.all { are_dated_by(passage.marks, @notices) }
+  claim lists_the_headings(@rules, @pieces)
+  claim every method { identical(@notices, old @notices) }
+
+fn Parser.new(text: Str, notices: Notices) -> Parser {
+  var passages = Passages.new()
+  _ = passages.add(Passage { parent: none, marks: Marks {} })
+  Parser {
+    input: scan.new(text),
+    lines: scan.LineIndex.new(text),
+    notices,
+    passages,
+    places: [Place { line: 1, rule: none }],
+  }
 }
 
 const markup = ascii_set("\{}|#\\")
@@ -91,7 +142,14 @@ fn Parser.parse_next(edit self) {
 }
 
 fn Parser.add(edit self, take content: Content) {
+  proved require content is not :heading(_)
+
   @pieces.push(Piece { passage: @current, content })
+}
+
+fn Parser.add_heading(edit self, number: Str) {
+  @rules.get_or_insert(number, []).push(@current)
+  @pieces.push(Piece { passage: @current, content: :heading(number) })
 }
 
 fn Parser.add_words(edit self, words: Str) {
@@ -149,11 +207,12 @@ fn Parser.parse_heading(edit self, start: Size) {
   parent = @open_rules.last()?.passage else whole_book
   @open_rules.push(OpenRule { level, number, passage: @passages.all.size })
   @begin_passage(parent, marks, start)
-  @rules.get_or_insert(number, []).push(@current)
-  @add(:heading(number))
+  @add_heading(number)
 }
 
 fn Parser.begin_passage(edit self, parent: PassageId, take marks: Marks, start: Size) {
+  proved require are_dated_by(marks, @notices)
+
   @current = @passages.add(Passage { parent, marks })
   @places.push(Place { line: @lines.line_at(start), rule: @open_rules.last()?.number })
 }
@@ -166,6 +225,8 @@ fn Parser.expect_all_closed(self, limit: Str) {
 
 // `spaces` is what may come between words, since a heading's marks have to stay on its line.
 fn Parser.parse_marks(edit self, spaces: AsciiSet) -> Marks {
+  claim if succeeds { are_dated_by(result, @notices) }
+
   var marks = Marks {}
   if @eat_keyword("from", spaces) { marks.began_by = @parse_notices(spaces) }
   if @eat_keyword("until", spaces) { marks.ended_by = @parse_notices(spaces) }
@@ -173,6 +234,10 @@ fn Parser.parse_marks(edit self, spaces: AsciiSet) -> Marks {
 }
 
 fn Parser.parse_notices(edit self, spaces: AsciiSet) -> List<Mark> {
+  claim if succeeds {
+    every mark in result { is_dated_by(mark, @notices) }
+  }
+
   var found = List<Mark>()
   loop {
     id = @parse_name("a notice's name", spaces)
