@@ -3,18 +3,37 @@ import ./days { Day, day_text }
 import ./history as rule_history
 import ./passages { PassageId }
 import ./problems { Problem }
-import ./rulebook { Rulebook }
-import ./wording
+import ./rulebook { Piece, Rulebook }
+import ./wording { ink, ink_of }
 
 // `warnings` are for standard error, so that they can't be taken for the rulebook's wording.
 pub data Answer { output: Text = "", warnings: List<Text> = [], is_clean: Bool }
 
 pub data UnknownRule { number: Text }
 
+// Whether a passage is in one of the rule's versions. With no rule, the whole book is asked about.
+spec fn is_asked_about(book: Rulebook, rule: Str?, id: PassageId) -> Bool {
+  number = rule else return true
+  book.rules.get(number) is some(ids) and book.passages.is_within(id, ids)
+}
+
+spec fn pieces_due(book: Rulebook, rule: Str?, day: Day) -> [Piece] {
+  book.pieces.filter(
+    piece => is_asked_about(book, rule, piece.passage)
+      and book.passages.is_in_force(piece.passage, day)
+  )
+}
+
 pub fn show(book: Rulebook, file_name: Str, day: Day, rule: Str?) -> Answer {
+  claim succeeds == (rule is not some(number) or book.rules.has(number))
+  claim if succeeds { ink(result.output) == ink_of(pieces_due(book, rule, day)) }
+
   tops = if rule is some(number) { versions_of(book, number) } else { [rulebook.whole_book] }
   scope = wording.scope_of(book, tops)
   text = wording.text_on(book, scope, day)
+  proof narrows_to_pieces_due(book, rule, tops, day)
+  prove ink(text) == ink_of(pieces_due(book, rule, day))
+  prove ink("{text}\n") == ink(text)
 
   var warnings = problems_in(book, scope)
     .filter(problem => problem.period is some(period) and period.has(day))
@@ -71,4 +90,43 @@ fn problems_in(book: Rulebook, scope: wording.Scope) -> List<Problem> {
 
 fn versions_of(book: Rulebook, number: Str) -> List<PassageId> {
   book.rules.get(number) else fail UnknownRule { number }
+}
+
+proof fn narrows_to_pieces_due(book: Rulebook, rule: Str?, tops: [PassageId], day: Day) {
+  require if rule is some(number) {
+    book.rules.get(number) is some(ids) and identical(ids[..], tops)
+  } else {
+    identical(tops, [rulebook.whole_book])
+  }
+
+  claim identical(
+    book.pieces
+      .filter(piece => book.passages.is_within(piece.passage, tops))
+      .filter(piece => book.passages.is_in_force(piece.passage, day)),
+    pieces_due(book, rule, day),
+  )
+
+  prove every piece in book.pieces {
+    is_asked_about(book, rule, piece.passage) == book.passages.is_within(piece.passage, tops)
+  } by {
+    rulebook.whole_book_holds_all(book, piece.passage)
+  }
+
+  filter_twice(
+    book.pieces,
+    piece => book.passages.is_within(piece.passage, tops),
+    piece => book.passages.is_in_force(piece.passage, day),
+    piece => is_asked_about(book, rule, piece.passage)
+      and book.passages.is_in_force(piece.passage, day),
+  )
+}
+
+proof fn filter_twice(
+  pieces: [Piece],
+  first: fn(Piece) -> Bool,
+  second: fn(Piece) -> Bool,
+  both: fn(Piece) -> Bool,
+) {
+  require every piece in pieces { both(piece) == (first(piece) and second(piece)) }
+  claim identical(pieces.filter(first).filter(second), pieces.filter(both))
 }

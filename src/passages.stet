@@ -58,6 +58,15 @@ pub spec fn Passages.is_in_force(self, id: Int, day: Day) -> Bool {
     and (@all[id].parent is not some(parent) or @is_in_force(parent, day))
 }
 
+// Whether the passage is one of `tops`, or is somewhere inside one.
+pub spec fn Passages.is_within(self, id: Int, tops: [PassageId]) -> Bool {
+  decreases id
+
+  0 <= id < @all.size
+    and ((any top in tops { top == id })
+      or (@all[id].parent is some(parent) and @is_within(parent, tops)))
+}
+
 pub fn Passages.days_in_force(self) -> List<Days> {
   claim result.size == @all.size
   claim every id in 0..@all.size {

@@ -37,8 +37,17 @@ pub type Rulebook {
     }
   }
   claim every piece in @pieces { piece.passage < @passages.all.size }
+  claim every id, passage in @passages.all { (passage.parent is none) == (id == whole_book) }
   claim every passage in @passages.all { are_dated_by(passage.marks, @notices) }
   claim lists_the_headings(@rules, @pieces)
+
+pub proof fn whole_book_holds_all(book: Rulebook, id: PassageId) {
+  require id < book.passages.all.size
+  claim book.passages.is_within(id, [whole_book])
+  decreases id
+
+  if book.passages.all[id].parent is some(parent) { whole_book_holds_all(book, parent) }
+}
 
 // Whether each mark has its notice's final days, after every postponement and extension.
 spec fn are_dated_by(marks: Marks, notices: Notices) -> Bool {
@@ -97,6 +106,7 @@ type Parser {
   claim @current < @passages.all.size and @places.size == @passages.all.size
   claim every choice in @open_choices { choice.parent < @passages.all.size }
   claim every piece in @pieces { piece.passage < @passages.all.size }
+  claim every id, passage in @passages.all { (passage.parent is none) == (id == whole_book) }
   claim every passage in @passages.all { are_dated_by(passage.marks, @notices) }
   claim lists_the_headings(@rules, @pieces)
   claim every method { identical(@notices, old @notices) }

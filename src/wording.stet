@@ -4,13 +4,38 @@ import ./passages { PassageId }
 import ./rulebook { ChoiceId, Piece, Rulebook }
 
 // The part of a rulebook that a command was asked about.
-pub data Scope { has_passage: List<Bool>, pieces: List<Piece> }
+pub type Scope { pub readonly has_passage: List<Bool>, pub readonly pieces: List<Piece> }
+  claim every piece in @pieces {
+    piece.passage < @has_passage.size and @has_passage[piece.passage]
+  }
 
 // Returns the given passages, with all that's inside them.
 pub fn scope_of(book: Rulebook, tops: [PassageId]) -> Scope {
+  claim result.has_passage.size == book.passages.all.size
+  claim every id in 0..book.passages.all.size {
+    result.has_passage[id] == book.passages.is_within(id, tops)
+  }
+
+  claim identical(
+    result.pieces,
+    book.pieces.filter(piece => book.passages.is_within(piece.passage, tops)),
+  )
+
   var has_passage = List.filled(book.passages.all.size, false)
-  for top in tops { has_passage[top] = true }
+  for at, top in tops {
+    invariant every id in 0..has_passage.size {
+      has_passage[id] == any done in tops[..at] { done == id }
+    }
+
+    has_passage[top] = true
+  }
+
   for id, passage in book.passages.all {
+    invariant every done in 0..id { has_passage[done] == book.passages.is_within(done, tops) }
+    invariant every left in id..has_passage.size {
+      has_passage[left] == any top in tops { top == left }
+    }
+
     if passage.parent is some(parent) and has_passage[parent] { has_passage[id] = true }
   }
 
@@ -18,6 +43,9 @@ pub fn scope_of(book: Rulebook, tops: [PassageId]) -> Scope {
 }
 
 pub fn Scope.passages(self) -> List<PassageId> {
+  claim every id in result { id < @has_passage.size }
+  claim every id: PassageId { result.has(id) == (@has_passage.get(id) == true) }
+
   var ids = List<PassageId>()
   for id, is_inside in @has_passage {
     if is_inside { ids.push(id) }
@@ -28,19 +56,59 @@ pub fn Scope.passages(self) -> List<PassageId> {
 
 // The text has no blank lines at either end, and is empty if nothing is in force.
 pub fn text_on(book: Rulebook, scope: Scope, day: Day) -> Text {
+  claim ink(result)
+    == ink_of(scope.pieces.filter(piece => book.passages.is_in_force(piece.passage, day)))
+
   lay_out(scope.pieces.filter(piece => book.in_force[piece.passage].has(day)))
+}
+
+// A text without its whitespace, which is all that laying it out may change.
+pub spec fn ink(text: [u8]) -> [u8] { text.filter(byte => not byte.is_space()) }
+
+// What has to be printed for these pieces: each one once and in order, and nothing else.
+pub spec fn ink_of(pieces: [Piece]) -> [u8] { ink_of_first(pieces, pieces.size) }
+
+spec fn ink_of_first(pieces: [Piece], count: Int) -> [u8] {
+  if not 0 < count <= pieces.size { return [] }
+  ink_of_first(pieces, count - 1) + ink_at(pieces, count - 1)
+}
+
+spec fn ink_at(pieces: [Piece], at: Int) -> [u8] {
+  piece = pieces.get(at) else return []
+  match piece.content {
+    :words(text) | :heading(text) | :reference(text, _) => ink(text)
+    :choice_start(choice) => if version_count(pieces, choice) > 1 { ['{'] } else { [] }
+    :version_start(_) => if at > 0 and pieces[at - 1].content is :choice_start(_) {
+      []
+    } else {
+      ['|']
+    }
+    :choice_end(choice) => if version_count(pieces, choice) > 1 { ['}'] } else { [] }
+  }
+}
+
+spec fn version_count(pieces: [Piece], choice: ChoiceId) -> Int {
+  pieces.count(piece => piece.content == :version_start(choice))
 }
 
 // Versions of the same words that are in force together are printed as `{one | other}`, so that
 // they can't be read as one wording.
 fn lay_out(pieces: [Piece]) -> Text {
+  claim ink(result) == ink_of(pieces)
+
   var version_counts = Map<ChoiceId, Int>()
-  for piece in pieces {
+  for at, piece in pieces {
+    invariant every choice: ChoiceId {
+      (version_counts.get(choice) else 0) == version_count(pieces[..at], choice)
+    }
+
     if piece.content is :version_start(choice) { version_counts.increment(choice) }
   }
 
   var page = Page {}
   for at, piece in pieces {
+    invariant ink(page.text) == ink_of_first(pieces, at)
+
     match piece.content {
       :words(words) => page.add(words)
       :reference(number, _) => page.add(number)
@@ -67,20 +135,32 @@ type Page {
   indent: Text = "",         // the blanks that are held back, after any line breaks
   is_at_hole: Bool = false,  // whether the last thing seen was a passage with no words in force
 }
+  claim every byte in @indent.bytes { byte.is_space() }
 
 const closing_punctuation = ascii_set(".,;:!?)]")
 const opening_punctuation = ascii_set("([")
 
 fn Page.add(edit self, text: Str) {
+  claim ink(@text) == ink(old @text) + ink(text)
+
   rest = text.trim_start()
   words = rest.trim_end()
+  spec leading = text.bytes[..text.size - rest.size]
+  spec trailing = rest.bytes[words.size..]
+  prove ink(leading) == [] and ink(trailing) == []
+  prove text.bytes == leading + words.bytes + trailing
+  prove ink(text) == ink(words)
   @hold(text[..text.size - rest.size])
   if words.is_empty() { return }
 
   if @is_at_hole and closing_punctuation.has(words[0]) { @drop_space() }
   if not @text.is_empty() { @text.add("\n".repeat(@line_breaks)) }
+  prove ink(@text) == ink(old @text)
+  prove ink(@indent) == []
   @text.add(@indent)
+  prove ink(@text) == ink(old @text)
   @text.add(words)
+  prove ink(@text) == ink(old @text) + ink(words)
   @line_breaks = 0
   @indent.clear()
   @is_at_hole = false
@@ -89,6 +169,8 @@ fn Page.add(edit self, text: Str) {
 
 // Where two runs of whitespace meet, this keeps the larger break and the last line's indentation.
 fn Page.hold(edit self, space: Str) {
+  proved require every byte in space.bytes { byte.is_space() }
+
   if space.is_empty() { return }
 
   if space.find_last('\n') is some(last_break) {
@@ -114,6 +196,8 @@ fn Page.drop_space(edit self) {
 }
 
 fn Page.add_heading(edit self, number: Str) {
+  claim ink(@text) == ink(old @text) + ink(number)
+
   if not @text.is_empty() { @text.add("\n\n") }
   @text.add(number)
   @line_breaks = 0
