@@ -27,6 +27,9 @@ spec fn pieces_due(book: Rulebook, rule: Str?, day: Day) -> [Piece] {
 pub fn show(book: Rulebook, file_name: Str, day: Day, rule: Str?) -> Answer {
   claim succeeds == (rule is not some(number) or book.rules.has(number))
   claim if succeeds { ink(result.output) == ink_of(pieces_due(book, rule, day)) }
+  claim if succeeds {
+    result.output == with_line_end(wording.lay_out(pieces_due(book, rule, day)))
+  }
 
   tops = if rule is some(number) { versions_of(book, number) } else { [rulebook.whole_book] }
   scope = wording.scope_of(book, tops)
@@ -42,11 +45,11 @@ pub fn show(book: Rulebook, file_name: Str, day: Day, rule: Str?) -> Answer {
     warnings.push("rule {number} is not in force on {day_text(day)}")
   }
 
-  Answer {
-    output: if text.is_empty() { "" } else { "{text}\n" },
-    is_clean: warnings.is_empty(),
-    warnings,
-  }
+  Answer { output: with_line_end(text), is_clean: warnings.is_empty(), warnings }
+}
+
+fn with_line_end(text: Str) -> Text {
+  if text.is_empty() { "" } else { "{text}\n" }
 }
 
 pub fn history(book: Rulebook, file_name: Str, rule: Str) -> Answer {
@@ -90,6 +93,20 @@ fn problems_in(book: Rulebook, scope: wording.Scope) -> List<Problem> {
 
 fn versions_of(book: Rulebook, number: Str) -> List<PassageId> {
   book.rules.get(number) else fail UnknownRule { number }
+}
+
+// On each day, the entry that `history` has for a rule is what `show` prints for it.
+pub proof fn history_agrees_with_show(book: Rulebook, file_name: Str, rule: Str, day: Day) {
+  require book.rules.has(rule)
+  claim if wording.scope_of(book, book.rules[rule]) returns scope
+      and rule_history.entries(book, scope) returns entries
+      and show(book, file_name, day, rule) returns answer {
+    every entry in entries {
+      if entry.period.has(day) { answer.output == with_line_end(entry.text) }
+    }
+  }
+
+  narrows_to_pieces_due(book, rule, book.rules[rule], day)
 }
 
 proof fn narrows_to_pieces_due(book: Rulebook, rule: Str?, tops: [PassageId], day: Day) {

@@ -13,12 +13,61 @@ pub data Entry {
   causes: List<Text>,
 }
 
-// The entries cover the whole calendar in order, and each one's text differs from the last one's.
 pub fn entries(book: Rulebook, scope: Scope) -> List<Entry> {
+  claim every entry in result {
+    every day: Day {
+      if entry.period.has(day) { entry.text == wording.lay_out(scope.pieces_on(book, day)) }
+    }
+  }
+
+  // The entries cover the whole calendar in order, and each one's text differs from the last one's.
+  claim every day: Day {
+    any entry in result { entry.period.has(day) }
+  }
+
+  claim every i in 1..result.size {
+    result[i - 1].period.until == result[i].period.from and result[i - 1].text != result[i].text
+  }
+
   ids = scope.passages()
   var found = List<Entry>()
-  for period in days.steady_periods(ids.map(id => book.in_force[id])) {
+  periods = days.steady_periods(ids.map(id => book.in_force[id]))
+  for at, period in periods {
+    invariant (at == 0) == (found.size == 0)
+    invariant if at > 0 { found[found.size - 1].period.until == periods[at - 1].until }
+    invariant every i in 1..found.size {
+      found[i - 1].period.until == found[i].period.from and found[i - 1].text != found[i].text
+    }
+
+    invariant every day: Day {
+      if any i in 0..at { periods[i].has(day) } {
+        any entry in found { entry.period.has(day) }
+      }
+    }
+
+    invariant every entry in found {
+      every day: Day {
+        if entry.period.has(day) { entry.text == wording.lay_out(scope.pieces_on(book, day)) }
+      }
+    }
+
     text = wording.text_on(book, scope, period.from)
+    prove every day: Day {
+      if period.has(day) {
+        identical(scope.pieces_on(book, day), scope.pieces_on(book, period.from))
+      }
+    } by {
+      prove every id in ids {
+        book.in_force[id].includes(day) == book.in_force[id].includes(period.from)
+      }
+
+      filter_same(
+        scope.pieces,
+        piece => book.passages.is_in_force(piece.passage, day),
+        piece => book.passages.is_in_force(piece.passage, period.from),
+      )
+    }
+
     if edit found.last() is some(last) and last.text == text {
       last.period = Period { from: last.period.from, until: period.until }
     } else {

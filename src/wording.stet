@@ -54,10 +54,14 @@ pub fn Scope.passages(self) -> List<PassageId> {
   ids
 }
 
+pub spec fn Scope.pieces_on(self, book: Rulebook, day: Day) -> [Piece] {
+  @pieces.filter(piece => book.passages.is_in_force(piece.passage, day))
+}
+
 // The text has no blank lines at either end, and is empty if nothing is in force.
 pub fn text_on(book: Rulebook, scope: Scope, day: Day) -> Text {
-  claim ink(result)
-    == ink_of(scope.pieces.filter(piece => book.passages.is_in_force(piece.passage, day)))
+  claim result == lay_out(scope.pieces_on(book, day))
+  claim ink(result) == ink_of(scope.pieces_on(book, day))
 
   lay_out(scope.pieces.filter(piece => book.in_force[piece.passage].has(day)))
 }
@@ -93,7 +97,7 @@ spec fn version_count(pieces: [Piece], choice: ChoiceId) -> Int {
 
 // Versions of the same words that are in force together are printed as `{one | other}`, so that
 // they can't be read as one wording.
-fn lay_out(pieces: [Piece]) -> Text {
+pub fn lay_out(pieces: [Piece]) -> Text {
   claim ink(result) == ink_of(pieces)
 
   var version_counts = Map<ChoiceId, Int>()
