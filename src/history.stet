@@ -29,6 +29,10 @@ pub fn entries(book: Rulebook, scope: Scope) -> List<Entry> {
     result[i - 1].period.until == result[i].period.from and result[i - 1].text != result[i].text
   }
 
+  claim every entry in result {
+    every cause in entry.causes { acts_on(book, cause, entry.period.from) }
+  }
+
   ids = scope.passages()
   var found = List<Entry>()
   periods = days.steady_periods(ids.map(id => book.in_force[id]))
@@ -49,6 +53,10 @@ pub fn entries(book: Rulebook, scope: Scope) -> List<Entry> {
       every day: Day {
         if entry.period.has(day) { entry.text == wording.lay_out(scope.pieces_on(book, day)) }
       }
+    }
+
+    invariant every entry in found {
+      every cause in entry.causes { acts_on(book, cause, entry.period.from) }
     }
 
     text = wording.text_on(book, scope, period.from)
@@ -78,15 +86,28 @@ pub fn entries(book: Rulebook, scope: Scope) -> List<Entry> {
   found
 }
 
+// Whether the list of notices has this one take effect or expire on the day.
+spec fn acts_on(book: Rulebook, id: Text, day: Day) -> Bool {
+  book.notices.get(id) is some(notice) and (notice.period.from == day or notice.period.until == day)
+}
+
 // A passage starts or stops because of its own marks, or because its parent does.
 fn causes_on(book: Rulebook, ids: [PassageId], day: Day) -> List<Text> {
+  claim every cause in result { acts_on(book, cause, day) }
+
   var causes = Set<Text>(), visited = Set<PassageId>()
   for id in ids {
+    invariant every cause in causes { acts_on(book, cause, day) }
+
     var next: PassageId? = id
     while next is some(at) and book.in_force[at].last_change(day) == day and not visited.has(at) {
+      invariant every cause in causes { acts_on(book, cause, day) }
+
       visited.add(at)
       passage = book.passages.all[at]
       for mark in passage.marks.began_by + passage.marks.ended_by {
+        invariant every cause in causes { acts_on(book, cause, day) }
+
         if mark.period.from == day or mark.period.until == day { causes.add(mark.notice) }
       }
 
