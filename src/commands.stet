@@ -39,7 +39,7 @@ pub fn show(book: Rulebook, file_name: Str, day: Day, rule: Str?) -> Answer {
   prove ink("{text}\n") == ink(text)
 
   var warnings = problems_in(book, scope)
-    .filter(problem => problem.period is some(period) and period.has(day))
+    .filter(problem => problem.is_on(day))
     .map(problem => problem.text(file_name))
   if rule is some(number) and not tops.any(top => book.in_force[top].has(day)) {
     warnings.push("rule {number} is not in force on {day_text(day)}")

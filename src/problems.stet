@@ -1,7 +1,7 @@
 // What's wrong with a rulebook, and on which days.
-import ./days { Days, Period }
+import ./days { Day, Days, Period }
 import ./passages { PassageId }
-import ./rulebook { Rulebook }
+import ./rulebook { Piece, Rulebook }
 import ./versions
 
 table Kind         | label: Str {
@@ -23,8 +23,18 @@ pub fn Problem.text(self, file_name: Str) -> Text {
   "{file_name}:{@line}: {@kind.label}: {@detail}"
 }
 
-// Returns the problems in the order of their lines, and then of their first days.
+pub fn Problem.is_on(self, day: Day) -> Bool { @period is some(period) and period.has(day) }
+
 pub fn find(book: Rulebook) -> List<Problem> {
+  claim every problem in result {
+    if problem.kind == :broken_reference { is_true_break(book, problem) }
+  }
+
+  claim tells_of_every_break(book, result)
+
+  // They come in the order of their lines, and then of their first days.
+  claim every i in 1..result.size { comes_in_order(result[i - 1], result[i]) }
+
   var found = broken_references(book) + never_in_force(book)
   for number, ids in book.rules { found.append(among_versions(book, "rule {number}", ids)) }
   for ids in book.choices {
@@ -35,7 +45,16 @@ pub fn find(book: Rulebook) -> List<Problem> {
   found
 }
 
+spec fn comes_in_order(one: Problem, next: Problem) -> Bool {
+  one.line < next.line
+    or (one.line == next.line
+      and (one.period is not some(period)
+        or period.from <= (next.period?.from else days.first_day)))
+}
+
 fn among_versions(book: Rulebook, subject: Str, ids: [PassageId]) -> List<Problem> {
+  claim every problem in result { problem.kind is :gap | :overlap }
+
   // A lone passage that a trial suspends isn't between versions.
   if ids.size < 2 { return [] }
 
@@ -87,36 +106,81 @@ fn neighbors(book: Rulebook, ids: [PassageId], gap: Period) -> (PassageId, Passa
   (before, after)
 }
 
-fn broken_references(book: Rulebook) -> List<Problem> {
-  var rule_days = Map<Text, Days>(), found = List<Problem>()
-  for number, ids in book.rules {
-    rule_days[number] = days.union_of(ids.map(id => book.in_force[id]))
-  }
+// Whether the piece is a reference that's in force, to a rule that isn't.
+pub spec fn is_broken(book: Rulebook, piece: Piece, day: Day) -> Bool {
+  piece.content is :reference(number, _)
+    and book.passages.is_in_force(piece.passage, day)
+    and not book.has_rule_on(number, day)
+}
 
-  for piece in book.pieces {
+spec fn Problem.is_about(self, book: Rulebook, piece: Piece) -> Bool {
+  @kind == :broken_reference
+    and piece.content is :reference(number, line)
+    and @line == line
+    and @passages is [id]
+    and id == piece.passage
+    and @period is some(period)
+    and @detail == broken_text(book, piece.passage, number, period)
+}
+
+spec fn is_true_break(book: Rulebook, problem: Problem) -> Bool {
+  any piece in book.pieces {
+    problem.is_about(book, piece) and every day: Day {
+      if problem.is_on(day) { is_broken(book, piece, day) }
+    }
+  }
+}
+
+spec fn tells_of_break(book: Rulebook, found: [Problem], piece: Piece) -> Bool {
+  every day: Day {
+    if is_broken(book, piece, day) {
+      any problem in found { problem.is_about(book, piece) and problem.is_on(day) }
+    }
+  }
+}
+
+spec fn tells_of_every_break(book: Rulebook, found: [Problem]) -> Bool {
+  every piece in book.pieces { tells_of_break(book, found, piece) }
+}
+
+fn broken_references(book: Rulebook) -> List<Problem> {
+  claim every problem in result { is_true_break(book, problem) }
+  claim tells_of_every_break(book, result)
+
+  rule_days = book.days_of_rules()
+  var found = List<Problem>()
+  for at, piece in book.pieces {
+    invariant every problem in found { is_true_break(book, problem) }
+    invariant every i in 0..at { tells_of_break(book, found, book.pieces[i]) }
+
     :reference(number, line) = piece.content else continue
     citing = book.in_force[piece.passage]
-    (broken, reason) = match rule_days.get(number) {
-      some(target) => (citing.difference(target).periods(), "which is not in force")
-      none => (citing.periods(), "which is not in the rulebook,")
+    broken = match rule_days.get(number) {
+      some(target) => citing.difference(target).periods()
+      none => citing.periods()
     }
 
-    for period in broken {
-      found.push(Problem {
-        kind: :broken_reference,
-        line,
-        period,
-        passages: [piece.passage],
-        detail: "{where_is(book, piece.passage)} cites rule {number}, {reason} {period.text()}",
-      })
-    }
+    found.append(broken.map(period => Problem {
+      kind: :broken_reference,
+      line,
+      period,
+      passages: [piece.passage],
+      detail: broken_text(book, piece.passage, number, period),
+    }))
   }
 
   found
 }
 
+fn broken_text(book: Rulebook, citing: PassageId, number: Str, period: Period) -> Text {
+  reason = if book.rules.has(number) { "not in force" } else { "not in the rulebook," }
+  "{where_is(book, citing)} cites rule {number}, which is {reason} {period.text()}"
+}
+
 // This leaves out a passage whose parent is never in force either.
 fn never_in_force(book: Rulebook) -> List<Problem> {
+  claim every problem in result { problem.kind == :never_in_force }
+
   var found = List<Problem>()
   for id, passage in book.passages.all {
     parent = passage.parent else continue

@@ -41,6 +41,37 @@ pub type Rulebook {
   claim every passage in @passages.all { are_dated_by(passage.marks, @notices) }
   claim lists_the_headings(@rules, @pieces)
 
+// Whether a heading with this number is in force.
+pub spec fn Rulebook.has_rule_on(self, number: Text, day: Day) -> Bool {
+  any piece in @pieces {
+    piece.content == :heading(number) and @passages.is_in_force(piece.passage, day)
+  }
+}
+
+// Returns the days on which each rule has a version in force.
+pub fn Rulebook.days_of_rules(self) -> Map<Text, Days> {
+  claim every number: Text {
+    every day: Day {
+      (result.get(number) is some(found) and found.includes(day)) == @has_rule_on(number, day)
+    }
+  }
+
+  var found = Map<Text, Days>()
+  for number, ids in @rules {
+    invariant every done: Text {
+      found.has(done) == (@rules.has(done) and not _rest.has(done))
+    }
+
+    invariant every done, set in found {
+      every day: Day { set.includes(day) == @has_rule_on(done, day) }
+    }
+
+    found[number] = days.union_of(ids.map(id => @in_force[id]))
+  }
+
+  found
+}
+
 pub proof fn whole_book_holds_all(book: Rulebook, id: PassageId) {
   require id < book.passages.all.size
   claim book.passages.is_within(id, [whole_book])
