@@ -23,10 +23,27 @@ pub fn Passages.add(edit self, take passage: Passage) -> PassageId {
   @all.size - 1
 }
 
+// Whether `outer` is this passage, or is somewhere around it.
+pub spec fn Passages.holds(self, outer: Int, id: Int) -> Bool {
+  claim if result { outer <= id }
+  decreases id
+
+  outer == id or (0 <= id < @all.size and @all[id].parent is some(parent) and @holds(outer, parent))
+}
+
 // Returns the innermost passage that is or holds each of the two, if there's one.
 pub fn Passages.common_ancestor(self, one: PassageId, other: PassageId) -> PassageId? {
+  claim every outer: PassageId {
+    (@holds(outer, one) and @holds(outer, other))
+      == (result is some(inner) and @holds(outer, inner))
+  }
+
   var a = one, b = other
   while a != b {
+    invariant every outer: PassageId {
+      (@holds(outer, one) and @holds(outer, other)) == (@holds(outer, a) and @holds(outer, b))
+    }
+
     if a > b { a = try @all[a].parent } else { b = try @all[b].parent }
   }
 
@@ -123,6 +140,23 @@ pub proof fn never_outlives_its_parent(passages: Passages, id: PassageId, day: D
   require id < passages.all.size
   claim if passages.all[id].parent is some(parent) and passages.days_in_force()[id].has(day) {
     passages.days_in_force()[parent].has(day)
+  }
+}
+
+pub proof fn never_outlives_what_holds_it(
+  passages: Passages,
+  outer: PassageId,
+  id: PassageId,
+  day: Day,
+) {
+  claim if passages.holds(outer, id) and passages.is_in_force(id, day) {
+    passages.is_in_force(outer, day)
+  }
+
+  decreases id
+
+  if id < passages.all.size and passages.all[id].parent is some(parent) {
+    never_outlives_what_holds_it(passages, outer, parent, day)
   }
 }
 

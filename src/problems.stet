@@ -1,4 +1,6 @@
 // What's wrong with a rulebook, and on which days.
+part problem_terms
+
 import ./days { Day, Days, Period }
 import ./passages { PassageId }
 import ./rulebook { Piece, Rulebook }
@@ -30,7 +32,13 @@ pub fn find(book: Rulebook) -> List<Problem> {
     if problem.kind == :broken_reference { is_true_break(book, problem) }
   }
 
+  claim every problem in result {
+    if problem.kind is :gap | :overlap { is_true_of_versions(book, problem) }
+  }
+
   claim tells_of_every_break(book, result)
+  claim every _, ids in book.rules { tells_of_all_among(book, result, ids) }
+  claim every ids in book.choices { tells_of_all_among(book, result, ids) }
 
   // They come in the order of their lines, and then of their first days.
   claim every i in 1..result.size { comes_in_order(result[i - 1], result[i]) }
@@ -45,102 +53,124 @@ pub fn find(book: Rulebook) -> List<Problem> {
   found
 }
 
-spec fn comes_in_order(one: Problem, next: Problem) -> Bool {
-  one.line < next.line
-    or (one.line == next.line
-      and (one.period is not some(period)
-        or period.from <= (next.period?.from else days.first_day)))
-}
-
 fn among_versions(book: Rulebook, subject: Str, ids: [PassageId]) -> List<Problem> {
-  claim every problem in result { problem.kind is :gap | :overlap }
+  claim every problem in result { is_true_among(book, problem, ids) }
+  claim tells_of_all_among(book, result, ids)
 
   // A lone passage that a trial suspends isn't between versions.
   if ids.size < 2 { return [] }
 
-  var found = List<Problem>()
   in_force = ids.map(id => book.in_force[id])
-  for period in versions.gaps(in_force, book.in_force[shared_parent(book, ids)]).periods() {
+  gaps_among(book, subject, ids, in_force) + overlaps_among(book, subject, ids, in_force)
+}
+
+fn gaps_among(book: Rulebook, subject: Str, ids: [PassageId], in_force: [Days]) -> List<Problem> {
+  proved require ids.size > 1 and are_days_of(book, ids, in_force)
+  claim every problem in result { is_true_gap(book, problem, ids) }
+  claim every day: Day {
+    if is_gap(book, ids, day) { tells_of(result, :gap, ids, day) }
+  }
+
+  parent = book.in_force[shared_parent(book, ids)]
+  gaps = versions.gaps(in_force, parent)
+  prove every day: Day {
+    versions.has_version(in_force, day) == has_version_on(book, ids, day)
+  }
+
+  prove every day: Day { gaps.includes(day) == is_gap(book, ids, day) }
+  gaps.periods().map(period => {
     (before, after) = neighbors(book, ids, period)
     sides = "{label(book, before)} and {label(book, after)}"
-    found.push(Problem {
+    Problem {
       kind: :gap,
       line: book.places[after].line,
       period,
       passages: [before, after],
       detail: "{subject} has no version {period.text()}, between {sides}",
-    })
+    }
+  })
+}
+
+fn overlaps_among(
+  book: Rulebook,
+  subject: Str,
+  ids: [PassageId],
+  in_force: [Days],
+) -> List<Problem> {
+  proved require are_days_of(book, ids, in_force)
+  claim every problem in result { is_true_overlap(book, problem, ids) }
+  claim every day: Day {
+    if is_overlap(book, ids, day) { tells_of(result, :overlap, ids, day) }
   }
 
-  for overlap in versions.overlaps(in_force) {
-    together = overlap.positions.map(at => ids[at])
+  prove every day: Day {
+    versions.has_two(in_force, day) == is_overlap(book, ids, day)
+  }
+
+  versions.overlaps(in_force).map(overlap => {
+    together = ids_at(ids, overlap.positions)
     labels = together.map(id => label(book, id)).join(", ")
-    found.push(Problem {
+    Problem {
       kind: :overlap,
       line: book.places[together[1]].line,
       period: overlap.period,
       detail: "{subject} has {together.size} versions {overlap.period.text()}: {labels}",
       passages: together,
-    })
+    }
+  })
+}
+
+fn ids_at(ids: [PassageId], positions: [Size]) -> List<PassageId> {
+  claim result.size == positions.size
+  claim every at in positions { at < ids.size and result.has(ids[at]) }
+  claim every id in result {
+    any at in positions { ids[at] == id }
   }
 
-  found
+  positions.map(at => ids[at])
 }
 
 // A rule's versions can have different parents, as when it moves to another chapter.
 fn shared_parent(book: Rulebook, ids: [PassageId]) -> PassageId {
-  var ancestor = ids[0]
-  for id in ids[1..] {
-    ancestor = book.passages.common_ancestor(ancestor, id) else panic("the whole book holds both")
+  claim every day: Day {
+    book.passages.is_in_force(result, day) == has_parents_on(book, ids, day)
   }
+
+  var ancestor = ids[0]
+  for at in 1..ids.size {
+    invariant every outer: PassageId {
+      book.passages.holds(outer, ancestor)
+        == every i in 0..at { book.passages.holds(outer, ids[i]) }
+    }
+
+    ancestor =
+      book.passages.common_ancestor(ancestor, ids[at]) else panic("the whole book holds both")
+  }
+
+  prove every outer: PassageId {
+    every day: Day {
+      if book.passages.holds(outer, ancestor) and book.passages.is_in_force(ancestor, day) {
+        book.passages.is_in_force(outer, day)
+      }
+    }
+  } by {
+    passages.never_outlives_what_holds_it(book.passages, outer, ancestor, day)
+  }
+
+  prove book.passages.holds(ancestor, ancestor)
 
   ancestor
 }
 
 // Returns the version that stopped last before a gap, and the one that starts first after it.
 fn neighbors(book: Rulebook, ids: [PassageId], gap: Period) -> (PassageId, PassageId) {
+  claim ids.has(result.0) and ids.has(result.1)
+
   ended = ids.filter_map(id => (try book.in_force[id].last_change(gap.from), id))
   coming = ids.filter_map(id => (try book.in_force[id].next_change(gap.from), id))
   (_, before) = ended.max() else panic("a gap has a version before it")
   (_, after) = coming.min() else panic("a gap has a version after it")
   (before, after)
-}
-
-// Whether the piece is a reference that's in force, to a rule that isn't.
-pub spec fn is_broken(book: Rulebook, piece: Piece, day: Day) -> Bool {
-  piece.content is :reference(number, _)
-    and book.passages.is_in_force(piece.passage, day)
-    and not book.has_rule_on(number, day)
-}
-
-spec fn Problem.is_about(self, book: Rulebook, piece: Piece) -> Bool {
-  @kind == :broken_reference
-    and piece.content is :reference(number, line)
-    and @line == line
-    and @passages is [id]
-    and id == piece.passage
-    and @period is some(period)
-    and @detail == broken_text(book, piece.passage, number, period)
-}
-
-spec fn is_true_break(book: Rulebook, problem: Problem) -> Bool {
-  any piece in book.pieces {
-    problem.is_about(book, piece) and every day: Day {
-      if problem.is_on(day) { is_broken(book, piece, day) }
-    }
-  }
-}
-
-spec fn tells_of_break(book: Rulebook, found: [Problem], piece: Piece) -> Bool {
-  every day: Day {
-    if is_broken(book, piece, day) {
-      any problem in found { problem.is_about(book, piece) and problem.is_on(day) }
-    }
-  }
-}
-
-spec fn tells_of_every_break(book: Rulebook, found: [Problem]) -> Bool {
-  every piece in book.pieces { tells_of_break(book, found, piece) }
 }
 
 fn broken_references(book: Rulebook) -> List<Problem> {

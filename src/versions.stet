@@ -16,7 +16,7 @@ pub fn gaps(versions: [Days], parent: Days) -> Days {
   covered.extent().difference(covered).intersection(parent)
 }
 
-spec fn has_version(versions: [Days], day: Day) -> Bool {
+pub spec fn has_version(versions: [Days], day: Day) -> Bool {
   any version in versions { version.includes(day) }
 }
 
@@ -48,7 +48,7 @@ pub fn overlaps(versions: [Days]) -> List<Overlap> {
   found
 }
 
-spec fn has_two(versions: [Days], day: Day) -> Bool {
+pub spec fn has_two(versions: [Days], day: Day) -> Bool {
   any j in 0..versions.size {
     any i in 0..j { versions[i].includes(day) and versions[j].includes(day) }
   }

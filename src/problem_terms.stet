@@ -1,0 +1,131 @@
+// The terms that the claims in problems.stet use. They ask about one day at a time.
+part of problems
+
+// Whether the piece is a reference that's in force, to a rule that isn't.
+pub spec fn is_broken(book: Rulebook, piece: Piece, day: Day) -> Bool {
+  piece.content is :reference(number, _)
+    and book.passages.is_in_force(piece.passage, day)
+    and not book.has_rule_on(number, day)
+}
+
+pub spec fn is_gap(book: Rulebook, ids: [PassageId], day: Day) -> Bool {
+  ids.size > 1
+    and has_parents_on(book, ids, day)
+    and not has_version_on(book, ids, day)
+    and (any earlier: Day { earlier < day and has_version_on(book, ids, earlier) })
+    and (any later: Day { later > day and has_version_on(book, ids, later) })
+}
+
+pub spec fn is_overlap(book: Rulebook, ids: [PassageId], day: Day) -> Bool {
+  any j in 0..ids.size {
+    any i in 0..j {
+      book.passages.is_in_force(ids[i], day) and book.passages.is_in_force(ids[j], day)
+    }
+  }
+}
+
+spec fn has_version_on(book: Rulebook, ids: [PassageId], day: Day) -> Bool {
+  any id in ids { book.passages.is_in_force(id, day) }
+}
+
+// Whether every passage that holds all of these is in force.
+spec fn has_parents_on(book: Rulebook, ids: [PassageId], day: Day) -> Bool {
+  every outer: PassageId {
+    if every id in ids { book.passages.holds(outer, id) } { book.passages.is_in_force(outer, day) }
+  }
+}
+
+// What it takes for a report to be true.
+
+spec fn is_true_break(book: Rulebook, problem: Problem) -> Bool {
+  any piece in book.pieces {
+    problem.is_about(book, piece) and every day: Day {
+      if problem.is_on(day) { is_broken(book, piece, day) }
+    }
+  }
+}
+
+spec fn Problem.is_about(self, book: Rulebook, piece: Piece) -> Bool {
+  @kind == :broken_reference
+    and piece.content is :reference(number, line)
+    and @line == line
+    and @passages is [id]
+    and id == piece.passage
+    and @period is some(period)
+    and @detail == broken_text(book, piece.passage, number, period)
+}
+
+spec fn is_true_of_versions(book: Rulebook, problem: Problem) -> Bool {
+  (any _, ids in book.rules { is_true_among(book, problem, ids) })
+    or any ids in book.choices { is_true_among(book, problem, ids) }
+}
+
+spec fn is_true_among(book: Rulebook, problem: Problem, ids: [PassageId]) -> Bool {
+  is_true_gap(book, problem, ids) or is_true_overlap(book, problem, ids)
+}
+
+spec fn is_true_gap(book: Rulebook, problem: Problem, ids: [PassageId]) -> Bool {
+  problem.is_among(:gap, ids) and every day: Day {
+    if problem.is_on(day) { is_gap(book, ids, day) }
+  }
+}
+
+// It has to list just the versions that are in force.
+spec fn is_true_overlap(book: Rulebook, problem: Problem, ids: [PassageId]) -> Bool {
+  problem.is_among(:overlap, ids) and every day: Day {
+    if problem.is_on(day) {
+      is_overlap(book, ids, day) and every id in ids {
+        problem.passages.has(id) == book.passages.is_in_force(id, day)
+      }
+    }
+  }
+}
+
+spec fn Problem.is_among(self, kind: Kind, ids: [PassageId]) -> Bool {
+  @kind == kind
+    and @period is not none
+    and @passages.size > 1
+    and every id in @passages { ids.has(id) }
+}
+
+// What it takes for no report to be missing.
+
+spec fn tells_of_every_break(book: Rulebook, found: [Problem]) -> Bool {
+  every piece in book.pieces { tells_of_break(book, found, piece) }
+}
+
+spec fn tells_of_break(book: Rulebook, found: [Problem], piece: Piece) -> Bool {
+  every day: Day {
+    if is_broken(book, piece, day) {
+      any problem in found { problem.is_about(book, piece) and problem.is_on(day) }
+    }
+  }
+}
+
+spec fn tells_of_all_among(book: Rulebook, found: [Problem], ids: [PassageId]) -> Bool {
+  (every day: Day {
+    if is_gap(book, ids, day) { tells_of(found, :gap, ids, day) }
+  })
+    and every day: Day {
+      if is_overlap(book, ids, day) { tells_of(found, :overlap, ids, day) }
+    }
+}
+
+spec fn tells_of(found: [Problem], kind: Kind, ids: [PassageId], day: Day) -> Bool {
+  any problem in found { problem.is_among(kind, ids) and problem.is_on(day) }
+}
+
+spec fn comes_in_order(one: Problem, next: Problem) -> Bool {
+  one.line < next.line
+    or (one.line == next.line
+      and (one.period is not some(period)
+        or period.from <= (next.period?.from else days.first_day)))
+}
+
+spec fn are_days_of(book: Rulebook, ids: [PassageId], in_force: [Days]) -> Bool {
+  in_force.size == ids.size and every at in 0..ids.size {
+    every day: Day {
+      in_force[at].includes(day) == book.passages.is_in_force(ids[at], day)
+    }
+  }
+}
