@@ -2,7 +2,7 @@
 import ./days { Day, day_text }
 import ./history as rule_history
 import ./passages { PassageId }
-import ./problems { Problem }
+import ./problems { Problem, is_faultless, misleads }
 import ./rulebook { Piece, Rulebook }
 import ./wording { ink, ink_of }
 
@@ -31,6 +31,18 @@ pub fn show(book: Rulebook, file_name: Str, day: Day, rule: Str?) -> Answer {
     result.output == with_line_end(wording.lay_out(pieces_due(book, rule, day)))
   }
 
+  // Wording that cites nothing, or that has a rival, is never printed without a warning.
+  claim if succeeds and result.warnings.is_empty() {
+    every piece in book.pieces {
+      if is_asked_about(book, rule, piece.passage) { not misleads(book, piece.passage, day) }
+    }
+  }
+
+  claim if succeeds { result.is_clean == result.warnings.is_empty() }
+  claim if succeeds and is_faultless(book) {
+    result.is_clean == (rule is not some(number) or book.has_rule_on(number, day))
+  }
+
   tops = if rule is some(number) { versions_of(book, number) } else { [rulebook.whole_book] }
   scope = wording.scope_of(book, tops)
   text = wording.text_on(book, scope, day)
@@ -53,6 +65,18 @@ fn with_line_end(text: Str) -> Text {
 }
 
 pub fn history(book: Rulebook, file_name: Str, rule: Str) -> Answer {
+  claim succeeds == book.rules.has(rule)
+  claim if succeeds and result.warnings.is_empty() {
+    every piece in book.pieces {
+      every day: Day {
+        if is_asked_about(book, rule, piece.passage) { not misleads(book, piece.passage, day) }
+      }
+    }
+  }
+
+  claim if succeeds { result.is_clean == result.warnings.is_empty() }
+  claim if succeeds and is_faultless(book) { result.is_clean }
+
   scope = wording.scope_of(book, versions_of(book, rule))
   warnings = problems_in(book, scope).map(problem => problem.text(file_name))
   Answer {
@@ -80,6 +104,8 @@ fn entry_text(book: Rulebook, entry: rule_history.Entry) -> Text {
 }
 
 pub fn check(book: Rulebook, file_name: Str) -> Answer {
+  claim result.is_clean == is_faultless(book)
+
   found = problems.find(book)
   Answer {
     output: found.map(problem => "{problem.text(file_name)}\n").join(""),
@@ -88,6 +114,16 @@ pub fn check(book: Rulebook, file_name: Str) -> Answer {
 }
 
 fn problems_in(book: Rulebook, scope: wording.Scope) -> List<Problem> {
+  claim every id in 0..scope.has_passage.size {
+    every day: Day {
+      if scope.has_passage[id] and misleads(book, id, day) {
+        any problem in result { problem.is_on(day) }
+      }
+    }
+  }
+
+  claim if is_faultless(book) { result.is_empty() }
+
   problems.find(book).filter(problem => problem.passages.any(id => scope.has_passage[id]))
 }
 

@@ -24,6 +24,39 @@ pub spec fn is_overlap(book: Rulebook, ids: [PassageId], day: Day) -> Bool {
   }
 }
 
+spec fn is_never_in_force(book: Rulebook, id: Int) -> Bool {
+  0 <= id < book.passages.all.size
+    and book.passages.all[id].parent is some(parent)
+    and (any day: Day { book.passages.is_in_force(parent, day) })
+    and not any day: Day { book.passages.is_in_force(id, day) }
+}
+
+pub spec fn is_faultless(book: Rulebook) -> Bool {
+  (every piece in book.pieces {
+    every day: Day { not is_broken(book, piece, day) }
+  })
+    and (every _, ids in book.rules { take_turns(book, ids) })
+    and (every ids in book.choices { take_turns(book, ids) })
+    and every id in 0..book.passages.all.size { not is_never_in_force(book, id) }
+}
+
+spec fn take_turns(book: Rulebook, ids: [PassageId]) -> Bool {
+  every day: Day {
+    not is_gap(book, ids, day) and not is_overlap(book, ids, day)
+  }
+}
+
+// Whether a reader would be misled by this passage: it cites nothing, or it has a rival.
+pub spec fn misleads(book: Rulebook, id: PassageId, day: Day) -> Bool {
+  (any piece in book.pieces { piece.passage == id and is_broken(book, piece, day) })
+    or (any _, ids in book.rules { has_rival(book, id, ids, day) })
+    or any ids in book.choices { has_rival(book, id, ids, day) }
+}
+
+spec fn has_rival(book: Rulebook, id: PassageId, ids: [PassageId], day: Day) -> Bool {
+  ids.has(id) and book.passages.is_in_force(id, day) and is_overlap(book, ids, day)
+}
+
 spec fn has_version_on(book: Rulebook, ids: [PassageId], day: Day) -> Bool {
   any id in ids { book.passages.is_in_force(id, day) }
 }
@@ -53,6 +86,14 @@ spec fn Problem.is_about(self, book: Rulebook, piece: Piece) -> Bool {
     and id == piece.passage
     and @period is some(period)
     and @detail == broken_text(book, piece.passage, number, period)
+}
+
+spec fn is_true(book: Rulebook, problem: Problem) -> Bool {
+  match problem.kind {
+    :broken_reference => is_true_break(book, problem)
+    :gap | :overlap => is_true_of_versions(book, problem)
+    :never_in_force => problem.passages is [id] and is_never_in_force(book, id)
+  }
 }
 
 spec fn is_true_of_versions(book: Rulebook, problem: Problem) -> Bool {
@@ -90,6 +131,23 @@ spec fn Problem.is_among(self, kind: Kind, ids: [PassageId]) -> Bool {
 
 // What it takes for no report to be missing.
 
+spec fn tells_of_all(book: Rulebook, found: [Problem]) -> Bool {
+  tells_of_every_break(book, found)
+    and (every _, ids in book.rules { tells_of_all_among(book, found, ids) })
+    and (every ids in book.choices { tells_of_all_among(book, found, ids) })
+    and tells_of_all_never_in_force(book, found)
+}
+
+spec fn tells_of_all_never_in_force(book: Rulebook, found: [Problem]) -> Bool {
+  every id in 0..book.passages.all.size {
+    if is_never_in_force(book, id) {
+      any problem in found {
+        problem.kind == :never_in_force and problem.passages is [named] and named == id
+      }
+    }
+  }
+}
+
 spec fn tells_of_every_break(book: Rulebook, found: [Problem]) -> Bool {
   every piece in book.pieces { tells_of_break(book, found, piece) }
 }
@@ -104,15 +162,29 @@ spec fn tells_of_break(book: Rulebook, found: [Problem], piece: Piece) -> Bool {
 
 spec fn tells_of_all_among(book: Rulebook, found: [Problem], ids: [PassageId]) -> Bool {
   (every day: Day {
-    if is_gap(book, ids, day) { tells_of(found, :gap, ids, day) }
+    if is_gap(book, ids, day) { tells_of_gap(found, ids, day) }
   })
     and every day: Day {
-      if is_overlap(book, ids, day) { tells_of(found, :overlap, ids, day) }
+      if is_overlap(book, ids, day) { tells_of_overlap(book, found, ids, day) }
     }
 }
 
-spec fn tells_of(found: [Problem], kind: Kind, ids: [PassageId], day: Day) -> Bool {
-  any problem in found { problem.is_among(kind, ids) and problem.is_on(day) }
+spec fn tells_of_gap(found: [Problem], ids: [PassageId], day: Day) -> Bool {
+  any problem in found { problem.is_among(:gap, ids) and problem.is_on(day) }
+}
+
+spec fn tells_of_overlap(book: Rulebook, found: [Problem], ids: [PassageId], day: Day) -> Bool {
+  any problem in found { is_true_overlap(book, problem, ids) and problem.is_on(day) }
+}
+
+pub spec fn names_all_that_mislead(book: Rulebook, found: [Problem]) -> Bool {
+  every id: PassageId {
+    every day: Day {
+      if misleads(book, id, day) {
+        any problem in found { problem.passages.has(id) and problem.is_on(day) }
+      }
+    }
+  }
 }
 
 spec fn comes_in_order(one: Problem, next: Problem) -> Bool {
@@ -128,4 +200,23 @@ spec fn are_days_of(book: Rulebook, ids: [PassageId], in_force: [Days]) -> Bool 
       in_force[at].includes(day) == book.passages.is_in_force(ids[at], day)
     }
   }
+}
+
+proof fn what_a_full_report_shows(book: Rulebook, found: [Problem]) {
+  require every problem in found { is_true(book, problem) }
+  require tells_of_all(book, found)
+  claim (found.size == 0) == is_faultless(book)
+  claim names_all_that_mislead(book, found)
+
+  if found.size > 0 {
+    prove is_true(book, found[0])
+    prove if found[0].period is some(period) { found[0].is_on(period.from) }
+  }
+}
+
+proof fn order_changes_nothing(book: Rulebook, found: [Problem], sorted: [Problem]) {
+  require is_permutation(found, sorted) and tells_of_all(book, found)
+  claim tells_of_all(book, sorted)
+
+  prove every problem in found { sorted.has(problem) }
 }

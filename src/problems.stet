@@ -28,28 +28,65 @@ pub fn Problem.text(self, file_name: Str) -> Text {
 pub fn Problem.is_on(self, day: Day) -> Bool { @period is some(period) and period.has(day) }
 
 pub fn find(book: Rulebook) -> List<Problem> {
-  claim every problem in result {
-    if problem.kind == :broken_reference { is_true_break(book, problem) }
-  }
-
-  claim every problem in result {
-    if problem.kind is :gap | :overlap { is_true_of_versions(book, problem) }
-  }
-
-  claim tells_of_every_break(book, result)
-  claim every _, ids in book.rules { tells_of_all_among(book, result, ids) }
-  claim every ids in book.choices { tells_of_all_among(book, result, ids) }
+  claim every problem in result { is_true(book, problem) }
+  claim tells_of_all(book, result)
+  claim result.is_empty() == is_faultless(book)
+  claim names_all_that_mislead(book, result)
 
   // They come in the order of their lines, and then of their first days.
   claim every i in 1..result.size { comes_in_order(result[i - 1], result[i]) }
 
-  var found = broken_references(book) + never_in_force(book)
-  for number, ids in book.rules { found.append(among_versions(book, "rule {number}", ids)) }
-  for ids in book.choices {
+  var found =
+    broken_references(book) + never_in_force(book) + among_rules(book) + among_choices(book)
+  spec unsorted = found
+  prove tells_of_all(book, unsorted)
+  found.sort_by(problem => (problem.line, problem.period?.from else days.first_day))
+  proof order_changes_nothing(book, unsorted, found)
+  proof what_a_full_report_shows(book, found)
+  found
+}
+
+fn among_rules(book: Rulebook) -> List<Problem> {
+  claim every problem in result {
+    problem.kind is :gap | :overlap and is_true_of_versions(book, problem)
+  }
+
+  claim every _, ids in book.rules { tells_of_all_among(book, result, ids) }
+
+  var found = List<Problem>()
+  for number, ids in book.rules {
+    invariant every problem in found {
+      problem.kind is :gap | :overlap and is_true_of_versions(book, problem)
+    }
+
+    invariant every key, done in book.rules {
+      _rest.has(key) or tells_of_all_among(book, found, done)
+    }
+
+    found.append(among_versions(book, "rule {number}", ids))
+  }
+
+  found
+}
+
+fn among_choices(book: Rulebook) -> List<Problem> {
+  claim every problem in result {
+    problem.kind is :gap | :overlap and is_true_of_versions(book, problem)
+  }
+
+  claim every ids in book.choices { tells_of_all_among(book, result, ids) }
+
+  var found = List<Problem>()
+  for at, ids in book.choices {
+    invariant every problem in found {
+      problem.kind is :gap | :overlap and is_true_of_versions(book, problem)
+    }
+
+    invariant every i in 0..at { tells_of_all_among(book, found, book.choices[i]) }
+
     found.append(among_versions(book, "a passage in {where_is(book, ids[0])}", ids))
   }
 
-  found.sort_by(problem => (problem.line, problem.period?.from else days.first_day))
   found
 }
 
@@ -68,7 +105,7 @@ fn gaps_among(book: Rulebook, subject: Str, ids: [PassageId], in_force: [Days]) 
   proved require ids.size > 1 and are_days_of(book, ids, in_force)
   claim every problem in result { is_true_gap(book, problem, ids) }
   claim every day: Day {
-    if is_gap(book, ids, day) { tells_of(result, :gap, ids, day) }
+    if is_gap(book, ids, day) { tells_of_gap(result, ids, day) }
   }
 
   parent = book.in_force[shared_parent(book, ids)]
@@ -100,7 +137,7 @@ fn overlaps_among(
   proved require are_days_of(book, ids, in_force)
   claim every problem in result { is_true_overlap(book, problem, ids) }
   claim every day: Day {
-    if is_overlap(book, ids, day) { tells_of(result, :overlap, ids, day) }
+    if is_overlap(book, ids, day) { tells_of_overlap(book, result, ids, day) }
   }
 
   prove every day: Day {
@@ -209,7 +246,8 @@ fn broken_text(book: Rulebook, citing: PassageId, number: Str, period: Period) -
 
 // This leaves out a passage whose parent is never in force either.
 fn never_in_force(book: Rulebook) -> List<Problem> {
-  claim every problem in result { problem.kind == :never_in_force }
+  claim every problem in result { problem.kind == :never_in_force and is_true(book, problem) }
+  claim tells_of_all_never_in_force(book, result)
 
   var found = List<Problem>()
   for id, passage in book.passages.all {
