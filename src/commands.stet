@@ -145,6 +145,30 @@ pub proof fn history_agrees_with_show(book: Rulebook, file_name: Str, rule: Str,
   narrows_to_pieces_due(book, rule, book.rules[rule], day)
 }
 
+// The text is the same after a whole trial as before it, and stays the same through the day that
+// a notice was postponed from, as long as no other notice acts in between.
+pub proof fn only_notices_change_the_text(
+  book: Rulebook,
+  file_name: Str,
+  rule: Str?,
+  one: Day,
+  other: Day,
+) {
+  require every _, notice in book.notices { notice.period.has(one) == notice.period.has(other) }
+  claim if show(book, file_name, one, rule) returns first
+      and show(book, file_name, other, rule) returns second {
+    first.output == second.output
+  }
+
+  prove every piece in book.pieces {
+    book.passages.is_in_force(piece.passage, one) == book.passages.is_in_force(piece.passage, other)
+  } by {
+    passages.earlier_wording_returns(book.passages, piece.passage, one, other)
+  }
+
+  prove identical(pieces_due(book, rule, one), pieces_due(book, rule, other))
+}
+
 proof fn narrows_to_pieces_due(book: Rulebook, rule: Str?, tops: [PassageId], day: Day) {
   require if rule is some(number) {
     book.rules.get(number) is some(ids) and identical(ids[..], tops)
