@@ -44,6 +44,34 @@ test "one notice can have a date of its own, and move several others" {
   expect effect_of("T1", list) == "from 2022-01-10 until 2023-01-10 (365 days)"
 }
 
+test "every move of a trial is remembered, on the day that it moved" {
+  notices =
+    parse(base + "X extends T1 until 2022-08-01\nP postpones T1 to 2022-02-01 until 2022-09-01")
+  trial = notices.get("T1") else panic("the test dates this notice")
+  expect trial.event_text(trial.period.from)
+    == "T1 takes effect as a trial, postponed from 2022-01-10 by P"
+  expect trial.event_text(trial.period.until else panic("a trial expires"))
+    == "T1 expires, extended from 2022-07-11 by X, extended from 2022-08-01 by P"
+}
+
+test "tabs separate words as spaces do" {
+  expect effect_of("N", "\tN\teffective\t2021-03-01\t") == "from 2021-03-01 onward"
+}
+
+test "a name can't hold markup" {
+  symbol = each(":", ",", "|", "\{", "}", "\\")
+  expect refusal_of("N{symbol}1 effective 2021-03-01")
+    == "1:2: expected effective, trial, postpones or extends"
+}
+
+test "a date that's left over after a move is refused, and not ignored" {
+  expect refusal_of(base + "P extends T1 until 2023-01-01 2024-01-01")
+    == "3:31: expected ': TITLE' or the end of the line"
+  expect refusal_of(base + "P postpones T1 to 2022-02-01 until 2023-01-01 2024-01-01")
+    == "3:47: expected ': TITLE' or the end of the line"
+  expect refusal_of(base + "P postpones N1 to 2022-02-01 2024-01-01") == "3:30: expected 'until'"
+}
+
 test "a line that can't be read is refused" {
   expect refusal_of(": x") == "1:1: expected a notice's name"
   expect refusal_of("N starts 2021-01-01") == "1:3: expected effective, trial, postpones or extends"

@@ -38,6 +38,12 @@ test "marks in braces may be wrapped over lines, and take their notices' final d
     == ["from 2020-01-01 until 2022-01-01 (731 days)"]
 }
 
+test "wrapped markup has the line where its first mark or its reference starts" {
+  book = parsed("\{\nfrom\nA:\na |\nuntil A:\n\{ref\n9\n}}")
+  expect book.places.map(place => place.line) == [1, 2, 5]
+  expect book.pieces.any(piece => piece.content == :reference("9", 6))
+}
+
 test "mistakes in the markup are refused where they are" {
   expect refusal_of("a\nb }") == "2:3: this } closes nothing"
   expect refusal_of(`a {from A: b`) == `1:3: this { isn't closed before the end of the file`
@@ -52,6 +58,9 @@ test "mistakes in the markup are refused where they are" {
   expect refusal_of("# 1\nfrom A: x") == "1:4: expected ':'"
   expect refusal_of("#\n1: x") == "1:2: expected a rule's number"
   expect refusal_of("# 1: a\n## 1: b") == "2:1: rule 1 is inside itself"
+  expect refusal_of("# 1: a\n## 2: b\n### 1: c") == "3:1: rule 1 is inside itself"
+  expect refusal_of("\{from A:\n\{from B: b")
+    == `2:1: this { isn't closed before the end of the file`
 }
 
 test "a notice with no date is refused, even one that postpones another" {
