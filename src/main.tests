@@ -145,6 +145,17 @@ test "show warns of the problems with what it prints on that day" with scenarios
   })
 }
 
+test "every warning is printed" with scenarios {
+  with_example(() => {
+    write_file("book", "# 1: \{ref 2} \{ref 3} \{ref 4}")
+    warnings = [2, 3, 4].map(
+      number => "rulebook: book:1: broken reference: rule 1 cites rule {number}, which is not in the rulebook, on every day\n"
+    )
+    expect run_command("show book list 2021-01-01")
+      == CommandResult { exit_code: 1, stdout: "1 2 3 4\n", stderr: warnings.join("") }
+  })
+}
+
 test "each chapter is warned of a gap or an overlap that it shares with another" with scenarios {
   chapter = each("1", "2")
   (first, second, problem) = each(

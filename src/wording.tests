@@ -35,11 +35,26 @@ test "absent words leave no stray space" {
   expect printed(`at {from Future: least} .5 or {from Past: .25}`) == "at .5 or .25"
 }
 
+test "each kind of punctuation closes up around absent words, and only there" {
+  closing = each(".", ",", ";", ":", "!", "?", ")", "]")
+  opening = each("(", "[")
+  expect printed("a \{from Future: b}{closing} {opening}\{from Future: c} d")
+    == "a{closing} {opening}d"
+  expect printed("a {closing} {opening} \{from Past: d}") == "a {closing} {opening} d"
+}
+
+test "absent words don't close up the space after later words or a heading" {
+  expect printed(`a {from Future: b}( {from Past: c}`) == "a ( c"
+  expect printed("\{from Future: a}\n# 1:(b) c") == "1 (b) c"
+  expect printed("a \{from Future: b}\n# 1:...") == "a\n\n1 ..."
+}
+
 test "absent lines and paragraphs leave no blank ones" {
   expect printed("a\n  (i) b\n  \{from Future: (ii) c}\n  (iii) d") == "a\n  (i) b\n  (iii) d"
   expect printed("a\n\n\{from Future:\nb\n\nc\n}\n\nd") == "a\n\nd"
   expect printed("a\n\n\{from Past:\nb\n\nc\n}\n\nd") == "a\n\nb\n\nc\n\nd"
   expect printed("a\n\n\{from Future: b} c") == "a\n\nc"
+  expect printed("a\n\n\{from Future: b}\nc") == "a\n\nc"
   expect printed("a\n\n\{from Future: b}; c") == "a\n\n; c"
 }
 
