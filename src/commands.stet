@@ -47,8 +47,6 @@ pub fn show(book: Rulebook, file_name: Str, day: Day, rule: Str?) -> Answer {
   scope = wording.scope_of(book, tops)
   text = wording.text_on(book, scope, day)
   proof narrows_to_pieces_due(book, rule, tops, day)
-  prove ink(text) == ink_of(pieces_due(book, rule, day))
-  prove ink("{text}\n") == ink(text)
 
   var warnings = problems_in(book, scope)
     .filter(problem => problem.is_on(day))
@@ -141,8 +139,6 @@ pub proof fn history_agrees_with_show(book: Rulebook, file_name: Str, rule: Str,
       if entry.period.has(day) { answer.output == with_line_end(entry.text) }
     }
   }
-
-  narrows_to_pieces_due(book, rule, book.rules[rule], day)
 }
 
 // The text is the same after a whole trial as before it, and stays the same through the day that

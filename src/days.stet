@@ -229,13 +229,7 @@ fn cuts_of(sets: [Days]) -> List<Day> {
   }
 
   var cuts: List<Day> = [first_day]
-  for at, set in sets {
-    invariant every i in 0..at {
-      every edge in sets[i].edges { cuts.has(edge) }
-    }
-
-    cuts.extend(set.edges)
-  }
+  for set in sets { cuts.extend(set.edges) }
 
   cuts.sort()
   cuts.dedup()

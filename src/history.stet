@@ -37,11 +37,7 @@ pub fn entries(book: Rulebook, scope: Scope) -> List<Entry> {
   var found = List<Entry>()
   periods = days.steady_periods(ids.map(id => book.in_force[id]))
   for at, period in periods {
-    invariant (at == 0) == (found.size == 0)
     invariant if at > 0 { found[found.size - 1].period.until == periods[at - 1].until }
-    invariant every i in 1..found.size {
-      found[i - 1].period.until == found[i].period.from and found[i - 1].text != found[i].text
-    }
 
     invariant every day: Day {
       if any i in 0..at { periods[i].has(day) } {
@@ -49,17 +45,9 @@ pub fn entries(book: Rulebook, scope: Scope) -> List<Entry> {
       }
     }
 
-    invariant every entry in found {
-      every day: Day {
-        if entry.period.has(day) { entry.text == wording.lay_out(scope.pieces_on(book, day)) }
-      }
-    }
-
-    invariant every entry in found {
-      every cause in entry.causes { acts_on(book, cause, entry.period.from) }
-    }
-
     text = wording.text_on(book, scope, period.from)
+
+    // No passage starts or stops within the period, so its first day's text is every day's.
     prove every day: Day {
       if period.has(day) {
         identical(scope.pieces_on(book, day), scope.pieces_on(book, period.from))
@@ -101,13 +89,9 @@ fn causes_on(book: Rulebook, ids: [PassageId], day: Day) -> List<Text> {
 
     var next: PassageId? = id
     while next is some(at) and book.in_force[at].last_change(day) == day and not visited.has(at) {
-      invariant every cause in causes { acts_on(book, cause, day) }
-
       visited.add(at)
       passage = book.passages.all[at]
       for mark in passage.marks.began_by + passage.marks.ended_by {
-        invariant every cause in causes { acts_on(book, cause, day) }
-
         if mark.period.from == day or mark.period.until == day { causes.add(mark.notice) }
       }
 

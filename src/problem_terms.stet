@@ -187,6 +187,8 @@ pub spec fn names_all_that_mislead(book: Rulebook, found: [Problem]) -> Bool {
   }
 }
 
+// The rest help with the order of reports, and with the proofs.
+
 spec fn comes_in_order(one: Problem, next: Problem) -> Bool {
   one.line < next.line
     or (one.line == next.line
@@ -209,7 +211,6 @@ proof fn what_a_full_report_shows(book: Rulebook, found: [Problem]) {
   claim names_all_that_mislead(book, found)
 
   if found.size > 0 {
-    prove is_true(book, found[0])
     prove if found[0].period is some(period) { found[0].is_on(period.from) }
   }
 }

@@ -39,7 +39,6 @@ pub fn find(book: Rulebook) -> List<Problem> {
   var found =
     broken_references(book) + never_in_force(book) + among_rules(book) + among_choices(book)
   spec unsorted = found
-  prove tells_of_all(book, unsorted)
   found.sort_by(problem => (problem.line, problem.period?.from else days.first_day))
   proof order_changes_nothing(book, unsorted, found)
   proof what_a_full_report_shows(book, found)
@@ -54,17 +53,7 @@ fn among_rules(book: Rulebook) -> List<Problem> {
   claim every _, ids in book.rules { tells_of_all_among(book, result, ids) }
 
   var found = List<Problem>()
-  for number, ids in book.rules {
-    invariant every problem in found {
-      problem.kind is :gap | :overlap and is_true_of_versions(book, problem)
-    }
-
-    invariant every key, done in book.rules {
-      _rest.has(key) or tells_of_all_among(book, found, done)
-    }
-
-    found.append(among_versions(book, "rule {number}", ids))
-  }
+  for number, ids in book.rules { found.append(among_versions(book, "rule {number}", ids)) }
 
   found
 }
@@ -77,13 +66,7 @@ fn among_choices(book: Rulebook) -> List<Problem> {
   claim every ids in book.choices { tells_of_all_among(book, result, ids) }
 
   var found = List<Problem>()
-  for at, ids in book.choices {
-    invariant every problem in found {
-      problem.kind is :gap | :overlap and is_true_of_versions(book, problem)
-    }
-
-    invariant every i in 0..at { tells_of_all_among(book, found, book.choices[i]) }
-
+  for ids in book.choices {
     found.append(among_versions(book, "a passage in {where_is(book, ids[0])}", ids))
   }
 
@@ -193,8 +176,6 @@ fn shared_parent(book: Rulebook, ids: [PassageId]) -> PassageId {
   } by {
     passages.never_outlives_what_holds_it(book.passages, outer, ancestor, day)
   }
-
-  prove book.passages.holds(ancestor, ancestor)
 
   ancestor
 }

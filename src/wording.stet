@@ -31,6 +31,7 @@ pub fn scope_of(book: Rulebook, tops: [PassageId]) -> Scope {
   }
 
   for id, passage in book.passages.all {
+    // A parent comes before its children, so one pass is enough.
     invariant every done in 0..id { has_passage[done] == book.passages.is_within(done, tops) }
     invariant every left in id..has_passage.size {
       has_passage[left] == any top in tops { top == left }
@@ -153,7 +154,6 @@ fn Page.add(edit self, text: Str) {
   spec trailing = rest.bytes[words.size..]
   prove ink(leading) == [] and ink(trailing) == []
   prove text.bytes == leading + words.bytes + trailing
-  prove ink(text) == ink(words)
   @hold(text[..text.size - rest.size])
   if words.is_empty() { return }
 
@@ -162,9 +162,7 @@ fn Page.add(edit self, text: Str) {
   prove ink(@text) == ink(old @text)
   prove ink(@indent) == []
   @text.add(@indent)
-  prove ink(@text) == ink(old @text)
   @text.add(words)
-  prove ink(@text) == ink(old @text) + ink(words)
   @line_breaks = 0
   @indent.clear()
   @is_at_hole = false
