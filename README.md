@@ -68,17 +68,26 @@ unknown rule, and 3 if output was lost.
 
 ## What's proved, and what's tested
 
-Proved, for all passages and days, starting from what was read from the files:
+The proofs start from the passages and notices that were read from the files, and end at each
+command's answer before it's written out. They cover every rulebook and every day.
 
-- The days worked out for each passage are exactly those of the rule above. They include its
-  starting day and not its ending day, and never a day without its parent.
-- If nothing but whole trials came between two days, the same passages are in force on both.
-- A postponement takes away exactly the days before its new one, and an extension adds exactly
-  the days up to its new expiry.
-- Given a set of versions and their parent's days, the days of gaps and overlaps that are found are
-  exactly the true ones, and each overlap lists exactly the versions in force.
+| Proved | Where the proof stops |
+|-|-|
+| Each passage is in force on exactly the days of the rule above: with its starting day, without its ending day, and never without its parent. | Reading its marks and finding its parent are only tested. |
+| A postponement takes away exactly the days before its new one, and an extension adds exactly the days up to its new expiry. Each mark has its notice's final days. | Reading those dates, and which notice they move, is only tested. |
+| If each notice has effect on both of two days or on neither, `show` prints the same text for both. So the earlier wording returns after a trial, and a postponed notice changes nothing early. | |
+| `show` prints just the words in force in the book or the rule, each once and in order, with braces around versions that overlap. | This ignores whitespace. Spaces and line breaks are only tested, and so is which words a brace or a bar stands beside. |
+| Every gap, overlap and broken reference is found on exactly its days, every outermost passage that's never in force is found, and nothing else is. An overlap has exactly the versions in force. Problems are in order of line, and then of date. | Only tested: which versions share a pair of braces, which two a gap names, the line of all but a broken reference, joining days into one report, and turning a problem into words. |
+| `check` finds the book clean just when it has none of those. `show` and `history` give a warning whenever their wording has a broken reference or is one side of an overlap. A faultless book gets none, unless the rule isn't in force on the day. | Warning of a gap, and just which warnings are given, are only tested. |
+| A history's entries cover the calendar in order, and each has the text that `show` prints on every one of its days. Neighbors differ. A notice that an entry lists does take effect or expire on its first day. | Printing the entries, and which of that day's notices are listed, are only tested. |
 
-Only tested: reading the files, picking and laying out the text, grouping versions and finding their
-parent, broken references, histories, and the wording and joining up of reports. All three commands
-are compared with a day-by-day model on generated rulebooks. test/large.sh runs them on 50,000
-rules (7 MB), where each takes about 0.2 s and under 200 MB.
+Also only tested: the refusal of bad input with its line, the command line, and the exit codes.
+
+The proofs are about runs that finish, and don't rule out a crash or a hang. Some indexes and sums
+are checked at run time, as is that a period ends after it starts. If such a check fails, the
+program stops.
+
+All three commands are compared with a day-by-day model on generated rulebooks: `check` and every
+warning word for word, `show` but for its whitespace, and `history` against `show` and the model's
+notices. test/large.sh runs them on 50,000 rules (7 MB). Measured by hand, each takes about 0.2 s
+and under 200 MB there.
