@@ -42,7 +42,7 @@ change answers, and the owner may want them otherwise.
 - Only the outermost passage that's never in force is reported, and `show` doesn't warn of it.
 - `show --rule` and `history` include the rules inside the one that's named. A history has a new
   entry only where the printed text changes.
-- They warn of a problem if one of the passages that it names is in that rule: any version in an
+- Both commands warn of a problem if a passage that it names is in that rule: any version in an
   overlap, or either side of a gap. They don't warn of a problem with a rule around it.
 - An entry lists the notices that take effect or expire on its first day, if a passage that starts
   or stops then names them. That's a passage in the rule, or one around it that changes with it.
