@@ -226,3 +226,32 @@ test "history tells of a postponement and the gap that it left" with scenarios {
       == CommandResult { exit_code: 1, stdout: expected, stderr: "rulebook: {gap}" }
   })
 }
+
+test "a rule is warned of an overlap in its chapter, on the days when it's one side of it"
+    with scenarios {
+  warning = `rulebook: book:3: overlap: rule 4 has 2 versions from 2021-03-01 until 2021-06-01 (92 days): "until N21-04" (line 1), "from N20-11" (line 3)`
+  with_example(() => {
+    write_file(
+      "book",
+      "# 4 until N21-04:\n## 4.1: 500 lots\n# 4 from N20-11: No limit\n## 4.2 from N21-04: Later",
+    )
+    expect run_command("show book list 2021-03-01 --rule 4.1")
+      == CommandResult { exit_code: 1, stdout: "4.1 500 lots\n", stderr: "{warning}\n" }
+    history = run_command("history book list 4.1")
+    expect history.exit_code == 1 and history.stderr == "{warning}\n"
+
+    expect run_command("show book list 2021-02-28 --rule 4.1").exit_code == 0
+    expect run_command("history book list 4.2").exit_code == 0
+  })
+}
+
+test "a rule's history warns that its chapter is never in force" with scenarios {
+  with_example(() => {
+    write_file("book", "# 4 from N21-04 until N20-11:\n## 4.1: 500 lots")
+    expect run_command("history book list 4.1") == CommandResult {
+      exit_code: 1,
+      stdout: "Not in force on every day\n",
+      stderr: "rulebook: book:1: never in force: \"from N21-04 until N20-11\" (line 1) in rule 4\n",
+    }
+  })
+}
