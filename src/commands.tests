@@ -295,8 +295,18 @@ fn Model.findings(self) -> List<Finding> {
   found.sorted_by(finding => (finding.line, finding.first))
 }
 
-fn Model.findings_in(self, group: Str) -> List<Finding> {
-  @findings().filter(finding => finding.nodes.any(node => @is_inside(node, group)))
+fn Finding.is_on(self, day: Int) -> Bool { @first <= day <= @last }
+
+// Whether someone who reads this group on this day has to hear of the finding.
+fn Model.is_told(self, finding: Finding, group: Str, day: Int) -> Bool {
+  if finding.nodes.any(node => @is_inside(node, group)) { return true }
+
+  held = @members(group).filter(id => finding.nodes.any(node => @nodes[id].path.has(node)))
+  match finding.message.cut(':').0 {
+    "overlap" => finding.is_on(day) and held.any(id => @is_on(id, day))
+    "never in force" => not held.is_empty()
+    else => false
+  }
 }
 
 fn Model.rules(self) -> Set<Text> {
@@ -305,10 +315,10 @@ fn Model.rules(self) -> Set<Text> {
 
 fn expect_shown(model: Model, book: Rulebook, rule: Str?) {
   group = rule else "book"
-  findings = model.findings_in(group)
+  findings = model.findings()
   for day in 1..=day_count {
     var warnings = findings
-      .filter(finding => finding.first <= day <= finding.last)
+      .filter(finding => finding.is_on(day) and model.is_told(finding, group, day))
       .map(finding => finding.text())
     if model.members_on(group, day).is_empty() {
       warnings.push("rule {group} is not in force on {date(day)}")
@@ -408,7 +418,9 @@ test "history warns of just the model's problems with its rule" (
   model = model_of(datings, steps)
   book = model.book()
   for rule in model.rules() {
-    warnings = model.findings_in(rule).map(finding => finding.text())
+    warnings = model.findings()
+      .filter(finding => runs(day => model.is_told(finding, rule, day)).any(run => run.answer))
+      .map(finding => finding.text())
     answer = history(book, "book", rule)
     expect answer.warnings == warnings and answer.is_clean == warnings.is_empty()
   }

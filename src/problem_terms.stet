@@ -46,7 +46,8 @@ spec fn take_turns(book: Rulebook, ids: [PassageId]) -> Bool {
   }
 }
 
-// Whether a reader would be misled by this passage: it cites nothing, or it has a rival.
+// Whether a reader would be misled by this passage: it cites nothing, or it's all or part of a
+// version that has a rival.
 pub spec fn misleads(book: Rulebook, id: PassageId, day: Day) -> Bool {
   (any piece in book.pieces { piece.passage == id and is_broken(book, piece, day) })
     or (any _, ids in book.rules { has_rival(book, id, ids, day) })
@@ -54,7 +55,9 @@ pub spec fn misleads(book: Rulebook, id: PassageId, day: Day) -> Bool {
 }
 
 spec fn has_rival(book: Rulebook, id: PassageId, ids: [PassageId], day: Day) -> Bool {
-  ids.has(id) and book.passages.is_in_force(id, day) and is_overlap(book, ids, day)
+  book.passages.is_in_force(id, day)
+    and (any version in ids { book.passages.holds(version, id) })
+    and is_overlap(book, ids, day)
 }
 
 spec fn has_version_on(book: Rulebook, ids: [PassageId], day: Day) -> Bool {
@@ -181,10 +184,17 @@ pub spec fn names_all_that_mislead(book: Rulebook, found: [Problem]) -> Bool {
   every id: PassageId {
     every day: Day {
       if misleads(book, id, day) {
-        any problem in found { problem.passages.has(id) and problem.is_on(day) }
+        any problem in found { problem.reaches(book, id, day) and problem.is_on(day) }
       }
     }
   }
+}
+
+pub spec fn Problem.reaches(self, book: Rulebook, id: PassageId, day: Day) -> Bool {
+  @passages.has(id)
+    or (@kind == :overlap
+      and book.passages.is_in_force(id, day)
+      and any version in @passages { book.passages.holds(version, id) })
 }
 
 // The rest help with the order of reports, and with the proofs.
@@ -209,6 +219,18 @@ proof fn what_a_full_report_shows(book: Rulebook, found: [Problem]) {
   require tells_of_all(book, found)
   claim (found.size == 0) == is_faultless(book)
   claim names_all_that_mislead(book, found)
+
+  prove every outer: PassageId {
+    every id: PassageId {
+      every day: Day {
+        if book.passages.holds(outer, id) and book.passages.is_in_force(id, day) {
+          book.passages.is_in_force(outer, day)
+        }
+      }
+    }
+  } by {
+    passages.never_outlives_what_holds_it(book.passages, outer, id, day)
+  }
 
   if found.size > 0 {
     prove if found[0].period is some(period) { found[0].is_on(period.from) }
