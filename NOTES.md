@@ -43,7 +43,10 @@ change answers, and the owner may want them otherwise.
 - `show --rule` and `history` include the rules inside the one that's named. A history has a new
   entry only where the printed text changes.
 - Both commands warn of a problem if a passage that it names is in that rule: any version in an
-  overlap, or either side of a gap. They don't warn of a problem with a rule around it.
+  overlap, or either side of a gap.
+- They also warn of an overlap in a rule around it, if the named rule is in force inside one of its
+  sides, and `history` warns if a rule around it is never in force. They don't warn of such a
+  rule's gaps or references.
 - An entry lists the notices that take effect or expire on its first day, if a passage that starts
   or stops then names them. That's a passage in the rule, or one around it that changes with it.
   It doesn't ask whether the day's other notices would have been enough.

@@ -48,9 +48,7 @@ pub fn show(book: Rulebook, file_name: Str, day: Day, rule: Str?) -> Answer {
   text = wording.text_on(book, scope, day)
   proof narrows_to_pieces_due(book, rule, tops, day)
 
-  var warnings = problems_in(book, scope)
-    .filter(problem => problem.is_on(day))
-    .map(problem => problem.text(file_name))
+  var warnings = problems_in(book, tops, scope, day).map(problem => problem.text(file_name))
   if rule is some(number) and not tops.any(top => book.in_force[top].has(day)) {
     warnings.push("rule {number} is not in force on {day_text(day)}")
   }
@@ -75,8 +73,9 @@ pub fn history(book: Rulebook, file_name: Str, rule: Str) -> Answer {
   claim if succeeds { result.is_clean == result.warnings.is_empty() }
   claim if succeeds and is_faultless(book) { result.is_clean }
 
-  scope = wording.scope_of(book, versions_of(book, rule))
-  warnings = problems_in(book, scope).map(problem => problem.text(file_name))
+  tops = versions_of(book, rule)
+  scope = wording.scope_of(book, tops)
+  warnings = problems_in(book, tops, scope, none).map(problem => problem.text(file_name))
   Answer {
     output: rule_history.entries(book, scope).map(entry => entry_text(book, entry)).join("\n"),
     is_clean: warnings.is_empty(),
@@ -111,10 +110,18 @@ pub fn check(book: Rulebook, file_name: Str) -> Answer {
   }
 }
 
-fn problems_in(book: Rulebook, scope: wording.Scope) -> List<Problem> {
-  claim every id in 0..scope.has_passage.size {
+// Returns the problems with what's inside `tops`, and those that spread to them from a rule around
+// them. With no day, it returns those of all days.
+fn problems_in(book: Rulebook, tops: [PassageId], scope: wording.Scope, on: Day?) -> List<Problem> {
+  proved require every id: PassageId {
+    if book.passages.is_within(id, tops) { scope.has_passage.get(id) == true }
+  }
+
+  claim every id: PassageId {
     every day: Day {
-      if scope.has_passage[id] and misleads(book, id, day) {
+      if (on is none or on == day)
+          and book.passages.is_within(id, tops)
+          and misleads(book, id, day) {
         any problem in result { problem.is_on(day) }
       }
     }
@@ -122,7 +129,28 @@ fn problems_in(book: Rulebook, scope: wording.Scope) -> List<Problem> {
 
   claim if is_faultless(book) { result.is_empty() }
 
-  problems.find(book).filter(problem => problem.passages.any(id => scope.has_passage[id]))
+  prove every outer: PassageId {
+    every id: PassageId {
+      every day: Day {
+        if book.passages.holds(outer, id)
+            and book.passages.is_within(id, tops)
+            and book.passages.is_in_force(id, day) {
+          book.passages.is_within(outer, tops) or any top in tops {
+            book.passages.holds(outer, top) and book.passages.is_in_force(top, day)
+          }
+        }
+      }
+    }
+  } by {
+    passages.inside_or_around(book.passages, outer, id, tops, day)
+  }
+
+  printed = tops.filter(top => on is not some(day) or book.in_force[top].has(day))
+  held = book.passages.by_holder(printed)
+  problems.find(book).filter(
+    problem => (on is not some(day) or problem.is_on(day))
+      and (problem.passages.any(id => scope.has_passage[id]) or problem.spreads_to(book, held))
+  )
 }
 
 fn versions_of(book: Rulebook, number: Str) -> List<PassageId> {

@@ -31,6 +31,62 @@ pub spec fn Passages.holds(self, outer: Int, id: Int) -> Bool {
   outer == id or (0 <= id < @all.size and @all[id].parent is some(parent) and @holds(outer, parent))
 }
 
+// Returns this passage and each one around it.
+fn Passages.holders(self, id: PassageId) -> List<PassageId> {
+  claim every outer: PassageId { result.has(outer) == @holds(outer, id) }
+
+  var found: List<PassageId> = [id], at = id
+  while @all[at].parent is some(parent) {
+    invariant found.has(at)
+    invariant every outer: PassageId {
+      @holds(outer, id) == (found.has(outer) or @holds(outer, at))
+    }
+
+    found.push(parent)
+    at = parent
+  }
+
+  found
+}
+
+// Lists each of these passages under every one that is or holds it.
+pub fn Passages.by_holder(self, ids: [PassageId]) -> Map<PassageId, List<PassageId>> {
+  claim every id in ids {
+    every outer: PassageId {
+      if @holds(outer, id) { lists(result, outer, id) }
+    }
+  }
+
+  var held = Map<PassageId, List<PassageId>>()
+  for at, id in ids {
+    invariant every done in ids[..at] {
+      every outer: PassageId {
+        if @holds(outer, done) { lists(held, outer, done) }
+      }
+    }
+
+    spec before = held
+    holders = @holders(id)
+    for count, outer in holders {
+      invariant every known: PassageId {
+        every inner: PassageId {
+          if lists(before, known, inner) { lists(held, known, inner) }
+        }
+      }
+
+      invariant every done in holders[..count] { lists(held, done, id) }
+
+      held.get_or_insert(outer, []).push(id)
+    }
+  }
+
+  held
+}
+
+pub spec fn lists(held: Map<PassageId, List<PassageId>>, outer: PassageId, id: PassageId) -> Bool {
+  held.get(outer) is some(inner) and inner.has(id)
+}
+
 // Returns the innermost passage that is or holds each of the two, if there's one.
 pub fn Passages.common_ancestor(self, one: PassageId, other: PassageId) -> PassageId? {
   claim every outer: PassageId {
@@ -117,6 +173,29 @@ fn days_of_any(marks: [Mark]) -> Days {
   for mark in marks { found = found.union(mark.period.days()) }
 
   found
+}
+
+// What holds a passage inside `tops` is either inside them too, or around one of them.
+pub proof fn inside_or_around(
+  passages: Passages,
+  outer: PassageId,
+  id: PassageId,
+  tops: [PassageId],
+  day: Day,
+) {
+  claim if passages.holds(outer, id)
+      and passages.is_within(id, tops)
+      and passages.is_in_force(id, day) {
+    passages.is_within(outer, tops) or any top in tops {
+      passages.holds(outer, top) and passages.is_in_force(top, day)
+    }
+  }
+
+  decreases id
+
+  if id < passages.all.size and passages.all[id].parent is some(parent) {
+    inside_or_around(passages, outer, parent, tops, day)
+  }
 }
 
 // The lemmas below state what a reader of the rulebook relies on, as a check on `is_in_force`.

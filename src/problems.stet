@@ -27,6 +27,38 @@ pub fn Problem.text(self, file_name: Str) -> Text {
 
 pub fn Problem.is_on(self, day: Day) -> Bool { @period is some(period) and period.has(day) }
 
+// Whether it's also a problem for one of the passages that `held` lists under its own.
+pub fn Problem.spreads_to(self, book: Rulebook, held: Map<PassageId, List<PassageId>>) -> Bool {
+  claim every outer in @passages {
+    every id: PassageId {
+      every day: Day {
+        if @kind == :overlap
+            and @is_on(day)
+            and passages.lists(held, outer, id)
+            and book.passages.is_in_force(id, day) {
+          result
+        }
+      }
+    }
+  }
+
+  @passages.any(
+    outer => held.get(outer) is some(inner) and inner.any(id => @is_shared_on(book.in_force[id]))
+  )
+}
+
+fn Problem.is_shared_on(self, inner: Days) -> Bool {
+  claim every day: Day {
+    if @kind == :overlap and @is_on(day) and inner.includes(day) { result }
+  }
+
+  match @kind {
+    :overlap => @period is some(period) and not inner.intersection(period.days()).is_empty()
+    :never_in_force => true
+    :gap | :broken_reference => false
+  }
+}
+
 pub fn find(book: Rulebook) -> List<Problem> {
   claim every problem in result { is_true(book, problem) }
   claim tells_of_all(book, result)
