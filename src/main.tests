@@ -255,3 +255,13 @@ test "a rule's history warns that its chapter is never in force" with scenarios 
     }
   })
 }
+
+test "a chapter keeps its dates when files with byte-order marks are joined" with scenarios {
+  with_example(() => {
+    write_file(
+      "book",
+      "\u{feff}# 4: Orders\n" + "\u{feff}# 7 from N21-04: Trades\n## 7.2: Blocks\n",
+    )
+    expect run_command("show book list 2021-05-31") == CommandResult { stdout: "4 Orders\n" }
+  })
+}
