@@ -265,3 +265,28 @@ test "a chapter keeps its dates when files with byte-order marks are joined" wit
     expect run_command("show book list 2021-05-31") == CommandResult { stdout: "4 Orders\n" }
   })
 }
+
+type Offset = Int where 0 <= it <= 1000
+
+// The example is ASCII, so any offset is between two characters.
+fn with_byte_order_marks(text: Str, offsets: [Offset]) -> Text {
+  var marked: Text = text
+  for at in offsets.map(offset => offset % (text.size + 1)).sorted().reversed() {
+    marked.insert(at, "\u{feff}")
+  }
+
+  marked
+}
+
+test "byte-order marks change no answer, wherever they are" (
+  in_book: List<Offset>,
+  in_list: List<Offset>,
+) with scenarios {
+  commands = ["show book list 2022-02-01", "history book list 4", "check book list"]
+  with_example(() => {
+    expected = commands.map(command => run_command(command))
+    write_file("book", with_byte_order_marks(example_book, in_book))
+    write_file("list", with_byte_order_marks(example_list, in_list))
+    expect commands.map(command => run_command(command)) == expected
+  })
+}
