@@ -25,7 +25,7 @@ change answers, and the owner may want them otherwise.
 
 ## Other rules
 
-- Files are UTF-8. A byte-order mark is ignored, and a line ends with LF, CR LF or CR.
+- Files are UTF-8. A byte-order mark is ignored anywhere, and a line ends with LF, CR LF or CR.
 - Names of notices and numbers of rules are compared exactly, and can't hold whitespace or any of
   `: , | { } \`. A rule's parent comes from its `#`s, and never from its number.
 - A notice has one `effective` or `trial` line at most, and may also move any number of others. A

@@ -426,7 +426,7 @@ test "history warns of just the model's problems with its rule" (
   }
 }
 
-// One can get there by pasting, and `lines` would drop it.
+// main drops these marks, but the two commands have to agree on any text. `lines` would drop it.
 test "history keeps a byte-order mark in a rule's number, as show does" {
   book = rulebook.parse("# \u{feff}1: a", notices.parse(""))
   expect show(book, "book", 0, "\u{feff}1").output == "\u{feff}1 a\n"

@@ -27,7 +27,8 @@ Show is cli.Cli { rule as "--rule NUMBER" }
 
 data BadInput { message: Text }
 
-// Reads a file, with LF for each line ending and no byte-order mark, and parses it.
+// Reads a file, with LF for each line ending and no byte-order marks, and parses it. Files that
+// were joined can have a mark at the start of each part.
 fn load<T: Owned>(file: cli.File, parse: fn(Str) -> T fails scan.ParseError) -> T {
   contents = io.read(file.path()) catch e { fail BadInput { message: e.unquoted().text() } }
   bytes = contents.replace("\r\n", "\n").replace("\r", "\n")
@@ -37,7 +38,7 @@ fn load<T: Owned>(file: cli.File, parse: fn(Str) -> T fails scan.ParseError) -> 
     fail BadInput { message: "{file.text()}:{index + 1}: this line isn't UTF-8" }
   }
 
-  parse(text.trim_prefix("\u{feff}")) catch e {
+  parse(text.replace("\u{feff}", "")) catch e {
     fail BadInput { message: "{file.text()}:{e.line}:{e.column}: {e.message}" }
   }
 }
