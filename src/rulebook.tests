@@ -67,3 +67,9 @@ test "a notice with no date is refused, even one that postpones another" {
   expect refusal_of(`{from C: b}`) == "1:7: the list of notices gives C no date"
   expect refusal_of("# 1 until A, P: b") == "1:14: the list of notices gives P no date"
 }
+
+test "a no-break space in a heading is refused, and hides no date or version" {
+  message = "U+00A0 is whitespace, but words here are separated by spaces or tabs"
+  expect refusal_of("# 7\u{a0}from\u{a0}B: a") == "1:4: {message}"
+  expect refusal_of("# 7 until B: a\n# 7\u{a0} from A: b") == "2:4: {message}"
+}
