@@ -73,3 +73,35 @@ test "a no-break space in a heading is refused, and hides no date or version" {
   expect refusal_of("# 7\u{a0}from\u{a0}B: a") == "1:4: {message}"
   expect refusal_of("# 7 until B: a\n# 7\u{a0} from A: b") == "2:4: {message}"
 }
+
+// Returns the text with each of Unicode's whitespace characters put in at each place in turn.
+fn with_stray_space(text: Str) -> List<Text> {
+  var spaced = List<Text>()
+  for code in 0..=0xffff {
+    space = Char.of(u32(code)) else continue
+    if not space.is_space() { continue }
+    for at in 0..=text.size { spaced.push("{text[..at]}{space}{text[at..]}") }
+  }
+
+  spaced
+}
+
+fn is_one_word(name: Str) -> Bool { not name.chars.any(c => c.is_space()) }
+
+test "no whitespace of any kind gets into a rule's number" {
+  for text in with_stray_space("# 7.2 from A: \{until B: \{ref 7.2}}") {
+    book = parsed(text) catch _ { continue }
+    for piece in book.pieces {
+      if piece.content is :heading(number) | :reference(number, _) { expect is_one_word(number) }
+    }
+  }
+}
+
+test "no whitespace of any kind gets into a notice's name" {
+  for text in with_stray_space("N1 effective 2020-01-01\nP1 postpones N1 to 2021-01-01") {
+    found = notices.parse(text) catch _ { continue }
+    for id, notice in found {
+      expect is_one_word(id) and notice.postponements.all(move => is_one_word(move.moved_by))
+    }
+  }
+}
