@@ -1,5 +1,6 @@
 // The list of notices, which says when each one has effect.
 import scan
+import unicode
 import ./days { Day, Period, day_text }
 
 // A later notice that moved one of a notice's days.
@@ -72,7 +73,21 @@ pub fn Notice.event_text(self, day: Day) -> Text {
 // Reads a notice's name or a rule's number, which is empty if none comes next.
 pub fn eat_name(edit input: scan.Scanner) -> Text {
   input.skip_while(blanks)
-  input.eat_until_one_of(name_enders)
+  start = input.offset()
+  name = input.eat_until_one_of(name_enders)
+
+  // A no-break space looks like the end of the name, so it can't pass as a part of it.
+  for (at, c) in unicode.char_indices(name) {
+    if c.is_space() {
+      code = Int(c).hex(4).upper_ascii()
+      fail input.error_at(
+        start + at,
+        "U+{code} is whitespace, but words here are separated by spaces or tabs",
+      )
+    }
+  }
+
+  name
 }
 
 pub const blanks = ascii_set(" \t")
