@@ -72,3 +72,9 @@ test "a rule is printed with the rules inside it" {
   expect printed(book, "1.1") == "1.1\nNew"
   expect printed("# 1 from Future: One\n## 1.1: Inner", "1.1") == ""
 }
+
+test "a decimal point isn't closed up to the word before absent words" {
+  expect printed(`Level 3 {until Past: 0}.5`) == "Level 3 .5"
+  expect printed(`Level 3 {until Past: 0}.{until Past: 5 | from Past: 25}`) == "Level 3 .25"
+  expect printed(`# 1: {until Past: 0}.25`) == "1 .25"
+}
