@@ -78,3 +78,37 @@ test "a decimal point isn't closed up to the word before absent words" {
   expect printed(`Level 3 {until Past: 0}.{until Past: 5 | from Past: 25}`) == "Level 3 .25"
   expect printed(`# 1: {until Past: 0}.25`) == "1 .25"
 }
+
+// What can be written, and what's left of it once the markup has been obeyed.
+table Token      | written: Str                   | plain: Str {
+  letter         | "é"                            | "é"
+  digit          | "5"                            | "5"
+  point          | "."                            | "."
+  comma          | ","                            | ","
+  opening        | "("                            | "("
+  closing        | ")"                            | ")"
+  space          | " "                            | " "
+  line_break     | "\n"                           | "\n"
+  reference      | `{ref 7}`                      | "7"
+  absent         | `{from Future: x}`             | ""
+  emptied        | `{until Past: x | from Past:}` | ""
+  dated_digit    | `{from Past: 2}`               | "2"
+  dated_point    | `{from Past: .}`               | "."
+  spaced_absence | ` {from Future: x}`            | " "
+}
+
+// Returns each word's letters and digits. An opening bracket starts a word, as a space does.
+fn bare_words(text: Str) -> List<Text> {
+  text
+    .replace("(", " ")
+    .replace(")", "")
+    .replace(".", "")
+    .replace(",", "")
+    .words()
+    .map(word => Text(word))
+}
+
+test "absent words never join two words or numbers, or split one" (tokens: List<Token>) {
+  expect bare_words(printed(tokens.map(token => token.written).join("")))
+    == bare_words(tokens.map(token => token.plain).join(""))
+}
