@@ -33,7 +33,7 @@ change answers, and the owner may want them otherwise.
 - Braces have to close before the next heading, and a rule can't be inside one with its own number.
 - Lines are printed as they're written. Whitespace just inside a version is dropped, absent words
   leave no doubled space, blank line or space before punctuation, and one blank line comes before
-  each heading.
+  each heading. A mark that runs on into a letter or a digit, as in `.5`, keeps its space.
 - A passage with only one version has no gaps, even while a trial suspends it. To leave a break on
   purpose, write an empty version for it.
 - If a rule's versions are in different chapters, their parent is the innermost passage that holds

@@ -1,4 +1,5 @@
 // The text of a rulebook, or of one of its rules, on a day.
+import unicode
 import ./days { Day }
 import ./passages { PassageId }
 import ./rulebook { ChoiceId, Piece, Rulebook }
@@ -115,7 +116,10 @@ pub fn lay_out(pieces: [Piece]) -> Text {
     invariant ink(page.text) == ink_of_first(pieces, at)
 
     match piece.content {
-      :words(words) => page.add(words)
+      :words(words) => {
+        if page.can_close_up() and starts_with_punctuation(pieces[at..]) { page.drop_space() }
+        page.add(words)
+      }
       :reference(number, _) => page.add(number)
       :heading(number) => page.add_heading(number)
       :choice_start(choice) => if version_counts.get(choice) is some(count) and count > 1 {
@@ -157,7 +161,6 @@ fn Page.add(edit self, text: Str) {
   @hold(text[..text.size - rest.size])
   if words.is_empty() { return }
 
-  if @is_at_hole and closing_punctuation.has(words[0]) { @drop_space() }
   if not @text.is_empty() { @text.add("\n".repeat(@line_breaks)) }
   prove ink(@text) == ink(old @text)
   prove ink(@indent) == []
@@ -190,11 +193,35 @@ fn Page.is_at_opening_hole(self) -> Bool {
   @is_at_hole and (@text.bytes.last() is not some(last) or opening_punctuation.has(last))
 }
 
-// Punctuation joins the word before it, unless that's in another paragraph.
+// Punctuation after absent words joins the word before it, unless that's in another paragraph.
+fn Page.can_close_up(self) -> Bool {
+  @is_at_hole and (@line_breaks == 1 or (@line_breaks == 0 and not @indent.is_empty()))
+}
+
 fn Page.drop_space(edit self) {
-  if @line_breaks > 1 { return }
   @line_breaks = 0
   @indent.clear()
+}
+
+// A mark that runs on into a letter or a digit, as in .5, starts a word and isn't punctuation.
+fn starts_with_punctuation(pieces: [Piece]) -> Bool {
+  :words(first) = pieces[0].content else return false
+  if not closing_punctuation.has(first[0]) { return false }
+
+  for at, piece in pieces {
+    match piece.content {
+      :words(words) => for c in words.chars {
+        if c.is_space() { return true }
+        if unicode.is_letter(c) or unicode.is_digit(c) { return false }
+      }
+      :reference(_, _) => return false
+      :heading(_) => return true
+      :version_start(_) => if pieces[at - 1].content is not :choice_start(_) { return true }
+      :choice_start(_) | :choice_end(_) => {}
+    }
+  }
+
+  true
 }
 
 fn Page.add_heading(edit self, number: Str) {

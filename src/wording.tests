@@ -79,6 +79,14 @@ test "a decimal point isn't closed up to the word before absent words" {
   expect printed(`# 1: {until Past: 0}.25`) == "1 .25"
 }
 
+test "punctuation closes up when a space, a heading or another version comes before the next word" {
+  expect printed(`a {from Future: b}." c`) == `a." c`
+  expect printed("a \{from Future: b}.\u{a0}c") == "a.\u{a0}c"
+  expect printed("\{from Past: a \{from Future: b}.}\n# 1:") == "a.\n\n1"
+  expect printed("a \{from Future: b}.\n# 1 from Future:\n# 2:") == "a.\n\n2"
+  expect printed(`{from Past: a {from Future: b}. | from Past: c}`) == `{a. | c}`
+}
+
 // What can be written, and what's left of it once the markup has been obeyed.
 table Token      | written: Str                   | plain: Str {
   letter         | "é"                            | "é"
