@@ -14,7 +14,7 @@ type Level = Int where 1 <= it <= 3
 // A notice is a trial if it has any `trial_days`.
 type Dating { start: Start, trial_days: Shift, delay: Shift, extension: Shift }
 type Datings = [Dating; 4]
-type Names = List<Name> where it.size <= 2
+type Names = List<Name> where it.size <= 3
 type Dates { from: Names, until: Names }
 
 // Each step is one line of the rulebook.

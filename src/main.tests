@@ -290,3 +290,13 @@ test "byte-order marks change no answer, wherever they are" (
     expect commands.map(command => run_command(command)) == expected
   })
 }
+
+test "show tells apart the days at each end of the calendar" with scenarios {
+  with_example(() => {
+    write_file("list", "First effective 0000-01-02\nLast effective 9999-12-31")
+    write_file("book", `{until First: a | from First until Last: b | from Last: c}`)
+    (date, text) =
+      each(("0000-01-01", "a"), ("0000-01-02", "b"), ("9999-12-30", "b"), ("9999-12-31", "c"))
+    expect run_command("show book list {date}") == CommandResult { stdout: "{text}\n" }
+  })
+}

@@ -111,3 +111,7 @@ test "a refusal quotes no date from the line that it refuses" {
   expect refusal_of(base + "P postpones T1 to 2023-01-01 until 2023-01-01")
     == "3:1: {Refusal.no_days_left.message}: {trial}"
 }
+
+test "a notice can postpone itself" {
+  expect effect_of("N1", base + "N1 postpones N1 to 2021-04-01") == "from 2021-04-01 onward"
+}

@@ -105,3 +105,8 @@ test "no whitespace of any kind gets into a notice's name" {
     }
   }
 }
+
+test "every notice in a long list of marks is kept" {
+  marks = parsed(`{from A, A, A, B until B, B, B, A: x}`).passages.all[1].marks
+  expect marks.text() == "from A, A, A, B until B, B, B, A"
+}
