@@ -12,6 +12,17 @@ change answers, and the owner may want them otherwise.
 - **Is it a gap when the last version ends and nothing follows?** Here it's a repeal. A gap has a
   version in force on some day before it and on some day after it.
 - **Which wording wins in an overlap?** Neither. Both are printed, with a warning.
+- **Does a reference to a rule with no words point at nothing?** Here it doesn't, as long as the
+  rule's heading is in force. So an empty version that marks a break on purpose also stops the
+  references to that rule from being reported.
+- **Should an indented heading be refused?** Here ` # 7 from A: Title` is plain words, as it is
+  after a form feed. The rules below it then take the dates of the chapter before, and `check`
+  says nothing. Refusing it would also refuse an indented list item such as `#1: text`.
+- **Is it a gap when a trial suspends one of several versions?** Here it is, and the report has
+  that version on both sides. That includes a rule whose chapter is suspended, if another version
+  of the rule is in another chapter. It could be a plain suspension, as it is for a lone version.
+- **Should a history list a notice that made no difference?** Here it does, if the notice acts that
+  day and the passage names it: `from A, B until C` lists B, if B and C share a day.
 
 ## Rules that must always hold
 

@@ -68,8 +68,9 @@ unknown rule, and 3 if output was lost.
 
 ## What's proved, and what's tested
 
-The proofs start from the passages and notices that were read from the files, and end at each
-command's answer before it's written out. They cover every rulebook and every day.
+The proofs start from the passages and notices that were read from the files. They end at `show`'s
+text, at the list of problems and at a history's entries. That `check` and `history` print all of
+those is only tested. The proofs cover every rulebook and every day.
 
 | Proved | Where the proof stops |
 |-|-|
@@ -78,7 +79,7 @@ command's answer before it's written out. They cover every rulebook and every da
 | If each notice has effect on both of two days or on neither, `show` prints the same text for both. So the earlier wording returns after a trial, and a postponed notice changes nothing early. | |
 | `show` prints just the words in force in the book or the rule, each once and in order, with braces around versions that overlap. | This ignores whitespace. Spaces and line breaks are only tested, and so is which words a brace or a bar stands beside. |
 | Every gap, overlap and broken reference is found on exactly its days, every outermost passage that's never in force is found, and nothing else is. An overlap has exactly the versions in force. Problems are in order of line, and then of date. | Only tested: which versions share a pair of braces, which two a gap names, the line of all but a broken reference, joining days into one report, and turning a problem into words. |
-| `check` finds the book clean just when it has none of those. `show` and `history` give a warning whenever their wording has a broken reference or is in one side of an overlap, even a whole chapter's. A faultless book gets none, unless the rule isn't in force on the day. | Warning of a gap, and just which warnings are given, are only tested. |
+| `check` finds the book clean just when it has none of those. `show` and `history` give a warning whenever their wording has a broken reference or is in one side of an overlap, even a whole chapter's. A faultless book gets none, unless the rule isn't in force on the day. | Warning of a gap or of a passage that's never in force, and just which warnings are given, are only tested. |
 | A history's entries cover the calendar in order, and each has the text that `show` prints on every one of its days. Neighbors differ. A notice that an entry lists does take effect or expire on its first day. | Printing the entries, and which of that day's notices are listed, are only tested. |
 
 Also only tested: the refusal of bad input with its line, the command line, and the exit codes.
