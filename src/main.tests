@@ -300,3 +300,32 @@ test "show tells apart the days at each end of the calendar" with scenarios {
     expect run_command("show book list {date}") == CommandResult { stdout: "{text}\n" }
   })
 }
+
+const short_list = """
+  A effective 2024-01-01
+  N effective 2024-02-01
+  B effective 2024-03-01
+  T trial 2024-02-01 until 2024-04-01
+  """
+
+fn with_book(book: Str, scene: fn()) {
+  scenarios.run(main, autostart: false, files: [("book", book), ("list", short_list)], scene)
+}
+
+test "an indented heading is refused" with scenarios {
+  advice = `remove the indent if this is a heading, or write \# if it isn't`
+  with_book("# 4: Orders\nAny size.\n\n # 7 from B: Blocks\nReport within 5 minutes.\n", () => {
+    expect run_command("show book list 2024-01-05") == refusal("book:4:2: {advice}")
+    write_file("book", "# 4: Orders\nAny size.\n\u{c}\u{a0}## 4.1 from B: Blocks\nReport it.\n")
+    expect run_command("check book list") == refusal("book:3:3: {advice}")
+  })
+}
+
+test "a # that's escaped or follows other text is words, and a comment may be indented"
+    with scenarios {
+  with_book("# 4: Orders\nUse form #2.\n  \\#1: Price comes first.\n", () => {
+    write_file("list", "  # Notices\n{short_list}")
+    expect run_command("show book list 2024-01-05")
+      == CommandResult { stdout: "4 Orders\nUse form #2.\n  #1: Price comes first.\n" }
+  })
+}
