@@ -74,12 +74,14 @@ test "a no-break space in a heading is refused, and hides no date or version" {
   expect refusal_of("# 7 until B: a\n# 7\u{a0} from A: b") == "2:4: {message}"
 }
 
+fn all_chars_where(is_wanted: fn(Char) -> Bool) -> List<Char> {
+  List.filled_by(0x10000, code => u32(code)).filter_map(code => Char.of(code)).filter(is_wanted)
+}
+
 // Returns the text with each of Unicode's whitespace characters put in at each place in turn.
 fn with_stray_space(text: Str) -> List<Text> {
   var spaced = List<Text>()
-  for code in 0..=0xffff {
-    space = Char.of(u32(code)) else continue
-    if not space.is_space() { continue }
+  for space in all_chars_where(c => c.is_space()) {
     for at in 0..=text.size { spaced.push("{text[..at]}{space}{text[at..]}") }
   }
 
@@ -109,4 +111,33 @@ test "no whitespace of any kind gets into a notice's name" {
 test "every notice in a long list of marks is kept" {
   marks = parsed(`{from A, A, A, B until B, B, B, A: x}`).passages.all[1].marks
   expect marks.text() == "from A, A, A, B until B, B, B, A"
+}
+
+const all_markup = "a\n# 1 from A, B: b \{until A: \{ref 7} | from A until B: \\\{ c}\n## 2: d"
+
+// Returns `all_markup` with a new line that starts at each place in turn, and that line's number.
+fn with_new_line(start: Str) -> List<(Text, Int)> {
+  List.filled_by(
+    all_markup.size + 1,
+    at => ("{all_markup[..at]}\n{start}{all_markup[at..]}", all_markup[..at].count("\n") + 2),
+  )
+}
+
+test "a line that starts with # is a heading or is refused, wherever it is" {
+  for (text, line) in with_new_line(each("#", "# 9:", "##9 from A:")) {
+    book = parsed(text) catch _ { continue }
+    expect book.pieces.any(
+      piece => piece.content is :heading(_) and book.places[piece.passage].line == line
+    )
+  }
+}
+
+test "any whitespace before a line's # is refused with that line, wherever it is" {
+  hash = each("#", "# 9:")
+  for space in all_chars_where(c => c != '\n' and "{c}".is_blank()) {
+    for (text, line) in with_new_line("{space}{hash}") + with_new_line(" {space}\t{hash}") {
+      refusal = refusal_of(text)
+      expect refusal.starts_with("{line}:") and refusal.contains("remove the indent")
+    }
+  }
 }
