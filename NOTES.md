@@ -15,9 +15,6 @@ change answers, and the owner may want them otherwise.
 - **Does a reference to a rule with no words point at nothing?** Here it doesn't, as long as the
   rule's heading is in force. So an empty version that marks a break on purpose also stops the
   references to that rule from being reported.
-- **Should an indented heading be refused?** Here ` # 7 from A: Title` is plain words, as it is
-  after a form feed. The rules below it then take the dates of the chapter before, and `check`
-  says nothing. Refusing it would also refuse an indented list item such as `#1: text`.
 - **Is it a gap when a trial suspends one of several versions?** Here it is, and the report has
   that version on both sides. That includes a rule whose chapter is suspended, if another version
   of the rule is in another chapter. It could be a plain suspension, as it is for a lone version.
@@ -33,10 +30,14 @@ change answers, and the owner may want them otherwise.
 5. I'm told of every overlap, gap and reference to nothing, with its exact dates, and of no false one.
 6. A rule's history and its text on any one day never disagree.
 7. A file that can't be understood is refused, with its line. No date is ever guessed.
+8. A rulebook line that starts with `#`, indented or not, is a heading or is refused.
 
 ## Other rules
 
 - Files are UTF-8. A byte-order mark is ignored anywhere, and a line ends with LF, CR LF or CR.
+- An indent before a `#` may be any of Unicode's whitespace, or a zero-width space or joiner. It's
+  refused ahead of any other mistake in the markup.
+- A reference that's wrapped over lines can't start one with `#`, even if its rule's number does.
 - Names of notices and numbers of rules are compared exactly, and can't hold whitespace or any of
   `: , | { } \`. A rule's parent comes from its `#`s, and never from its number.
 - A notice has one `effective` or `trial` line at most, and may also move any number of others. A

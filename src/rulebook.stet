@@ -111,6 +111,7 @@ pub fn parse(text: Str, notices: Notices) -> Rulebook {
   claim if succeeds { result.notices == notices }
 
   var parser = Parser.new(text, notices)
+  parser.expect_no_indented_heading()
   while not parser.input.is_at_end() { parser.parse_next() }
   parser.expect_all_closed("the end of the file")
 
@@ -172,15 +173,13 @@ fn Parser.parse_next(edit self) {
   } else if @input.eat("|") {
     if @open_choices.last() is some(choice) { @parse_version(choice) } else { @add_words("|") }
   } else if @input.eat("#") {
-    if start == 0 or @input.text[start - 1] == '\n' {
-      @parse_heading(start)
-    } else {
-      @add_words("#")
-    }
+    if @starts_line(start) { @parse_heading(start) } else { @add_words("#") }
   } else if @input.eat("\\") {
     @parse_escape()
   }
 }
+
+fn Parser.starts_line(self, offset: Size) -> Bool { offset == 0 or @input.text[offset - 1] == '\n' }
 
 fn Parser.add(edit self, take content: Content) {
   proved require content is not :heading(_)
@@ -258,6 +257,21 @@ fn Parser.begin_passage(edit self, parent: PassageId, take marks: Marks, start: 
   @places.push(Place { line: @lines.line_at(start), rule: @open_rules.last()?.number })
 }
 
+// This looks at the lines by themselves, since markup can skip a line break and its indent.
+fn Parser.expect_no_indented_heading(self) {
+  var start = 0
+  for line in @input.text.split('\n') {
+    if line.find('#') is some(at) and at > 0 and line[..at].is_blank() {
+      fail @input.error_at(
+        start + at,
+        `remove the indent if this is a heading, or write \# if it isn't`,
+      )
+    }
+
+    start += line.size + 1
+  }
+}
+
 fn Parser.expect_all_closed(self, limit: Str) {
   if @open_choices.last() is some(choice) {
     fail @input.error_at(choice.offset, "this \{ isn't closed before {limit}")
@@ -292,6 +306,10 @@ fn Parser.parse_notices(edit self, spaces: AsciiSet) -> List<Mark> {
 
 fn Parser.parse_name(edit self, expected: Str, spaces: AsciiSet) -> Text {
   @input.skip_while(spaces)
+  if @input.peek_byte() == '#' and @starts_line(@input.offset()) {
+    fail @input.error("expected {expected}, but a line that starts with # is a heading")
+  }
+
   name = eat_name(edit @input)
   if name.is_empty() { fail @input.error("expected {expected}") }
   name

@@ -54,6 +54,8 @@ test "mistakes in the markup are refused where they are" {
   expect refusal_of(`{from A,: b}`) == "1:9: expected a notice's name"
   expect refusal_of(`{ref}`) == "1:5: expected a rule's number"
   expect refusal_of(`{ref 1 2}`) == "1:8: expected '}'"
+  expect refusal_of("\{ref\n#7}")
+    == "2:1: expected a rule's number, but a line that starts with # is a heading"
   expect refusal_of("# 1 Orders") == "1:5: expected ':'"
   expect refusal_of("# 1\nfrom A: x") == "1:4: expected ':'"
   expect refusal_of("#\n1: x") == "1:2: expected a rule's number"
