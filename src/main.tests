@@ -329,3 +329,49 @@ test "a # that's escaped or follows other text is words, and a comment may be in
       == CommandResult { stdout: "4 Orders\nUse form #2.\n  #1: Price comes first.\n" }
   })
 }
+
+test "words that run out, or that start after their parent, leave a gap" with scenarios {
+  book = """
+    # 4: Size
+    At most \{until A: 500 | from A until B: 900} lots.
+    At least \{from A until B: 5 | from B: 10} lots.
+
+    # 5 from A: Prices
+    The tick is \{until N: 0.5 | from T: 0.1}.
+    The fee is \{from N until B: 1 | from B: 2}.
+    """
+  gaps = [
+    `book:2: gap: a passage in rule 4 has no version from 2024-03-01 onward, after "from A until B" (line 2)`,
+    `book:3: gap: a passage in rule 4 has no version before 2024-01-01, ahead of "from A until B" (line 3)`,
+    `book:6: gap: a passage in rule 5 has no version from 2024-04-01 onward, after "from T" (line 6)`,
+    `book:7: gap: a passage in rule 5 has no version from 2024-01-01 until 2024-02-01 (31 days), ahead of "from N until B" (line 7)`,
+  ]
+  with_book(book, () => {
+    expect run_command("check book list")
+      == CommandResult { exit_code: 1, stdout: "{gaps.join("\n")}\n" }
+    expect run_command("show book list 2024-03-01 --rule 4") == CommandResult {
+      exit_code: 1,
+      stdout: "4 Size\nAt most lots.\nAt least 10 lots.\n",
+      stderr: "rulebook: {gaps[0]}\n",
+    }
+
+    history = run_command("history book list 5")
+    expect history.exit_code == 1 and history.stderr == "rulebook: {gaps[2]}\nrulebook: {gaps[3]}\n"
+  })
+}
+
+test "words and rules that are added or repealed on purpose leave no gap" with scenarios {
+  book = """
+    # 4: Size
+    Orders are \{until A: small | from A until B: large | from B: } ones.
+    \{from A: At least \{until B: 5 | from B: 10} lots.}
+    \{from A until B: No icebergs.}
+
+    # 5 from A until N: Fees
+    The fee is 1.
+
+    # 5 from N until B: Fees
+    The fee is 2.
+    """
+  with_book(book, () => { expect run_command("check book list") == CommandResult {} })
+}
