@@ -2,7 +2,7 @@
 import ./days { Day, day_text }
 import ./history as rule_history
 import ./passages { PassageId }
-import ./problems { Problem, is_faultless, misleads }
+import ./problems { Problem, is_faultless, lacks_a_version, misleads }
 import ./rulebook { Piece, Rulebook }
 import ./wording { ink, ink_of }
 
@@ -24,6 +24,13 @@ spec fn pieces_due(book: Rulebook, rule: Str?, day: Day) -> [Piece] {
   )
 }
 
+// Whether what's asked about has braces with several versions, and none of them to print.
+spec fn has_words_missing(book: Rulebook, rule: Str?, day: Day) -> Bool {
+  any ids in book.choices {
+    lacks_a_version(book, ids, day) and every id in ids { is_asked_about(book, rule, id) }
+  }
+}
+
 pub fn show(book: Rulebook, file_name: Str, day: Day, rule: Str?) -> Answer {
   claim succeeds == (rule is not some(number) or book.rules.has(number))
   claim if succeeds { ink(result.output) == ink_of(pieces_due(book, rule, day)) }
@@ -38,6 +45,7 @@ pub fn show(book: Rulebook, file_name: Str, day: Day, rule: Str?) -> Answer {
     }
   }
 
+  claim if succeeds and has_words_missing(book, rule, day) { not result.warnings.is_empty() }
   claim if succeeds { result.is_clean == result.warnings.is_empty() }
   claim if succeeds and is_faultless(book) {
     result.is_clean == (rule is not some(number) or book.has_rule_on(number, day))
@@ -68,6 +76,10 @@ pub fn history(book: Rulebook, file_name: Str, rule: Str) -> Answer {
         if is_asked_about(book, rule, piece.passage) { not misleads(book, piece.passage, day) }
       }
     }
+  }
+
+  claim if succeeds and result.warnings.is_empty() {
+    every day: Day { not has_words_missing(book, rule, day) }
   }
 
   claim if succeeds { result.is_clean == result.warnings.is_empty() }
@@ -102,6 +114,9 @@ fn entry_text(book: Rulebook, entry: rule_history.Entry) -> Text {
 
 pub fn check(book: Rulebook, file_name: Str) -> Answer {
   claim result.is_clean == is_faultless(book)
+  claim if result.is_clean {
+    every day: Day { not has_words_missing(book, none, day) }
+  }
 
   found = problems.find(book)
   Answer {

@@ -17,11 +17,12 @@ type Datings = [Dating; 4]
 type Names = List<Name> where it.size <= 3
 type Dates { from: Names, until: Names }
 
-// Each step is one line of the rulebook.
+// Each step is one line of the rulebook, but for a pair of versions, which is two.
 type Step =
   | heading(Level, Number, Dates)
   | open(Dates)
   | alternative(Dates)
+  | pair(Dates, Dates)
   | close
   | reference(Number)
 
@@ -129,6 +130,10 @@ fn Model.take_step(edit self, step: Step) {
     :open(dates) | :alternative(dates) => if dates.text() != "" {
       @begin("\{", "braces {@nodes.size}", dates)
     }
+    :pair(first, second) => {
+      @take_step(:open(first))
+      @take_step(:alternative(second))
+    }
     :close => if @is_in_braces() { @close() }
     :reference(number) => {
       @lines.push("\{ref {number}}")
@@ -213,8 +218,8 @@ fn runs<T: Equal + Owned>(answer_on: fn(Int) -> T) -> List<Run<T>> {
   found
 }
 
-// Returns the versions on each side of the gap that this day is in, if it's in one.
-fn Model.gap_on(self, group: Str, day: Int) -> (Int, Int)? {
+// If this day is in a gap, returns the version on each side of it that has one.
+fn Model.gap_on(self, group: Str, day: Int) -> (Int?, Int?)? {
   members = @members(group)
   parents = @nodes[members[0]].path.filter(
     id => members.all(member => member != id and @nodes[member].path.has(id))
@@ -225,7 +230,8 @@ fn Model.gap_on(self, group: Str, day: Int) -> (Int, Int)? {
   var before: Int? = none, after: Int? = none
   for earlier in 1..day { before = @members_on(group, earlier).last() else before }
   for later in day..=day_count { after = after else @members_on(group, later).first() }
-  (try before, try after)
+  if not group.starts_with("braces") and (before is none or after is none) { return none }
+  (before, after)
 }
 
 fn Model.label(self, node: Int) -> Text {
@@ -253,9 +259,15 @@ fn Model.gaps_and_overlaps(self, group: Str) -> List<Finding> {
   var found = List<Finding>()
   for run in runs(day => @gap_on(group, day)) {
     (before, after) = run.answer else continue
-    sides = "{@label(before)} and {@label(after)}"
-    message = "gap: {subject} has no version {run.dates()}, between {sides}"
-    found.push(run.finding(@nodes[after].line, [before, after], message))
+    (sides, nodes): (Text, List<Int>) = match (before, after) {
+      (some(a), some(b)) => (", between {@label(a)} and {@label(b)}", [b, a])
+      (some(a), none) => (", after {@label(a)}", [a])
+      (none, some(b)) => (", ahead of {@label(b)}", [b])
+      (none, none) => ("", [one])
+    }
+
+    message = "gap: {subject} has no version {run.dates()}{sides}"
+    found.push(run.finding(@nodes[nodes[0]].line, nodes, message))
   }
 
   for run in runs(day => @members_on(group, day)) {
@@ -281,7 +293,8 @@ fn Model.is_ever_on(self, node: Int) -> Bool {
   runs(day => @is_on(node, day)).any(run => run.answer)
 }
 
-// Each step has a line to itself, so no two findings have the same line and first day.
+// Each version has a line to itself, so two findings only have the same line and first day if one
+// is of a passage that's never in force. That one has no last day, and comes first.
 fn Model.findings(self) -> List<Finding> {
   var found = @words.flat_map(word => @broken_references(word))
   for group in Set.of(@nodes.map(node => node.group)) { found.append(@gaps_and_overlaps(group)) }
@@ -292,7 +305,7 @@ fn Model.findings(self) -> List<Finding> {
     }
   }
 
-  found.sorted_by(finding => (finding.line, finding.first))
+  found.sorted_by(finding => (finding.line, finding.first, finding.last))
 }
 
 fn Finding.is_on(self, day: Int) -> Bool { @first <= day <= @last }

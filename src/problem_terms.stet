@@ -8,6 +8,11 @@ pub spec fn is_broken(book: Rulebook, piece: Piece, day: Day) -> Bool {
     and not book.has_rule_on(number, day)
 }
 
+// Whether there are several versions, and none is in force though their parent is.
+pub spec fn lacks_a_version(book: Rulebook, ids: [PassageId], day: Day) -> Bool {
+  ids.size > 1 and has_parents_on(book, ids, day) and not has_version_on(book, ids, day)
+}
+
 pub spec fn is_gap(book: Rulebook, ids: [PassageId], day: Day) -> Bool {
   ids.size > 1
     and has_parents_on(book, ids, day)
