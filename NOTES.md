@@ -9,8 +9,6 @@ change answers, and the owner may want them otherwise.
   new expiry. One that would leave the trial with no days is refused.
 - **Does it matter when a notice was published?** Here it doesn't. Answers follow the list as it
   stands now, and not what a member could have known on the day.
-- **Is it a gap when the last version ends and nothing follows?** Here it's a repeal. A gap has a
-  version in force on some day before it and on some day after it.
 - **Which wording wins in an overlap?** Neither. Both are printed, with a warning.
 - **Does a reference to a rule with no words point at nothing?** Here it doesn't, as long as the
   rule's heading is in force. So an empty version that marks a break on purpose also stops the
@@ -31,6 +29,7 @@ change answers, and the owner may want them otherwise.
 6. A rule's history and its text on any one day never disagree.
 7. A file that can't be understood is refused, with its line. No date is ever guessed.
 8. A rulebook line that starts with `#`, indented or not, is a heading or is refused.
+9. I'm told of every day when braces with several versions have none in force while their parent is.
 
 ## Other rules
 
@@ -48,6 +47,9 @@ change answers, and the owner may want them otherwise.
   each heading. A mark that runs on into a letter or a digit, as in `.5`, keeps its space.
 - A passage with only one version has no gaps, even while a trial suspends it. To leave a break on
   purpose, write an empty version for it.
+- A gap names the version that was last in force before it and the next one after it, and has the
+  line of the later one, or of the only one. If no version in some braces is ever in force, their gap
+  names none and has the first one's line, and each is also reported as never in force.
 - If a rule's versions are in different chapters, their parent is the innermost passage that holds
   them all.
 - An overlap is reported again whenever a version joins or leaves it.
@@ -55,7 +57,7 @@ change answers, and the owner may want them otherwise.
 - `show --rule` and `history` include the rules inside the one that's named. A history has a new
   entry only where the printed text changes.
 - Both commands warn of a problem if a passage that it names is in that rule: any version in an
-  overlap, or either side of a gap.
+  overlap, or either side of a gap. A gap in braces is in the rule that has the braces.
 - They also warn of an overlap in a rule around it, if the named rule is in force inside one of its
   sides, and `history` warns if a rule around it is never in force. They don't warn of such a
   rule's gaps or references.

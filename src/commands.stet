@@ -55,6 +55,13 @@ pub fn show(book: Rulebook, file_name: Str, day: Day, rule: Str?) -> Answer {
   scope = wording.scope_of(book, tops)
   text = wording.text_on(book, scope, day)
   proof narrows_to_pieces_due(book, rule, tops, day)
+  prove every id: PassageId {
+    if id < book.passages.all.size and is_asked_about(book, rule, id) {
+      book.passages.is_within(id, tops)
+    }
+  } by {
+    rulebook.whole_book_holds_all(book, id)
+  }
 
   var warnings = problems_in(book, tops, scope, day).map(problem => problem.text(file_name))
   if rule is some(number) and not tops.any(top => book.in_force[top].has(day)) {
@@ -137,6 +144,16 @@ fn problems_in(book: Rulebook, tops: [PassageId], scope: wording.Scope, on: Day?
       if (on is none or on == day)
           and book.passages.is_within(id, tops)
           and misleads(book, id, day) {
+        any problem in result { problem.is_on(day) }
+      }
+    }
+  }
+
+  claim every ids in book.choices {
+    every day: Day {
+      if (on is none or on == day)
+          and lacks_a_version(book, ids, day)
+          and every id in ids { book.passages.is_within(id, tops) } {
         any problem in result { problem.is_on(day) }
       }
     }

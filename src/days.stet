@@ -73,11 +73,19 @@ pub fn Days.is_empty(self) -> Bool {
 
 // Returns the last day, up to and including this one, on which the set starts or stops.
 pub fn Days.last_change(self, day: Day) -> Day? {
+  claim every earlier: Day {
+    if result is none and earlier <= day { not @includes(earlier) }
+  }
+
   @edges.get(@edges.partition_point(edge => edge <= day) - 1)
 }
 
 // Returns the first day after this one on which the set starts or stops.
 pub fn Days.next_change(self, day: Day) -> Day? {
+  claim every later: Day {
+    if result is none and later > day { @includes(later) == @includes(day) }
+  }
+
   @edges.get(@edges.partition_point(edge => edge <= day))
 }
 

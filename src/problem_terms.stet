@@ -13,12 +13,10 @@ pub spec fn lacks_a_version(book: Rulebook, ids: [PassageId], day: Day) -> Bool 
   ids.size > 1 and has_parents_on(book, ids, day) and not has_version_on(book, ids, day)
 }
 
-pub spec fn is_gap(book: Rulebook, ids: [PassageId], day: Day) -> Bool {
-  ids.size > 1
-    and has_parents_on(book, ids, day)
-    and not has_version_on(book, ids, day)
-    and (any earlier: Day { earlier < day and has_version_on(book, ids, earlier) })
-    and (any later: Day { later > day and has_version_on(book, ids, later) })
+spec fn is_gap(book: Rulebook, group: Group, ids: [PassageId], day: Day) -> Bool {
+  lacks_a_version(book, ids, day)
+    and (group == :braces
+      or (has_version_before(book, ids, day) and has_version_after(book, ids, day)))
 }
 
 pub spec fn is_overlap(book: Rulebook, ids: [PassageId], day: Day) -> Bool {
@@ -40,14 +38,14 @@ pub spec fn is_faultless(book: Rulebook) -> Bool {
   (every piece in book.pieces {
     every day: Day { not is_broken(book, piece, day) }
   })
-    and (every _, ids in book.rules { take_turns(book, ids) })
-    and (every ids in book.choices { take_turns(book, ids) })
+    and (every _, ids in book.rules { take_turns(book, :rule, ids) })
+    and (every ids in book.choices { take_turns(book, :braces, ids) })
     and every id in 0..book.passages.all.size { not is_never_in_force(book, id) }
 }
 
-spec fn take_turns(book: Rulebook, ids: [PassageId]) -> Bool {
+spec fn take_turns(book: Rulebook, group: Group, ids: [PassageId]) -> Bool {
   every day: Day {
-    not is_gap(book, ids, day) and not is_overlap(book, ids, day)
+    not is_gap(book, group, ids, day) and not is_overlap(book, ids, day)
   }
 }
 
@@ -67,6 +65,14 @@ spec fn has_rival(book: Rulebook, id: PassageId, ids: [PassageId], day: Day) -> 
 
 spec fn has_version_on(book: Rulebook, ids: [PassageId], day: Day) -> Bool {
   any id in ids { book.passages.is_in_force(id, day) }
+}
+
+spec fn has_version_before(book: Rulebook, ids: [PassageId], day: Day) -> Bool {
+  any earlier: Day { earlier < day and has_version_on(book, ids, earlier) }
+}
+
+spec fn has_version_after(book: Rulebook, ids: [PassageId], day: Day) -> Bool {
+  any later: Day { later > day and has_version_on(book, ids, later) }
 }
 
 // Whether every passage that holds all of these is in force.
@@ -105,23 +111,25 @@ spec fn is_true(book: Rulebook, problem: Problem) -> Bool {
 }
 
 spec fn is_true_of_versions(book: Rulebook, problem: Problem) -> Bool {
-  (any _, ids in book.rules { is_true_among(book, problem, ids) })
-    or any ids in book.choices { is_true_among(book, problem, ids) }
+  (any _, ids in book.rules { is_true_among(book, problem, :rule, ids) })
+    or any ids in book.choices { is_true_among(book, problem, :braces, ids) }
 }
 
-spec fn is_true_among(book: Rulebook, problem: Problem, ids: [PassageId]) -> Bool {
-  is_true_gap(book, problem, ids) or is_true_overlap(book, problem, ids)
+spec fn is_true_among(book: Rulebook, problem: Problem, group: Group, ids: [PassageId]) -> Bool {
+  is_true_gap(book, problem, group, ids) or is_true_overlap(book, problem, ids)
 }
 
-spec fn is_true_gap(book: Rulebook, problem: Problem, ids: [PassageId]) -> Bool {
-  problem.is_among(:gap, ids) and every day: Day {
-    if problem.is_on(day) { is_gap(book, ids, day) }
-  }
+spec fn is_true_gap(book: Rulebook, problem: Problem, group: Group, ids: [PassageId]) -> Bool {
+  problem.is_among(:gap, ids)
+    and (group == :braces or problem.passages.size > 1)
+    and every day: Day {
+      if problem.is_on(day) { is_gap(book, group, ids, day) }
+    }
 }
 
 // It has to list just the versions that are in force.
 spec fn is_true_overlap(book: Rulebook, problem: Problem, ids: [PassageId]) -> Bool {
-  problem.is_among(:overlap, ids) and every day: Day {
+  problem.is_among(:overlap, ids) and problem.passages.size > 1 and every day: Day {
     if problem.is_on(day) {
       is_overlap(book, ids, day) and every id in ids {
         problem.passages.has(id) == book.passages.is_in_force(id, day)
@@ -133,7 +141,7 @@ spec fn is_true_overlap(book: Rulebook, problem: Problem, ids: [PassageId]) -> B
 spec fn Problem.is_among(self, kind: Kind, ids: [PassageId]) -> Bool {
   @kind == kind
     and @period is not none
-    and @passages.size > 1
+    and @passages.size > 0
     and every id in @passages { ids.has(id) }
 }
 
@@ -141,8 +149,8 @@ spec fn Problem.is_among(self, kind: Kind, ids: [PassageId]) -> Bool {
 
 spec fn tells_of_all(book: Rulebook, found: [Problem]) -> Bool {
   tells_of_every_break(book, found)
-    and (every _, ids in book.rules { tells_of_all_among(book, found, ids) })
-    and (every ids in book.choices { tells_of_all_among(book, found, ids) })
+    and (every _, ids in book.rules { tells_of_all_among(book, found, :rule, ids) })
+    and (every ids in book.choices { tells_of_all_among(book, found, :braces, ids) })
     and tells_of_all_never_in_force(book, found)
 }
 
@@ -168,9 +176,14 @@ spec fn tells_of_break(book: Rulebook, found: [Problem], piece: Piece) -> Bool {
   }
 }
 
-spec fn tells_of_all_among(book: Rulebook, found: [Problem], ids: [PassageId]) -> Bool {
+spec fn tells_of_all_among(
+  book: Rulebook,
+  found: [Problem],
+  group: Group,
+  ids: [PassageId],
+) -> Bool {
   (every day: Day {
-    if is_gap(book, ids, day) { tells_of_gap(found, ids, day) }
+    if is_gap(book, group, ids, day) { tells_of_gap(found, ids, day) }
   })
     and every day: Day {
       if is_overlap(book, ids, day) { tells_of_overlap(book, found, ids, day) }
@@ -190,6 +203,18 @@ pub spec fn names_all_that_mislead(book: Rulebook, found: [Problem]) -> Bool {
     every day: Day {
       if misleads(book, id, day) {
         any problem in found { problem.reaches(book, id, day) and problem.is_on(day) }
+      }
+    }
+  }
+}
+
+pub spec fn names_all_missing_words(book: Rulebook, found: [Problem]) -> Bool {
+  every ids in book.choices {
+    every day: Day {
+      if lacks_a_version(book, ids, day) {
+        any problem in found {
+          problem.is_on(day) and any id in problem.passages { ids.has(id) }
+        }
       }
     }
   }
@@ -224,6 +249,7 @@ proof fn what_a_full_report_shows(book: Rulebook, found: [Problem]) {
   require tells_of_all(book, found)
   claim (found.size == 0) == is_faultless(book)
   claim names_all_that_mislead(book, found)
+  claim names_all_missing_words(book, found)
 
   prove every outer: PassageId {
     every id: PassageId {

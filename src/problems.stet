@@ -13,6 +13,10 @@ table Kind         | label: Str {
   never_in_force   | "never in force"
 }
 
+// What some versions are versions of. A rule can be added or repealed, so it only has gaps between
+// its versions. Braces need one of theirs whenever their parent is in force.
+type Group = rule | braces
+
 pub type Problem {
   kind: Kind,
   line: Int,
@@ -64,6 +68,7 @@ pub fn find(book: Rulebook) -> List<Problem> {
   claim tells_of_all(book, result)
   claim result.is_empty() == is_faultless(book)
   claim names_all_that_mislead(book, result)
+  claim names_all_missing_words(book, result)
 
   // They come in the order of their lines, and then of their first days.
   claim every i in 1..result.size { comes_in_order(result[i - 1], result[i]) }
@@ -82,10 +87,12 @@ fn among_rules(book: Rulebook) -> List<Problem> {
     problem.kind is :gap | :overlap and is_true_of_versions(book, problem)
   }
 
-  claim every _, ids in book.rules { tells_of_all_among(book, result, ids) }
+  claim every _, ids in book.rules { tells_of_all_among(book, result, :rule, ids) }
 
   var found = List<Problem>()
-  for number, ids in book.rules { found.append(among_versions(book, "rule {number}", ids)) }
+  for number, ids in book.rules {
+    found.append(among_versions(book, "rule {number}", :rule, ids))
+  }
 
   found
 }
@@ -95,52 +102,73 @@ fn among_choices(book: Rulebook) -> List<Problem> {
     problem.kind is :gap | :overlap and is_true_of_versions(book, problem)
   }
 
-  claim every ids in book.choices { tells_of_all_among(book, result, ids) }
+  claim every ids in book.choices { tells_of_all_among(book, result, :braces, ids) }
 
   var found = List<Problem>()
   for ids in book.choices {
-    found.append(among_versions(book, "a passage in {where_is(book, ids[0])}", ids))
+    found.append(among_versions(book, "a passage in {where_is(book, ids[0])}", :braces, ids))
   }
 
   found
 }
 
-fn among_versions(book: Rulebook, subject: Str, ids: [PassageId]) -> List<Problem> {
-  claim every problem in result { is_true_among(book, problem, ids) }
-  claim tells_of_all_among(book, result, ids)
+fn among_versions(book: Rulebook, subject: Str, group: Group, ids: [PassageId]) -> List<Problem> {
+  claim every problem in result { is_true_among(book, problem, group, ids) }
+  claim tells_of_all_among(book, result, group, ids)
 
   // A lone passage that a trial suspends isn't between versions.
   if ids.size < 2 { return [] }
 
   in_force = ids.map(id => book.in_force[id])
-  gaps_among(book, subject, ids, in_force) + overlaps_among(book, subject, ids, in_force)
+  gaps_among(book, subject, group, ids, in_force) + overlaps_among(book, subject, ids, in_force)
 }
 
-fn gaps_among(book: Rulebook, subject: Str, ids: [PassageId], in_force: [Days]) -> List<Problem> {
+fn gaps_among(
+  book: Rulebook,
+  subject: Str,
+  group: Group,
+  ids: [PassageId],
+  in_force: [Days],
+) -> List<Problem> {
   proved require ids.size > 1 and are_days_of(book, ids, in_force)
-  claim every problem in result { is_true_gap(book, problem, ids) }
+  claim every problem in result { is_true_gap(book, problem, group, ids) }
   claim every day: Day {
-    if is_gap(book, ids, day) { tells_of_gap(result, ids, day) }
+    if is_gap(book, group, ids, day) { tells_of_gap(result, ids, day) }
   }
 
   parent = book.in_force[shared_parent(book, ids)]
-  gaps = versions.gaps(in_force, parent)
+  gaps = match group {
+    :rule => versions.gaps(in_force, parent)
+    :braces => parent.difference(days.union_of(in_force))
+  }
+
   prove every day: Day {
     versions.has_version(in_force, day) == has_version_on(book, ids, day)
   }
 
-  prove every day: Day { gaps.includes(day) == is_gap(book, ids, day) }
-  gaps.periods().map(period => {
-    (before, after) = neighbors(book, ids, period)
-    sides = "{label(book, before)} and {label(book, after)}"
-    Problem {
-      kind: :gap,
-      line: book.places[after].line,
-      period,
-      passages: [before, after],
-      detail: "{subject} has no version {period.text()}, between {sides}",
-    }
-  })
+  prove every day: Day { gaps.includes(day) == is_gap(book, group, ids, day) }
+  gaps.periods().map(period => gap_report(book, subject, ids, period))
+}
+
+fn gap_report(book: Rulebook, subject: Str, ids: [PassageId], period: Period) -> Problem {
+  claim result.is_among(:gap, ids) and result.period == period
+  claim if is_gap(book, :rule, ids, period.from) { result.passages.size > 1 }
+
+  (named, sides): (List<PassageId>, Text) = match neighbors(book, ids, period) {
+    (some(before), some(after)) =>
+      ([before, after], ", between {label(book, before)} and {label(book, after)}")
+    (some(before), none) => ([before], ", after {label(book, before)}")
+    (none, some(after)) => ([after], ", ahead of {label(book, after)}")
+    (none, none) => ([ids[0]], "")
+  }
+
+  Problem {
+    kind: :gap,
+    line: book.places[named[named.size - 1]].line,
+    period,
+    passages: named,
+    detail: "{subject} has no version {period.text()}{sides}",
+  }
 }
 
 fn overlaps_among(
@@ -213,14 +241,22 @@ fn shared_parent(book: Rulebook, ids: [PassageId]) -> PassageId {
 }
 
 // Returns the version that stopped last before a gap, and the one that starts first after it.
-fn neighbors(book: Rulebook, ids: [PassageId], gap: Period) -> (PassageId, PassageId) {
-  claim ids.has(result.0) and ids.has(result.1)
+fn neighbors(book: Rulebook, ids: [PassageId], gap: Period) -> (PassageId?, PassageId?) {
+  claim if result.0 is some(before) {
+    ids.has(before)
+  } else {
+    not has_version_before(book, ids, gap.from)
+  }
+
+  claim if result.1 is some(after) {
+    ids.has(after)
+  } else {
+    has_version_on(book, ids, gap.from) or not has_version_after(book, ids, gap.from)
+  }
 
   ended = ids.filter_map(id => (try book.in_force[id].last_change(gap.from), id))
   coming = ids.filter_map(id => (try book.in_force[id].next_change(gap.from), id))
-  (_, before) = ended.max() else panic("a gap has a version before it")
-  (_, after) = coming.min() else panic("a gap has a version after it")
-  (before, after)
+  (ended.max().map(((_, id)) => id), coming.min().map(((_, id)) => id))
 }
 
 fn broken_references(book: Rulebook) -> List<Problem> {

@@ -13,13 +13,36 @@ fn report(text: Str) -> List<Text> {
 
 test "replacements, insertions, repeals and suspensions are no problem" {
   expect report(`{until A: a | from A until B: b | from B: c} {until T: d | from T: e}`) == []
-  expect report(`{from A until B: a | from B until C: b} {until T: c}`) == []
+  expect report(`{from A until C: {until B: a | from B: b}} {until T: c}`) == []
+  expect report("# 1 from A until B: a\n# 1 from B until C: b") == []
   expect report("# 1 until T: \{until A: a | from A: b}") == []
 }
 
 test "a gap names the versions on each side of it" {
   expect report("\{from C: c\n| until A: a\n| from A until B: b}") == [
     `book:1: gap: a passage in the preamble has no version from 2020-02-01 until 2020-03-01 (29 days), between "from A until B" (line 3) and "from C" (line 1)`,
+  ]
+}
+
+test "a gap before the first version or after the last names the one side that it has" {
+  expect report("\{from A until B: a\n| from B until C: b} \{until T: c}") == [
+    `book:1: gap: a passage in the preamble has no version before 2020-01-01, ahead of "from A until B" (line 1)`,
+    `book:2: gap: a passage in the preamble has no version from 2020-03-01 onward, after "from B until C" (line 2)`,
+  ]
+}
+
+test "a gap has no sides if no version is ever in force" {
+  expect report("# 1 from C:\n\{until A: a\n| until B: b}") == [
+    `book:2: never in force: "until A" (line 2) in rule 1`,
+    "book:2: gap: a passage in rule 1 has no version from 2020-03-01 onward",
+    `book:3: never in force: "until B" (line 3) in rule 1`,
+  ]
+}
+
+test "a gap after the last version stops while its parent is suspended" {
+  expect report("# 1 until T:\n\{until A: a | from T: b}").filter(line => line.contains("gap")) == [
+    "book:2: gap: a passage in rule 1 has no version from 2020-01-01 until 2020-01-10 (9 days), after \"until A\" (line 2)",
+    "book:2: gap: a passage in rule 1 has no version from 2020-02-10 onward, after \"until A\" (line 2)",
   ]
 }
 

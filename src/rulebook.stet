@@ -37,6 +37,9 @@ pub type Rulebook {
     }
   }
   claim every piece in @pieces { piece.passage < @passages.all.size }
+  claim every ids in @choices {
+    every id in ids { id < @passages.all.size }
+  }
   claim every id, passage in @passages.all { (passage.parent is none) == (id == whole_book) }
   claim every passage in @passages.all { are_dated_by(passage.marks, @notices) }
   claim lists_the_headings(@rules, @pieces)
@@ -138,6 +141,9 @@ type Parser {
   claim @current < @passages.all.size and @places.size == @passages.all.size
   claim every choice in @open_choices { choice.parent < @passages.all.size }
   claim every piece in @pieces { piece.passage < @passages.all.size }
+  claim every ids in @choices {
+    every id in ids { id < @passages.all.size }
+  }
   claim every id, passage in @passages.all { (passage.parent is none) == (id == whole_book) }
   claim every passage in @passages.all { are_dated_by(passage.marks, @notices) }
   claim lists_the_headings(@rules, @pieces)
