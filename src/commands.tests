@@ -17,12 +17,15 @@ type Datings = [Dating; 4]
 type Names = List<Name> where it.size <= 3
 type Dates { from: Names, until: Names }
 
+// If it has words, they come at its start and after each pair of braces that's directly in it.
+type Version { dates: Dates, has_words: Bool }
+
 // Each step is one line of the rulebook, but for a pair of versions, which is two.
 type Step =
-  | heading(Level, Number, Dates)
-  | open(Dates)
-  | alternative(Dates)
-  | pair(Dates, Dates)
+  | heading(Level, Number, Version)
+  | open(Version)
+  | alternative(Version)
+  | pair(Version, Version)
   | close
   | reference(Number)
 
@@ -70,7 +73,15 @@ fn Dates.text(self) -> Text {
 }
 
 // A version of a rule or of a passage. `path` has its ancestors and then itself.
-type Node { line: Int, group: Text, dates: Dates, path: List<Int>, level: Int = 0 }
+type Node {
+  line: Int,
+  group: Text,
+  dates: Dates,
+  path: List<Int>,
+  level: Int = 0,
+  has_words: Bool = true,
+}
+
 type Word { text: Text, node: Int, line: Int, cites: Text? = none }
 
 // These stand around each version in braces. What they print depends on the other versions.
@@ -95,40 +106,42 @@ fn Model.say(edit self, text: Str, cites: Text? = none) {
   @words.push(Word { text, node: @top(), line: @lines.size, cites })
 }
 
-fn Model.begin(edit self, markup: Str, group: Str, dates: Dates, level: Int = 0) {
-  word = "w{@nodes.size}"
+fn Model.begin(edit self, markup: Str, group: Str, version: Version, level: Int = 0) {
+  Version { dates, has_words } = version
+  word = if has_words { "w{@nodes.size}" } else { "" }
   @lines.push("{markup}{dates.text()}: {word}")
   @path.push(@nodes.size)
-  @nodes.push(Node { line: @lines.size, group, dates, path: @path, level })
+  @nodes.push(Node { line: @lines.size, group, dates, path: @path, level, has_words })
   @say(if level > 0 { group } else { version_start })
-  @say(word)
+  if has_words { @say(word) }
 }
 
 fn Model.close(edit self) {
-  @lines.push("} after")
   @say(version_end)
   _ = @path.pop()
-  @say("after")
+  has_words = @nodes[@top()].has_words
+  @lines.push(if has_words { "} after" } else { "}" })
+  if has_words { @say("after") }
 }
 
 // Skips a step that the format doesn't allow where it comes.
 fn Model.take_step(edit self, step: Step) {
   match step {
-    :heading(level, number, dates) => {
+    :heading(level, number, version) => {
       while @is_in_braces() { @close() }
       outer = @path.filter(id => @nodes[id].level < level)
       if outer.any(id => @nodes[id].group == "{number}") { return }
       @path = outer
-      @begin("{"#".repeat(level)} {number}", "{number}", dates, level)
+      @begin("{"#".repeat(level)} {number}", "{number}", version, level)
     }
-    :alternative(dates) if @is_in_braces() and dates.text() != "" => {
+    :alternative(version) if @is_in_braces() and version.dates.text() != "" => {
       group = @nodes[@top()].group
       @say(version_end)
       _ = @path.pop()
-      @begin("|", group, dates)
+      @begin("|", group, version)
     }
-    :open(dates) | :alternative(dates) => if dates.text() != "" {
-      @begin("\{", "braces {@nodes.size}", dates)
+    :open(version) | :alternative(version) => if version.dates.text() != "" {
+      @begin("\{", "braces {@nodes.size}", version)
     }
     :pair(first, second) => {
       @take_step(:open(first))
@@ -280,13 +293,21 @@ fn Model.gaps_and_overlaps(self, group: Str) -> List<Finding> {
   found
 }
 
+// Says why there's nothing to read under a rule's number, if there isn't.
+fn Model.absence_on(self, rule: Str, day: Int) -> Text? {
+  if @members(rule).is_empty() { return "not in the rulebook," }
+  headings = @members_on(rule, day).size
+  if headings == 0 { return "not in force" }
+  printed = @words_on(rule, day).words().filter(word => not ["\{", "|", "}"].has(word))
+  if printed.size == headings { "empty" } else { none }
+}
+
 fn Model.broken_references(self, word: Word) -> List<Finding> {
   target = word.cites else return []
-  reason = if @members(target).is_empty() { "not in the rulebook," } else { "not in force" }
-  start = "broken reference: {@place(word.node)} cites rule {target}, which is {reason}"
-  runs(day => @is_on(word.node, day) and @members_on(target, day).is_empty())
-    .filter(run => run.answer)
-    .map(run => run.finding(word.line, [word.node], "{start} {run.dates()}"))
+  start = "broken reference: {@place(word.node)} cites rule {target}, which is"
+  runs(day => if @is_on(word.node, day) { @absence_on(target, day) } else { none }).filter_map(
+    run => run.finding(word.line, [word.node], "{start} {try run.answer} {run.dates()}")
+  )
 }
 
 fn Model.is_ever_on(self, node: Int) -> Bool {

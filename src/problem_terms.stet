@@ -1,11 +1,11 @@
 // The terms that the claims in problems.stet use. They ask about one day at a time.
 part of problems
 
-// Whether the piece is a reference that's in force, to a rule that isn't.
+// Whether the piece is a reference that's in force, to a rule that's missing or empty.
 pub spec fn is_broken(book: Rulebook, piece: Piece, day: Day) -> Bool {
   piece.content is :reference(number, _)
     and book.passages.is_in_force(piece.passage, day)
-    and not book.has_rule_on(number, day)
+    and (not book.has_rule_on(number, day) or book.is_empty_on(number, day))
 }
 
 // Whether there are several versions, and none is in force though their parent is.

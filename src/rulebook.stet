@@ -51,6 +51,25 @@ pub spec fn Rulebook.has_rule_on(self, number: Text, day: Day) -> Bool {
   }
 }
 
+// Whether the rule is in force, but no title, words, reference or inner rule is in force in any of
+// its versions.
+pub spec fn Rulebook.is_empty_on(self, number: Text, day: Day) -> Bool {
+  @has_rule_on(number, day) and not any piece in @pieces {
+    @is_content_of(piece, number) and @passages.is_in_force(piece.passage, day)
+  }
+}
+
+spec fn Rulebook.is_content_of(self, piece: Piece, number: Text) -> Bool {
+  ids = @rules.get(number) else return false
+  match piece.content {
+    :words(words) => not words.is_blank() and @passages.is_within(piece.passage, ids)
+    :reference(_, _) => @passages.is_within(piece.passage, ids)
+    :heading(_) =>
+      @passages.all.get(piece.passage)?.parent is some(parent) and @passages.is_within(parent, ids)
+    :choice_start(_) | :version_start(_) | :choice_end(_) => false
+  }
+}
+
 // Returns the days on which each rule has a version in force.
 pub fn Rulebook.days_of_rules(self) -> Map<Text, Days> {
   claim every number: Text {
