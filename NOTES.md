@@ -10,9 +10,6 @@ change answers, and the owner may want them otherwise.
 - **Does it matter when a notice was published?** Here it doesn't. Answers follow the list as it
   stands now, and not what a member could have known on the day.
 - **Which wording wins in an overlap?** Neither. Both are printed, with a warning.
-- **Does a reference to a rule with no words point at nothing?** Here it doesn't, as long as the
-  rule's heading is in force. So an empty version that marks a break on purpose also stops the
-  references to that rule from being reported.
 - **Is it a gap when a trial suspends one of several versions?** Here it is, and the report has
   that version on both sides. That includes a rule whose chapter is suspended, if another version
   of the rule is in another chapter. It could be a plain suspension, as it is for a lone version.
@@ -30,6 +27,7 @@ change answers, and the owner may want them otherwise.
 7. A file that can't be understood is refused, with its line. No date is ever guessed.
 8. A rulebook line that starts with `#`, indented or not, is a heading or is refused.
 9. I'm told of every day when braces with several versions have none in force while their parent is.
+10. I'm told of exactly the days when a reference points at a missing or empty rule.
 
 ## Other rules
 
@@ -52,6 +50,8 @@ change answers, and the owner may want them otherwise.
   names none and has the first one's line, and each is also reported as never in force.
 - If a rule's versions are in different chapters, their parent is the innermost passage that holds
   them all.
+- Whitespace of any kind, as in an indent, isn't words, so it leaves a rule empty. An inner rule
+  that's in force keeps the rule around it from being empty, even if it's empty itself.
 - An overlap is reported again whenever a version joins or leaves it.
 - Only the outermost passage that's never in force is reported, and `show` doesn't warn of it.
 - `show --rule` and `history` include the rules inside the one that's named. A history has a new

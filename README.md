@@ -63,7 +63,7 @@ write `\#` if it isn't. A `#` after other text is words.
 | gap, in braces | They have two or more versions, and none is in force though their parent is. |
 | gap, in a rule | No version is in force, though one was before, one is after, and their parent is. |
 | overlap | Several versions are in force. `show` prints them all, and words as `{one \| other}`. |
-| broken reference | A reference is in force, and no version of its rule is. |
+| broken reference | A reference is in force, and its rule isn't, or is empty. |
 | never in force | A passage has no day at all, as when a postponement takes its start past its end. |
 
 So `{until A: 500 | from A until B: 900}` has a gap from B onward. To say that words were added or
@@ -73,6 +73,10 @@ repealed on purpose, give those days an empty version, or put dated braces aroun
     {from A: At least {until B: 5 | from B: 10} lots.}
 
 Braces with one version have no gaps, and a rule whose last version ends is repealed.
+
+A rule is *empty* on a day when it's in force, but no title, words, reference or inner rule is in
+force in any of its versions. An empty version closes a gap, but a reference to it is still broken.
+Any words count, so a reference to a rule that only says "[Deleted]" isn't reported.
 
 `show` and `history` warn on standard error of the problems with what they print. The exit code is
 0 if there are none, 1 for problems or a rule that isn't in force on the day, 2 for bad input or an
@@ -90,7 +94,7 @@ those is only tested. The proofs cover every rulebook and every day.
 | A postponement takes away exactly the days before its new one, and an extension adds exactly the days up to its new expiry. Each mark has its notice's final days. | Reading those dates, and which notice they move, is only tested. |
 | If each notice has effect on both of two days or on neither, `show` prints the same text for both. So the earlier wording returns after a trial, and a postponed notice changes nothing early. | |
 | `show` prints just the words in force in the book or the rule, each once and in order, with braces around versions that overlap. | This ignores whitespace. Spaces and line breaks are only tested, and so is which words a brace or a bar stands beside. |
-| Every gap, overlap and broken reference is found on exactly its days, every outermost passage that's never in force is found, and nothing else is. An overlap has exactly the versions in force. Problems are in order of line, and then of date. | Only tested: which versions share a pair of braces, which ones a gap names, the line of all but a broken reference, joining days into one report, and turning a problem into words. |
+| Every gap, overlap and broken reference is found on exactly its days, every outermost passage that's never in force is found, and nothing else is. An overlap has exactly the versions in force, and a broken reference says rightly whether its rule is missing or empty. Problems are in order of line, and then of date. | Only tested: which versions share a pair of braces, which ones a gap names, the line of all but a broken reference, joining days into one report, and turning a problem into words. |
 | `check` finds the book clean just when it has none of those. `show` and `history` give a warning whenever their wording has a broken reference or a gap in braces, or is in one side of an overlap, even a whole chapter's. A faultless book gets none, unless the rule isn't in force on the day. | Warning of a gap in a rule or of a passage that's never in force, and just which warnings are given, are only tested. |
 | A history's entries cover the calendar in order, and each has the text that `show` prints on every one of its days. Neighbors differ. A notice that an entry lists does take effect or expire on its first day. | Printing the entries, and which of that day's notices are listed, are only tested. |
 

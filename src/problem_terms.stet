@@ -86,20 +86,32 @@ spec fn has_parents_on(book: Rulebook, ids: [PassageId], day: Day) -> Bool {
 
 spec fn is_true_break(book: Rulebook, problem: Problem) -> Bool {
   any piece in book.pieces {
-    problem.is_about(book, piece) and every day: Day {
-      if problem.is_on(day) { is_broken(book, piece, day) }
+    problem.is_about(piece) and every day: Day {
+      if problem.is_on(day) {
+        is_broken(book, piece, day) and problem.says_why(book, piece, day)
+      }
     }
   }
 }
 
-spec fn Problem.is_about(self, book: Rulebook, piece: Piece) -> Bool {
+spec fn Problem.is_about(self, piece: Piece) -> Bool {
   @kind == :broken_reference
-    and piece.content is :reference(number, line)
+    and piece.content is :reference(_, line)
     and @line == line
     and @passages is [id]
     and id == piece.passage
+    and @period is not none
+}
+
+spec fn Problem.says_why(self, book: Rulebook, piece: Piece, day: Day) -> Bool {
+  piece.content is :reference(number, _)
     and @period is some(period)
-    and @detail == broken_text(book, piece.passage, number, period)
+    and @detail == broken_text(book, piece.passage, number, absence_on(book, number, day), period)
+}
+
+spec fn absence_on(book: Rulebook, number: Text, day: Day) -> Absence {
+  if not book.rules.has(number) { return :unknown }
+  if book.has_rule_on(number, day) { :empty } else { :not_in_force }
 }
 
 spec fn is_true(book: Rulebook, problem: Problem) -> Bool {
@@ -171,7 +183,9 @@ spec fn tells_of_every_break(book: Rulebook, found: [Problem]) -> Bool {
 spec fn tells_of_break(book: Rulebook, found: [Problem], piece: Piece) -> Bool {
   every day: Day {
     if is_broken(book, piece, day) {
-      any problem in found { problem.is_about(book, piece) and problem.is_on(day) }
+      any problem in found {
+        problem.is_about(piece) and problem.is_on(day) and problem.says_why(book, piece, day)
+      }
     }
   }
 }

@@ -13,6 +13,13 @@ table Kind         | label: Str {
   never_in_force   | "never in force"
 }
 
+// Why a reference points at nothing.
+table Absence  | text: Str {
+  unknown      | "not in the rulebook,"
+  not_in_force | "not in force"
+  empty        | "empty"
+}
+
 // What some versions are versions of. A rule can be added or repealed, so it only has gaps between
 // its versions. Braces need one of theirs whenever their parent is in force.
 type Group = rule | braces
@@ -263,34 +270,75 @@ fn broken_references(book: Rulebook) -> List<Problem> {
   claim every problem in result { is_true_break(book, problem) }
   claim tells_of_every_break(book, result)
 
+  empty_days = book.empty_days_of_rules()
   rule_days = book.days_of_rules()
   var found = List<Problem>()
   for at, piece in book.pieces {
     invariant every problem in found { is_true_break(book, problem) }
     invariant every i in 0..at { tells_of_break(book, found, book.pieces[i]) }
 
-    :reference(number, line) = piece.content else continue
-    citing = book.in_force[piece.passage]
-    broken = match rule_days.get(number) {
-      some(target) => citing.difference(target).periods()
-      none => citing.periods()
-    }
-
-    found.append(broken.map(period => Problem {
-      kind: :broken_reference,
-      line,
-      period,
-      passages: [piece.passage],
-      detail: broken_text(book, piece.passage, number, period),
-    }))
+    :reference(number, _) = piece.content else continue
+    found.append(breaks_of(book, piece, rule_days.get(number), empty_days.get(number)))
   }
 
   found
 }
 
-fn broken_text(book: Rulebook, citing: PassageId, number: Str, period: Period) -> Text {
-  reason = if book.rules.has(number) { "not in force" } else { "not in the rulebook," }
-  "{where_is(book, citing)} cites rule {number}, which is {reason} {period.text()}"
+// `target` has the days of the rule that's cited, and `empty` those on which it's empty.
+fn breaks_of(book: Rulebook, piece: Piece, target: read Days?, empty: read Days?) -> List<Problem> {
+  proved require book.pieces.has(piece)
+  proved require piece.content is :reference(number, _)
+    and (target is not none) == book.rules.has(number)
+    and every day: Day {
+      (target is some(set) and set.includes(day)) == book.has_rule_on(number, day)
+        and (empty is some(set) and set.includes(day)) == book.is_empty_on(number, day)
+    }
+
+  claim every problem in result { is_true_break(book, problem) }
+  claim tells_of_break(book, result, piece)
+
+  citing = book.in_force[piece.passage]
+  in_force = target else return break_reports(book, piece, :unknown, citing)
+  missing = break_reports(book, piece, :not_in_force, citing.difference(in_force))
+  without_content = empty else return missing
+  missing + break_reports(book, piece, :empty, citing.intersection(without_content))
+}
+
+fn break_reports(book: Rulebook, piece: Piece, absence: Absence, broken: Days) -> List<Problem> {
+  proved require book.pieces.has(piece)
+  proved require piece.content is :reference(cited, _) and every day: Day {
+    if broken.includes(day) {
+      is_broken(book, piece, day) and absence_on(book, cited, day) == absence
+    }
+  }
+
+  claim every problem in result { is_true_break(book, problem) }
+  claim every day: Day {
+    if broken.includes(day) {
+      any problem in result {
+        problem.is_about(piece) and problem.is_on(day) and problem.says_why(book, piece, day)
+      }
+    }
+  }
+
+  :reference(number, line) = piece.content else panic("only a reference can be broken")
+  broken.periods().map(period => Problem {
+    kind: :broken_reference,
+    line,
+    period,
+    passages: [piece.passage],
+    detail: broken_text(book, piece.passage, number, absence, period),
+  })
+}
+
+fn broken_text(
+  book: Rulebook,
+  citing: PassageId,
+  number: Str,
+  absence: Absence,
+  period: Period,
+) -> Text {
+  "{where_is(book, citing)} cites rule {number}, which is {absence.text} {period.text()}"
 }
 
 // This leaves out a passage whose parent is never in force either.

@@ -79,11 +79,30 @@ test "the problems of one line come in order of date, whatever their kinds" {
 }
 
 test "a reference is broken only while it's in force and its rule isn't" {
-  expect report("# 1: \{from B: \{ref 2.1}}\n# 2 until T:\n## 2.1 until C:") == [
+  expect report("# 1: \{from B: \{ref 2.1}}\n# 2 until T:\n## 2.1 until C: a") == [
     "book:1: broken reference: rule 1 cites rule 2.1, which is not in force from 2020-02-01 until 2020-02-10 (9 days)",
     "book:1: broken reference: rule 1 cites rule 2.1, which is not in force from 2020-03-01 onward",
   ]
-  expect report("\{ref 2}\n# 2 until A:\n# 2 from A:") == []
+  expect report("\{ref 2}\n# 2 until A: a\n# 2 from A: b") == []
+}
+
+test "whitespace and braces with nothing in them leave a rule empty" {
+  nothing = each("", " \t\n\n", "\u{c}\u{a0}\u{200b}", `{until A: | from A: {from B: }}`)
+  expect report("\{ref 2}\n# 2:{nothing}\n# 3: a")
+    == ["book:1: broken reference: the preamble cites rule 2, which is empty on every day"]
+}
+
+test "a title, words, a reference or an inner rule is enough, even one that's empty itself" {
+  content = each(" a", "\n\\#", `{ref 2}`, "\n### 3:", `{until A: a | from A: {from A: b}}`)
+  expect report("\{ref 2}\n# 2:{content}") == []
+}
+
+test "an empty version closes a gap, and its rule is only empty while no version has words" {
+  expect report("# 2 until A: a\n# 2 from A until B:\n# 2 from B: b") == []
+  expect report("\{from A: \{ref 2}}\n# 2 until C:\n# 2 from B: b") == [
+    "book:1: broken reference: the preamble cites rule 2, which is empty from 2020-01-01 until 2020-02-01 (31 days)",
+    `book:3: overlap: rule 2 has 2 versions from 2020-02-01 until 2020-03-01 (29 days): "until C" (line 2), "from B" (line 3)`,
+  ]
 }
 
 test "a reference to a rule that never existed is broken" {

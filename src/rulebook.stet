@@ -1,4 +1,6 @@
 // The rulebook's markup, read into a flat list of pieces that each belong to a passage.
+part empty_rules
+
 import scan
 import ./days { Day, Days }
 import ./notices { Notices, blanks, eat_name }
@@ -43,6 +45,7 @@ pub type Rulebook {
   claim every id, passage in @passages.all { (passage.parent is none) == (id == whole_book) }
   claim every passage in @passages.all { are_dated_by(passage.marks, @notices) }
   claim lists_the_headings(@rules, @pieces)
+  claim names_innermost_rules(@places, @passages, @rules)
 
 // Whether a heading with this number is in force.
 pub spec fn Rulebook.has_rule_on(self, number: Text, day: Day) -> Bool {
@@ -51,27 +54,9 @@ pub spec fn Rulebook.has_rule_on(self, number: Text, day: Day) -> Bool {
   }
 }
 
-// Whether the rule is in force, but no title, words, reference or inner rule is in force in any of
-// its versions.
-pub spec fn Rulebook.is_empty_on(self, number: Text, day: Day) -> Bool {
-  @has_rule_on(number, day) and not any piece in @pieces {
-    @is_content_of(piece, number) and @passages.is_in_force(piece.passage, day)
-  }
-}
-
-spec fn Rulebook.is_content_of(self, piece: Piece, number: Text) -> Bool {
-  ids = @rules.get(number) else return false
-  match piece.content {
-    :words(words) => not words.is_blank() and @passages.is_within(piece.passage, ids)
-    :reference(_, _) => @passages.is_within(piece.passage, ids)
-    :heading(_) =>
-      @passages.all.get(piece.passage)?.parent is some(parent) and @passages.is_within(parent, ids)
-    :choice_start(_) | :version_start(_) | :choice_end(_) => false
-  }
-}
-
 // Returns the days on which each rule has a version in force.
 pub fn Rulebook.days_of_rules(self) -> Map<Text, Days> {
+  claim every number: Text { result.has(number) == @rules.has(number) }
   claim every number: Text {
     every day: Day {
       (result.get(number) is some(found) and found.includes(day)) == @has_rule_on(number, day)
@@ -126,6 +111,26 @@ pub spec fn lists_the_headings(rules: Map<Text, List<PassageId>>, pieces: [Piece
     }
 }
 
+// Whether a rule's versions are placed in that rule, and any other passage where its parent is.
+spec fn names_innermost_rules(
+  places: [Place],
+  passages: Passages,
+  rules: Map<Text, List<PassageId>>,
+) -> Bool {
+  places.size == passages.all.size
+    and (every number, ids in rules {
+      every id in ids { id < places.size and places[id].rule == number }
+    })
+    and every id, place in places {
+      (place.rule is some(number) and rules.get(number) is some(ids) and ids.has(id))
+        or if passages.all[id].parent is some(parent) {
+          place.rule == places[parent].rule
+        } else {
+          place.rule is none
+        }
+    }
+}
+
 // The passage that holds all the others, and is always in force.
 pub const whole_book: PassageId = 0
 
@@ -166,6 +171,7 @@ type Parser {
   claim every id, passage in @passages.all { (passage.parent is none) == (id == whole_book) }
   claim every passage in @passages.all { are_dated_by(passage.marks, @notices) }
   claim lists_the_headings(@rules, @pieces)
+  claim names_innermost_rules(@places, @passages, @rules)
   claim every method { identical(@notices, old @notices) }
 
 fn Parser.new(text: Str, notices: Notices) -> Parser {
@@ -213,6 +219,10 @@ fn Parser.add(edit self, take content: Content) {
 }
 
 fn Parser.add_heading(edit self, number: Str) {
+  proved require @current == @passages.all.size - 1
+  proved require every _, ids in @rules { not ids.has(@current) }
+
+  @places[@current].rule = number
   @rules.get_or_insert(number, []).push(@current)
   @pieces.push(Piece { passage: @current, content: :heading(number) })
 }
@@ -279,7 +289,7 @@ fn Parser.begin_passage(edit self, parent: PassageId, take marks: Marks, start: 
   proved require are_dated_by(marks, @notices)
 
   @current = @passages.add(Passage { parent, marks })
-  @places.push(Place { line: @lines.line_at(start), rule: @open_rules.last()?.number })
+  @places.push(Place { line: @lines.line_at(start), rule: @places[parent].rule })
 }
 
 // This looks at the lines by themselves, since markup can skip a line break and its indent.
