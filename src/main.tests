@@ -108,9 +108,18 @@ test "a refusal names the right line, whatever the line ending" with scenarios {
   })
 }
 
-test "output that's lost is reported" with scenarios {
+test "output that's lost is reported, whatever printed it" with scenarios {
+  command = each(
+    "show book list 2021-01-01",
+    "history book list 4.2",
+    "check book list",
+    "--help",
+    "-h",
+    "help",
+    "show --help",
+  )
   with_example(() => {
-    process = start_command("show book list 2021-01-01")
+    process = start_command(command)
     process.close_output()
     expect process.wait_for_exit(1m) == 3
   })
