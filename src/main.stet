@@ -59,8 +59,20 @@ fn run(command: Command) -> Answer {
 
 fn print_message(message: Str) { io.print_error("rulebook: {message}") }
 
+// Returns the exit code.
+fn print_answer(answer: Answer) -> u8 {
+  io.write_stdout(answer.output) catch e { return io.report(3, "rulebook: output was lost: {e}") }
+  for warning in answer.warnings { print_message(warning) }
+  if answer.is_clean { 0 } else { 1 }
+}
+
 fn main() -> u8 {
-  options = cli.read<Options>("rulebook") catch e { return cli.report(e) }
+  // The help is printed as an answer, since cli has its own exit codes for lost output.
+  options = cli.read<Options>("rulebook", prints_help: false) catch e {
+    if e.reason is not :help { return cli.report(e) }
+    return print_answer(Answer { output: e.help.map(line => "{line}\n").join(""), is_clean: true })
+  }
+
   answer = run(options.command) catch failure {
     match failure {
       BadInput(bad) => print_message(bad.message)
@@ -70,7 +82,5 @@ fn main() -> u8 {
     return 2
   }
 
-  io.write_stdout(answer.output) catch e { return io.report(3, "rulebook: output was lost: {e}") }
-  for warning in answer.warnings { print_message(warning) }
-  if answer.is_clean { 0 } else { 1 }
+  print_answer(answer)
 }
