@@ -48,3 +48,15 @@ awk 'BEGIN {
 "$PROGRAM" check deep list
 "$PROGRAM" history deep list 1 > out
 count_is 1 core
+
+# 50,000 rules with no titles, whose words run out. Later, every other one cites the one before.
+awk 'BEGIN {
+  for (i = 0; i < 50000; i++) {
+    printf "# %d:\n{until N1: few | from N1 until N%d: many}\n", i, 2 + i % 4000
+    if (i % 2 == 1) printf "{from N4500: {ref %d}}\n", i - 1
+  }
+}' > hollow
+finds_problems check hollow list
+count_is 50000 ': gap: .* onward, after '
+count_is 25000 'which is empty from 5500-01-01 onward'
+count_is 75000 ''
