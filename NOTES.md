@@ -2,19 +2,8 @@
 
 ## Open questions
 
-SPEC.md is a brief, so the file formats and the commands are this program's own. These choices
-change answers, and the owner may want them otherwise.
-
-- **Does postponing a trial move its expiry too?** Here it doesn't, unless the postponement gives a
-  new expiry. One that would leave the trial with no days is refused.
-- **Does it matter when a notice was published?** Here it doesn't. Answers follow the list as it
-  stands now, and not what a member could have known on the day.
-- **Which wording wins in an overlap?** Neither. Both are printed, with a warning.
-- **Is it a gap when a trial suspends one of several versions?** Here it is, and the report has
-  that version on both sides. That includes a rule whose chapter is suspended, if another version
-  of the rule is in another chapter. It could be a plain suspension, as it is for a lone version.
-- **Should a history list a notice that made no difference?** Here it does, if the notice acts that
-  day and the passage names it: `from A, B until C` lists B, if B and C share a day.
+- **Should an invisible character that isn't whitespace count as an indent?** Here it doesn't. A `#`
+  after a direction mark or a soft hyphen follows other text, so that line is words and not a heading.
 
 ## Rules that must always hold
 
@@ -39,12 +28,17 @@ change answers, and the owner may want them otherwise.
   `: , | { } \`. A rule's parent comes from its `#`s, and never from its number.
 - A notice has one `effective` or `trial` line at most, and may also move any number of others. A
   mark can only name a notice that has such a line. A notice that no mark names is allowed.
+- A postponed trial keeps its expiry, unless the postponement gives a new one. One that would leave
+  the trial with no days is refused.
+- Publication days play no part. Answers follow the list as it stands now.
 - Braces have to close before the next heading, and a rule can't be inside one with its own number.
 - Lines are printed as they're written. Whitespace just inside a version is dropped, absent words
   leave no doubled space, blank line or space before punctuation, and one blank line comes before
   each heading. A mark that runs on into a letter or a digit, as in `.5`, keeps its space.
 - A passage with only one version has no gaps, even while a trial suspends it. To leave a break on
   purpose, write an empty version for it.
+- Suspending one of several versions is a gap, and the report has that version on both sides. That
+  includes a rule whose chapter is suspended, if another version of the rule is in another chapter.
 - A gap names the version that was last in force before it and the next one after it, and has the
   line of the later one, or of the only one. If no version in some braces is ever in force, their gap
   names none and has the first one's line, and each is also reported as never in force.
@@ -52,7 +46,7 @@ change answers, and the owner may want them otherwise.
   them all.
 - Whitespace of any kind, as in an indent, isn't words, so it leaves a rule empty. An inner rule
   that's in force keeps the rule around it from being empty, even if it's empty itself.
-- An overlap is reported again whenever a version joins or leaves it.
+- Neither wording wins an overlap. It's reported again whenever a version joins or leaves it.
 - Only the outermost passage that's never in force is reported, and `show` doesn't warn of it.
 - `show --rule` and `history` include the rules inside the one that's named. A history has a new
   entry only where the printed text changes.
@@ -63,4 +57,4 @@ change answers, and the owner may want them otherwise.
   rule's gaps or references.
 - An entry lists the notices that take effect or expire on its first day, if a passage that starts
   or stops then names them. That's a passage in the rule, or one around it that changes with it.
-  It doesn't ask whether the day's other notices would have been enough.
+  It may list a notice that made no difference: `from A, B until C` lists B, if B and C share a day.

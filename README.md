@@ -94,7 +94,7 @@ those is only tested. The proofs cover every rulebook and every day.
 | A postponement takes away exactly the days before its new one, and an extension adds exactly the days up to its new expiry. Each mark has its notice's final days. | Reading those dates, and which notice they move, is only tested. |
 | If each notice has effect on both of two days or on neither, `show` prints the same text for both. So the earlier wording returns after a trial, and a postponed notice changes nothing early. | |
 | `show` prints just the words in force in the book or the rule, each once and in order, with braces around versions that overlap. | This ignores whitespace. Spaces and line breaks are only tested, and so is which words a brace or a bar stands beside. |
-| Every gap, overlap and broken reference is found on exactly its days, every outermost passage that's never in force is found, and nothing else is. An overlap has exactly the versions in force, and a broken reference says rightly whether its rule is missing or empty. Problems are in order of line, and then of date. | Only tested: which versions share a pair of braces, which ones a gap names, the line of all but a broken reference, joining days into one report, and turning a problem into words. |
+| Every gap, overlap and broken reference is found on exactly its days, every outermost passage that's never in force is found, and nothing else is. An overlap has exactly the versions in force, and a broken reference has the right reason: unknown, not in force or empty. Problems are in order of line, and then of date. | Only tested: which versions share a pair of braces, which ones a gap names, the line of all but a broken reference, joining days into one report, and turning a problem into words. |
 | `check` finds the book clean just when it has none of those. `show` and `history` give a warning whenever their wording has a broken reference or a gap in braces, or is in one side of an overlap, even a whole chapter's. A faultless book gets none, unless the rule isn't in force on the day. | Warning of a gap in a rule or of a passage that's never in force, and just which warnings are given, are only tested. |
 | A history's entries cover the calendar in order, and each has the text that `show` prints on every one of its days. Neighbors differ. A notice that an entry lists does take effect or expire on its first day. | Printing the entries, and which of that day's notices are listed, are only tested. |
 
@@ -106,5 +106,8 @@ program stops.
 
 All three commands are compared with a day-by-day model on generated rulebooks: `check` and every
 warning word for word, `show` but for its whitespace, and `history` against `show` and the model's
-notices. test/large.sh runs them on 50,000 rules (7 MB). Measured by hand, each takes about 0.2 s
-and under 200 MB there.
+notices. test/large.sh runs them on 50,000 rules (7 MB). Measured by hand, each takes under 0.5 s
+and 200 MB there.
+
+Thousands of versions of one rule are slow, since the time grows with the square of their number.
+With 8,000, `check` takes about 2 s, and that rule's `history` about 10 s.
