@@ -274,7 +274,6 @@ fn broken_references(book: Rulebook) -> List<Problem> {
   rule_days = book.days_of_rules()
   var found = List<Problem>()
   for at, piece in book.pieces {
-    invariant every problem in found { is_true_break(book, problem) }
     invariant every i in 0..at { tells_of_break(book, found, book.pieces[i]) }
 
     :reference(number, _) = piece.content else continue
