@@ -2,8 +2,8 @@
 
 ## Open questions
 
-- **Should an invisible character that isn't whitespace count as an indent?** Here it doesn't. A `#`
-  after a direction mark or a soft hyphen follows other text, so that line is words and not a heading.
+- **May a notice that's been withdrawn act on another in a later line?** Here it may. Only the notice
+  that a line acts on counts as named, so `N suspends M` is accepted below `W withdraws N`.
 
 ## Rules that must always hold
 
@@ -17,19 +17,29 @@
 8. A rulebook line that starts with `#`, indented or not, is a heading or is refused.
 9. I'm told of every day when braces with several versions have none in force while their parent is.
 10. I'm told of exactly the days when a reference points at a missing or empty rule.
+11. Suspending, resuming, withdrawing or adopting a notice changes no wording before the day that the
+    line names.
+12. On a day when a notice has no effect, it neither begins nor ends any passage.
+13. Every notice that a history lists did start or stop having effect that day, for the reason given.
 
 ## Other rules
 
 - Files are UTF-8. A byte-order mark is ignored anywhere, and a line ends with LF, CR LF or CR.
-- An indent before a `#` may be any of Unicode's whitespace, or a zero-width space or joiner. It's
-  refused ahead of any other mistake in the markup.
+- An indent before a `#` in the rulebook may be any mix of Unicode's whitespace, control and format
+  characters. It's refused ahead of any other mistake in the markup. A byte-order mark is no indent,
+  since it's ignored.
 - A reference that's wrapped over lines can't start one with `#`, even if its rule's number does.
 - Names of notices and numbers of rules are compared exactly, and can't hold whitespace or any of
   `: , | { } \`. A rule's parent comes from its `#`s, and never from its number.
-- A notice has one `effective` or `trial` line at most, and may also move any number of others. A
-  mark can only name a notice that has such a line. A notice that no mark names is allowed.
+- A notice has one `effective` or `trial` line at most, and may also act on any notices, itself
+  included. A mark can only name a notice that has such a line, and may name one that's withdrawn.
+  A notice that no mark names is allowed.
 - A postponed trial keeps its expiry, unless the postponement gives a new one. One that would leave
   the trial with no days is refused.
+- A line is judged by the lines above it. An extension lower down doesn't excuse suspending,
+  resuming or withdrawing a trial on a day past the expiry that it had then.
+- A suspended notice can be withdrawn. Adopting a suspended trial ends the suspension, so there's
+  nothing left to resume.
 - Publication days play no part. Answers follow the list as it stands now.
 - Braces have to close before the next heading, and a rule can't be inside one with its own number.
 - Lines are printed as they're written. Whitespace just inside a version is dropped, absent words
@@ -41,20 +51,27 @@
   includes a rule whose chapter is suspended, if another version of the rule is in another chapter.
 - A gap names the version that was last in force before it and the next one after it, and has the
   line of the later one, or of the only one. If no version in some braces is ever in force, their gap
-  names none and has the first one's line, and each is also reported as never in force.
+  names none and has the first one's line. Each is also reported as never in force, unless it has
+  `from` notices and none of them ever has effect.
 - If a rule's versions are in different chapters, their parent is the innermost passage that holds
   them all.
-- Whitespace of any kind, as in an indent, isn't words, so it leaves a rule empty. An inner rule
-  that's in force keeps the rule around it from being empty, even if it's empty itself.
+- Unicode's whitespace and zero-width spaces and joiners aren't words, so they leave a rule empty.
+  Other control and format characters are words. An inner rule that's in force keeps the rule around
+  it from being empty, even if it's empty itself.
 - Neither wording wins an overlap. It's reported again whenever a version joins or leaves it.
-- Only the outermost passage that's never in force is reported, and `show` doesn't warn of it.
+- Only the outermost passage that's never in force is reported, and `show` doesn't warn of it. If
+  that one is excused because its `from` notices never have effect, so is all that's inside it. That
+  includes a notice that's suspended on its starting day and never resumed.
 - `show --rule` and `history` include the rules inside the one that's named. A history has a new
   entry only where the printed text changes.
 - Both commands warn of a problem if a passage that it names is in that rule: any version in an
   overlap, or either side of a gap. A gap in braces is in the rule that has the braces.
 - They also warn of an overlap in a rule around it, if the named rule is in force inside one of its
-  sides, and `history` warns if a rule around it is never in force. They don't warn of such a
-  rule's gaps or references.
-- An entry lists the notices that take effect or expire on its first day, if a passage that starts
-  or stops then names them. That's a passage in the rule, or one around it that changes with it.
-  It may list a notice that made no difference: `from A, B until C` lists B, if B and C share a day.
+  sides, and `history` warns if a rule around it is reported as never in force. They don't warn of
+  such a rule's gaps or references.
+- An entry lists the notices that start or stop having effect on its first day, if a passage that
+  starts or stops then names them. That's a passage in the rule, or one around it that changes with
+  it. It may list a notice that made no difference: `from A, B until C` lists B, if B and C share a
+  day.
+- A notice that's suspended on its starting day has no "takes effect" line. Its first line says that
+  it's resumed or adopted, and tells of no postponements.
