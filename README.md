@@ -53,8 +53,9 @@ its `until` notices does, and its parent is in force. So wording that a trial en
 the trial expires. To print a brace, a bar, a `#` or a backslash that would be markup, put a
 backslash before it.
 
-A line that has only whitespace before a `#` is refused. Remove the indent if it's a heading, or
-write `\#` if it isn't. A `#` after other text is words.
+A line that has only whitespace, or control or format characters such as a direction mark, before a
+`#` is refused. Remove the indent if it's a heading, or write `\#` if it isn't. A `#` after other
+text is words.
 
 ## Problems
 

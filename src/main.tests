@@ -330,6 +330,25 @@ test "an indented heading is refused" with scenarios {
   })
 }
 
+test "a heading after a direction mark, a soft hyphen or a control character is refused"
+    with scenarios {
+  unseen = each("\u{200e}", "\u{ad}", "\u{1}", "\u{e0001}")
+  advice = `remove the indent if this is a heading, or write \# if it isn't`
+  with_book(
+    "# 4: Orders\nAny size.\n{unseen}# 7 from T: Blocks\nReport within 5 minutes.\n",
+    () => {
+      expect run_command("check book list") == refusal("book:3:2: {advice}")
+    },
+  )
+}
+
+test "a direction mark is words, anywhere but in an indent before a #" with scenarios {
+  with_book("# 4: \{ref 7}\n\u{200e}Form\u{200e}#2\n\u{200e}\\#3\n# 7:\n\u{200e}\n", () => {
+    expect run_command("show book list 2024-01-05")
+      == CommandResult { stdout: "4 7\n\u{200e}Form\u{200e}#2\n\u{200e}#3\n\n7\n\u{200e}\n" }
+  })
+}
+
 test "a # that's escaped or follows other text is words, and a comment may be indented"
     with scenarios {
   with_book("# 4: Orders\nUse form #2.\n  \\#1: Price comes first.\n", () => {

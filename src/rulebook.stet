@@ -2,6 +2,7 @@
 part empty_rules
 
 import scan
+import unicode
 import ./days { Day, Days }
 import ./notices { Notices, blanks, eat_name }
 import ./passages { Mark, Marks, Passage, PassageId, Passages }
@@ -296,7 +297,7 @@ fn Parser.begin_passage(edit self, parent: PassageId, take marks: Marks, start: 
 fn Parser.expect_no_indented_heading(self) {
   var start = 0
   for line in @input.text.split('\n') {
-    if line.find('#') is some(at) and at > 0 and line[..at].is_blank() {
+    if line.find('#') is some(at) and at > 0 and line[..at].chars.all(is_indent) {
       fail @input.error_at(
         start + at,
         `remove the indent if this is a heading, or write \# if it isn't`,
@@ -306,6 +307,9 @@ fn Parser.expect_no_indented_heading(self) {
     start += line.size + 1
   }
 }
+
+// Someone who reads the line may not see these, and would take a `#` after them for a heading.
+fn is_indent(c: Char) -> Bool { c.is_space() or unicode.category(c) is :control | :format }
 
 fn Parser.expect_all_closed(self, limit: Str) {
   if @open_choices.last() is some(choice) {

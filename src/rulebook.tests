@@ -77,7 +77,7 @@ test "a no-break space in a heading is refused, and hides no date or version" {
 }
 
 fn all_chars_where(is_wanted: fn(Char) -> Bool) -> List<Char> {
-  List.filled_by(0x10000, code => u32(code)).filter_map(code => Char.of(code)).filter(is_wanted)
+  List.filled_by(0x110000, code => u32(code)).filter_map(code => Char.of(code)).filter(is_wanted)
 }
 
 // Returns the text with each of Unicode's whitespace characters put in at each place in turn.
@@ -138,6 +138,15 @@ test "any whitespace before a line's # is refused with that line, wherever it is
   hash = each("#", "# 9:")
   for space in all_chars_where(c => c != '\n' and "{c}".is_blank()) {
     for (text, line) in with_new_line("{space}{hash}") + with_new_line(" {space}\t{hash}") {
+      refusal = refusal_of(text)
+      expect refusal.starts_with("{line}:") and refusal.contains("remove the indent")
+    }
+  }
+}
+
+test "any control or format character before a line's # is refused with that line" {
+  for c in all_chars_where(c => c != '\n' and unicode.category(c).label is "Cc" | "Cf") {
+    for (text, line) in with_new_line("{c}# 9:") + with_new_line(" {c}\u{a0}{c}#") {
       refusal = refusal_of(text)
       expect refusal.starts_with("{line}:") and refusal.contains("remove the indent")
     }
