@@ -210,7 +210,10 @@ pub proof fn only_notices_change_the_text(
   one: Day,
   other: Day,
 ) {
-  require every _, notice in book.notices { notice.period.has(one) == notice.period.has(other) }
+  require every _, notice in book.notices {
+    notice.effect.includes(one) == notice.effect.includes(other)
+  }
+
   claim if show(book, file_name, one, rule) returns first
       and show(book, file_name, other, rule) returns second {
     first.output == second.output

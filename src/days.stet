@@ -41,6 +41,17 @@ spec fn is_inside(edges: [Day], day: Day) -> Bool { edges.count(edge => edge <= 
 
 pub spec fn Days.includes(self, day: Day) -> Bool { is_inside(@edges, day) }
 
+// Nothing is in force on the day before the calendar's first.
+spec fn Days.includes_day_before(self, day: Day) -> Bool { day > first_day and @includes(day - 1) }
+
+pub spec fn Days.starts_on(self, day: Day) -> Bool {
+  @includes(day) and not @includes_day_before(day)
+}
+
+pub spec fn Days.stops_on(self, day: Day) -> Bool {
+  @includes_day_before(day) and not @includes(day)
+}
+
 pub fn no_days() -> Days {
   claim every day: Day { not result.includes(day) }
 
@@ -71,6 +82,12 @@ pub fn Days.is_empty(self) -> Bool {
   @edges.is_empty()
 }
 
+pub fn Days.changes_on(self, day: Day) -> Bool {
+  claim result == (@starts_on(day) or @stops_on(day))
+
+  @has(day) != (day > first_day and @has(day - 1))
+}
+
 // Returns the last day, up to and including this one, on which the set starts or stops.
 pub fn Days.last_change(self, day: Day) -> Day? {
   claim every earlier: Day {
@@ -87,6 +104,16 @@ pub fn Days.next_change(self, day: Day) -> Day? {
   }
 
   @edges.get(@edges.partition_point(edge => edge <= day))
+}
+
+// Puts every day from `start` onward in the set, or takes them all out.
+pub fn Days.set_from(edit self, start: Day, is_included: Bool) {
+  claim every day: Day {
+    @includes(day) == if day < start { (old self).includes(day) } else { is_included }
+  }
+
+  @edges.truncate(@edges.partition_point(edge => edge < start))
+  if (@edges.size % 2 == 1) != is_included { @edges.push(start) }
 }
 
 pub fn Days.union(self, other: Days) -> Days {

@@ -47,3 +47,20 @@ test "sets agree with plain lists of days" (left: List<Small>, right: List<Small
     expect a.periods().any(period => period.has(day)) == left.has(day)
   }
 }
+
+test "a set that's changed from a day onward keeps its earlier days" (
+  members: List<Small>,
+  start: Small,
+  is_included: Bool,
+) {
+  var set = set_of(members)
+  set.set_from(start, is_included)
+  for day in -1..=13 {
+    expect set.has(day)
+      == if day < start { members.any(member => member == day) } else { is_included }
+    expect set.changes_on(day)
+      == set.periods().any(period => period.from == day or period.until == day)
+  }
+}
+
+expect all_days().changes_on(first_day) and not no_days().changes_on(first_day)

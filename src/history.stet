@@ -8,8 +8,8 @@ pub data Entry {
   period: Period,
   text: Text,  // empty while the rule isn't in force
 
-  // The notices that took effect or expired on its first day, among those that are named by a
-  // passage that started or stopped then.
+  // The notices that started or stopped having effect on its first day, among those that are named
+  // by a passage that started or stopped then.
   causes: List<Text>,
 }
 
@@ -74,9 +74,10 @@ pub fn entries(book: Rulebook, scope: Scope) -> List<Entry> {
   found
 }
 
-// Whether the list of notices has this one take effect or expire on the day.
+// Whether the list of notices has this one start or stop having effect on the day.
 spec fn acts_on(book: Rulebook, id: Text, day: Day) -> Bool {
-  book.notices.get(id) is some(notice) and (notice.period.from == day or notice.period.until == day)
+  book.notices.get(id) is some(notice)
+    and (notice.effect.starts_on(day) or notice.effect.stops_on(day))
 }
 
 // A passage starts or stops because of its own marks, or because its parent does.
@@ -91,8 +92,10 @@ fn causes_on(book: Rulebook, ids: [PassageId], day: Day) -> List<Text> {
     while next is some(at) and book.in_force[at].last_change(day) == day and not visited.has(at) {
       visited.add(at)
       passage = book.passages.all[at]
-      for mark in passage.marks.began_by + passage.marks.ended_by {
-        if mark.period.from == day or mark.period.until == day { causes.add(mark.notice) }
+      for marks in [passage.marks.began_by[..], passage.marks.ended_by[..]] {
+        for mark in marks {
+          if mark.effect.changes_on(day) { causes.add(mark.notice) }
+        }
       }
 
       next = passage.parent

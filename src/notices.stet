@@ -1,7 +1,7 @@
 // The list of notices, which says when each one has effect.
 import scan
 import unicode
-import ./days { Day, Period, day_text }
+import ./days { Day, Days, Period, day_text }
 
 // A later notice that moved one of a notice's days.
 pub data Move { moved_by: Text, was: Day }
@@ -9,8 +9,9 @@ pub data Move { moved_by: Text, was: Day }
 pub type Notice {
   pub readonly id: Text,
   pub readonly title: Text,
-  // The days on which it has effect, after every postponement and extension. Only a trial's end.
+  // Its starting day and any expiry, after every postponement and extension. Only a trial's end.
   pub readonly period: Period,
+  pub readonly effect: Days,  // the days on which it has effect
   pub readonly postponements: List<Move> = [],
   pub readonly extensions: List<Move> = [],
 }
@@ -23,13 +24,19 @@ table Refusal  | message: Str {
   no_days_left | "the trial would expire before it had a day in force"
 }
 
+fn Notice.new(id: Str, title: Str, period: Period) -> Notice {
+  claim every day: Day { result.effect.includes(day) == period.has(day) }
+
+  Notice { id, title, period, effect: period.days() }
+}
+
 fn Notice.postpone(edit self, moved_by: Str, start: Day) {
   claim succeeds == (start > old @period.from and (old @period).has(start))
 
   // It loses exactly the days before its new one, so a trial keeps its expiry.
   claim if succeeds {
     every day: Day {
-      @period.has(day) == ((old @period).has(day) and day >= start)
+      @effect.includes(day) == ((old @effect).includes(day) and day >= start)
     }
   }
 
@@ -37,18 +44,21 @@ fn Notice.postpone(edit self, moved_by: Str, start: Day) {
   if @period.until is some(expiry) and expiry <= start { fail Refusal.no_days_left }
   @postponements.push(Move { moved_by, was: @period.from })
   @period = Period { from: start, until: @period.until }
+  @effect = @period.days()
 }
 
 fn Notice.extend(edit self, moved_by: Str, expiry: Day) {
   claim succeeds == (old @period.until is some(was) and expiry > was)
   claim if succeeds {
-    every day: Day { @period.has(day) == (old @period.from <= day < expiry) }
+    every day: Day { @effect.includes(day) == (old @period.from <= day < expiry) }
   }
 
   was = @period.until else fail Refusal.not_a_trial
   if expiry <= was { fail Refusal.not_later }
   @extensions.push(Move { moved_by, was })
   @period = Period { from: @period.from, until: expiry }
+  @effect.set_from(was, true)
+  @effect.set_from(expiry, false)
 }
 
 // Says what happens to the notice on a day when it takes effect or expires.
@@ -117,7 +127,7 @@ fn parse_line(edit input: scan.Scanner, edit notices: Notices) {
         fail input.error_at(line_start, Refusal.no_days_left.message)
       }
 
-      notices[id] = Notice { id, title: parse_title(edit input), period: Period { from, until } }
+      notices[id] = Notice.new(id, parse_title(edit input), Period { from, until })
     }
     "postpones" | "extends" => {
       target = eat_name(edit input)

@@ -1,7 +1,7 @@
 fn effect_of(id: Str, list: Str) -> Text {
   notices = parse(list)
   notice = notices.get(id) else panic("the test dates this notice")
-  notice.period.text()
+  notice.effect.periods().map(period => period.text()).join(", ")
 }
 
 fn refusal_of(list: Str) -> Text {

@@ -1,8 +1,8 @@
 // Dated passages, which nest, and the days on which each is in force.
-import ./days { Day, Days, Period }
+import ./days { Day, Days }
 
 // A notice that a passage names, and the days on which that notice has effect.
-pub data Mark { notice: Text, period: Period }
+pub data Mark { notice: Text, effect: Days }
 
 pub data Marks { began_by: List<Mark> = [], ended_by: List<Mark> = [] }
 
@@ -119,8 +119,8 @@ pub fn Marks.text(self) -> Text {
 }
 
 pub spec fn Marks.allow(self, day: Day) -> Bool {
-  (@began_by.size == 0 or any mark in @began_by { mark.period.has(day) })
-    and not any mark in @ended_by { mark.period.has(day) }
+  (@began_by.size == 0 or any mark in @began_by { mark.effect.includes(day) })
+    and not any mark in @ended_by { mark.effect.includes(day) }
 }
 
 pub spec fn Passages.is_in_force(self, id: Int, day: Day) -> Bool {
@@ -166,11 +166,11 @@ fn Marks.allowed_days(self) -> Days {
 
 fn days_of_any(marks: [Mark]) -> Days {
   claim every day: Day {
-    result.includes(day) == any mark in marks { mark.period.has(day) }
+    result.includes(day) == any mark in marks { mark.effect.includes(day) }
   }
 
   var found = days.no_days()
-  for mark in marks { found = found.union(mark.period.days()) }
+  for mark in marks { found = found.union(mark.effect) }
 
   found
 }
@@ -200,6 +200,10 @@ pub proof fn inside_or_around(
 
 // The lemmas below state what a reader of the rulebook relies on, as a check on `is_in_force`.
 
+spec fn Mark.lasts_from(self, start: Day) -> Bool {
+  every day: Day { @effect.includes(day) == (day >= start) }
+}
+
 // A passage between two lasting notices has the day of the first, and not the day of the second.
 pub proof fn starts_and_ends_on_its_days(
   passages: Passages,
@@ -209,8 +213,8 @@ pub proof fn starts_and_ends_on_its_days(
   day: Day,
 ) {
   require id < passages.all.size
-  require passages.all[id].marks.began_by is [began] and began.period == Period { from: start }
-  require passages.all[id].marks.ended_by is [ended] and ended.period == Period { from: end }
+  require passages.all[id].marks.began_by is [began] and began.lasts_from(start)
+  require passages.all[id].marks.ended_by is [ended] and ended.lasts_from(end)
   require passages.all[id].parent is not some(parent) or passages.is_in_force(parent, day)
   claim passages.is_in_force(id, day) == (start <= day < end)
 }
@@ -241,8 +245,7 @@ pub proof fn never_outlives_what_holds_it(
 
 // Whether the notice either misses both days, as a trial between them does, or has effect on both.
 spec fn Mark.is_same_on(self, before: Day, after: Day) -> Bool {
-  (@period.from > before and @period.until is some(expiry) and expiry <= after)
-    or @period.has(before) == @period.has(after)
+  @effect.includes(before) == @effect.includes(after)
 }
 
 // If nothing but whole trials came between two days, the same passages are in force on both.

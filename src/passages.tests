@@ -1,6 +1,10 @@
-fn lasting(from: Day) -> Mark { Mark { notice: "N", period: Period { from } } }
+import ./days { Period }
 
-fn trial(from: Day, until: Day) -> Mark { Mark { notice: "T", period: Period { from, until } } }
+fn lasting(from: Day) -> Mark { Mark { notice: "N", effect: Period { from }.days() } }
+
+fn trial(from: Day, until: Day) -> Mark {
+  Mark { notice: "T", effect: Period { from, until }.days() }
+}
 
 // Returns the periods of the last passage, where each one is inside the one before it.
 fn innermost_periods(nested: [Marks]) -> List<Period> {

@@ -88,14 +88,14 @@ pub proof fn whole_book_holds_all(book: Rulebook, id: PassageId) {
   if book.passages.all[id].parent is some(parent) { whole_book_holds_all(book, parent) }
 }
 
-// Whether each mark has its notice's final days, after every postponement and extension.
+// Whether each mark has its notice's final days, after every line of the list.
 spec fn are_dated_by(marks: Marks, notices: Notices) -> Bool {
   (every mark in marks.began_by { is_dated_by(mark, notices) })
     and every mark in marks.ended_by { is_dated_by(mark, notices) }
 }
 
 spec fn is_dated_by(mark: Mark, notices: Notices) -> Bool {
-  notices.get(mark.notice) is some(notice) and notice.period == mark.period
+  notices.get(mark.notice) is some(notice) and notice.effect == mark.effect
 }
 
 // Whether each rule's versions are just the passages that have a heading with its number.
@@ -337,7 +337,7 @@ fn Parser.parse_notices(edit self, spaces: AsciiSet) -> List<Mark> {
     id = @parse_name("a notice's name", spaces)
     notice = @notices.get(id)
       else fail @input.error_at(@input.offset() - id.size, "the list of notices gives {id} no date")
-    found.push(Mark { notice: id, period: notice.period })
+    found.push(Mark { notice: id, effect: notice.effect })
     @input.skip_while(spaces)
     if not @input.eat(",") { return found }
   }
