@@ -33,3 +33,10 @@ test "a notice that began a passage isn't blamed for ending it, or the other way
     "from 2020-02-01 onward [B] ",
   ]
 }
+
+test "a trial that's suspended doesn't expire, even on a day when its passage changes" {
+  trial = "T trial 2019-12-01 until 2020-01-01\nS suspends T on 2019-12-31"
+  book = rulebook.parse("# 1 from A, T: a", notices.parse("{list}\n{trial}"))
+  expect entries(book, wording.scope_of(book, [1])).map(entry => entry.causes.join(" "))
+    == ["", "T", "T", "A"]
+}

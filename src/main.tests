@@ -87,7 +87,7 @@ test "bad input is refused, and nothing is printed" with scenarios {
   with_example(() => {
     expect run_command("show none list 2021-01-01") == refusal("none: no such file or folder")
     expect run_command("show book book 2021-01-01")
-      == refusal("book:1:11: expected effective, trial, postpones or extends")
+      == refusal("book:1:11: expected effective, trial, postpones, extends, suspends or resumes")
     write_file("bad", "a\nb }")
     expect run_command("show bad list 2021-01-01") == refusal("bad:2:3: this } closes nothing")
     write_file("bad", concat(["a\nb", [u8(0xff)], "\nc"]))
@@ -317,9 +317,7 @@ const short_list = """
   T trial 2024-02-01 until 2024-04-01
   """
 
-fn with_book(book: Str, scene: fn()) {
-  scenarios.run(main, autostart: false, files: [("book", book), ("list", short_list)], scene)
-}
+fn with_book(book: Str, scene: fn()) { with_files(book, short_list, scene) }
 
 test "an indented heading is refused" with scenarios {
   advice = `remove the indent if this is a heading, or write \# if it isn't`
@@ -458,5 +456,54 @@ test "a rule is empty once its words and its inner rules have gone" with scenari
     """
   with_book(book, () => {
     expect run_command("check book list") == CommandResult { exit_code: 1, stdout: expected }
+  })
+}
+
+const priority_book = """
+  # 4.2: Priority
+  Orders are filled \{until T: by time | from T: pro rata}.
+  \{from T: The first at the best price goes first.}
+  """
+
+const pro_rata_trial = "T trial 2024-05-01 until 2024-08-01: Pro-rata\n"
+
+fn with_files(book: Str, list: Str, scene: fn()) {
+  scenarios.run(main, autostart: false, files: [("book", book), ("list", list)], scene)
+}
+
+test "history tells of a trial that's put off, extended and resumed" with scenarios {
+  lines = """
+    S1 suspends T on 2024-05-01: Until further notice
+    X extends T until 2024-11-01
+    S2 resumes T on 2024-08-05
+    """
+  expected = """
+    In force before 2024-08-05
+        4.2 Priority
+        Orders are filled by time.
+
+    In force from 2024-08-05 until 2024-11-01 (88 days)
+    - T is resumed by S2: Pro-rata
+        4.2 Priority
+        Orders are filled pro rata.
+        The first at the best price goes first.
+
+    In force from 2024-11-01 onward
+    - T expires, extended from 2024-08-01 by X: Pro-rata
+        4.2 Priority
+        Orders are filled by time.
+
+    """
+  with_files(priority_book, pro_rata_trial + lines, () => {
+    expect run_command("history book list 4.2") == CommandResult { stdout: expected }
+  })
+}
+
+test "a trial can't be resumed on the day that it expires" with scenarios {
+  list = pro_rata_trial + "S1 suspends T on 2024-06-03\nS2 resumes T on 2024-08-01\n"
+  with_files(priority_book, list, () => {
+    expect run_command("check book list") == refusal(
+      "list:3:1: the trial has expired by that day: T was to have effect from 2024-05-01 until 2024-08-01 (92 days), and was suspended on 2024-06-03 by S1"
+    )
   })
 }

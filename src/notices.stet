@@ -6,6 +6,15 @@ import ./days { Day, Days, Period, day_text }
 // A later notice that moved one of a notice's days.
 pub data Move { moved_by: Text, was: Day }
 
+// `gives_effect` says whether the notice that's acted on has effect on the line's day.
+pub table Verb | participle: Str | gives_effect: Bool {
+  suspends     | "suspended"     | false
+  resumes      | "resumed"       | true
+}
+
+// A line that changes a notice's effect from its day onward.
+pub data Act { verb: Verb, day: Day, made_by: Text }
+
 pub type Notice {
   pub readonly id: Text,
   pub readonly title: Text,
@@ -14,14 +23,20 @@ pub type Notice {
   pub readonly effect: Days,  // the days on which it has effect
   pub readonly postponements: List<Move> = [],
   pub readonly extensions: List<Move> = [],
+  pub readonly acts: List<Act> = [],  // in order of their days
 }
 
 pub type Notices = Map<Text, Notice>
 
-table Refusal  | message: Str {
-  not_later    | "the new day has to be later than the one that it replaces"
-  not_a_trial  | "only a trial has an expiry to move"
-  no_days_left | "the trial would expire before it had a day in force"
+table Refusal   | message: Str {
+  not_later     | "the new day has to be later than the one that it replaces"
+  not_a_trial   | "only a trial has an expiry to move"
+  no_days_left  | "the trial would expire before it had a day in force"
+  too_late      | "a notice can't be postponed once it's been suspended"
+  out_of_order  | "the day has to be later than that of the last line that acted on the notice"
+  no_effect     | "a notice can only be suspended on a day when it has effect"
+  not_suspended | "only a suspended notice can be resumed"
+  expired       | "the trial has expired by that day"
 }
 
 fn Notice.new(id: Str, title: Str, period: Period) -> Notice {
@@ -31,7 +46,7 @@ fn Notice.new(id: Str, title: Str, period: Period) -> Notice {
 }
 
 fn Notice.postpone(edit self, moved_by: Str, start: Day) {
-  claim succeeds == (start > old @period.from and (old @period).has(start))
+  claim succeeds == (old @acts.is_empty() and start > old @period.from and (old @period).has(start))
 
   // It loses exactly the days before its new one, so a trial keeps its expiry.
   claim if succeeds {
@@ -40,6 +55,7 @@ fn Notice.postpone(edit self, moved_by: Str, start: Day) {
     }
   }
 
+  if not @acts.is_empty() { fail Refusal.too_late }
   if start <= @period.from { fail Refusal.not_later }
   if @period.until is some(expiry) and expiry <= start { fail Refusal.no_days_left }
   @postponements.push(Move { moved_by, was: @period.from })
@@ -49,35 +65,105 @@ fn Notice.postpone(edit self, moved_by: Str, start: Day) {
 
 fn Notice.extend(edit self, moved_by: Str, expiry: Day) {
   claim succeeds == (old @period.until is some(was) and expiry > was)
-  claim if succeeds {
-    every day: Day { @effect.includes(day) == (old @period.from <= day < expiry) }
+
+  // It gains exactly the days between its two expiries, and none if it's suspended.
+  claim if succeeds and old @period.until is some(was) {
+    every day: Day {
+      @effect.includes(day)
+        == ((old @effect).includes(day) or (was <= day < expiry and not old @is_suspended()))
+    }
   }
 
   was = @period.until else fail Refusal.not_a_trial
   if expiry <= was { fail Refusal.not_later }
   @extensions.push(Move { moved_by, was })
   @period = Period { from: @period.from, until: expiry }
-  @effect.set_from(was, true)
+  @effect.set_from(was, not @is_suspended())
   @effect.set_from(expiry, false)
 }
 
-// Says what happens to the notice on a day when it takes effect or expires.
+fn Notice.is_suspended(self) -> Bool { @acts.last()?.verb == :suspends }
+
+fn Notice.has_expired(self, day: Day) -> Bool { @period.until is some(expiry) and expiry <= day }
+
+fn Notice.refusal(self, act: Act) -> Refusal? {
+  if @acts.last() is some(last) and act.day <= last.day { return :out_of_order }
+  match act.verb {
+    :suspends if not @effect.has(act.day) => :no_effect
+    :resumes if not @is_suspended() => :not_suspended
+    :resumes if @has_expired(act.day) => :expired
+    :suspends | :resumes => none
+  }
+}
+
+fn Notice.apply(edit self, take act: Act) {
+  // Nothing changes before the line's day.
+  claim every day: Day {
+    if day < act.day { @effect.includes(day) == (old @effect).includes(day) }
+  }
+
+  claim if succeeds {
+    every day: Day {
+      if day >= act.day {
+        @effect.includes(day) == match act.verb {
+          :suspends => false
+          :resumes => not (old self).has_expired(day)
+        }
+      }
+    }
+  }
+
+  if @refusal(act) is some(refusal) { fail refusal }
+  @effect.set_from(act.day, act.verb.gives_effect)
+  if act.verb == :resumes and @period.until is some(expiry) { @effect.set_from(expiry, false) }
+  @acts.push(act)
+}
+
+// Why a notice starts or stops having effect.
+type Reason = takes_effect | expires | act(Act)
+
+fn Notice.reason_on(self, day: Day) -> Reason {
+  require @effect.changes_on(day)
+  claim match result {
+    :takes_effect => @effect.starts_on(day) and day == @period.from
+    :expires => @effect.stops_on(day) and @period.until == day
+    :act(act) => @acts.has(act)
+      and act.day == day
+      and if act.verb is :resumes { @effect.starts_on(day) } else { @effect.stops_on(day) }
+  }
+
+  if @acts.get(@acts.partition_point(act => act.day < day)) is some(act) and act.day == day {
+    return :act(act)
+  }
+
+  if day == @period.from { :takes_effect } else { :expires }
+}
+
+// Says what happens to the notice on a day when it starts or stops having effect.
 pub fn Notice.event_text(self, day: Day) -> Text {
-  (event, verb, moves) = if @period.until == day {
-    ("expires", "extended", @extensions[..])
-  } else if @period.until is none {
-    ("takes effect", "postponed", @postponements[..])
-  } else {
-    ("takes effect as a trial", "postponed", @postponements[..])
+  event = match @reason_on(day) {
+    :takes_effect => {
+      manner = if @period.until is none { "" } else { " as a trial" }
+      "takes effect{manner}{moves_text("postponed", @postponements)}"
+    }
+    :expires => "expires{moves_text("extended", @extensions)}"
+    :act(act) => "is {act.verb.participle} by {act.made_by}"
   }
 
-  var text = "{@id} {event}"
-  for move in moves {
-    text.add(", {verb} from {day_text(move.was)} by {move.moved_by}")
-  }
+  if @title.is_empty() { "{@id} {event}" } else { "{@id} {event}: {@title}" }
+}
 
-  if not @title.is_empty() { text.add(": {@title}") }
-  text
+fn moves_text(verb: Str, moves: [Move]) -> Text {
+  moves.map(move => ", {verb} from {day_text(move.was)} by {move.moved_by}").join("")
+}
+
+fn Act.text(self) -> Text { "{@verb.participle} on {day_text(@day)} by {@made_by}" }
+
+// Says what the earlier lines made of the notice, for a refusal. `period` is the one that they gave
+// it.
+fn Notice.standing_text(self, period: Period) -> Text {
+  last = @acts.last() else return "{@id} has effect {period.text()}"
+  "{@id} was to have effect {period.text()}, and was {last.text()}"
 }
 
 // Reads a notice's name or a rule's number, which is empty if none comes next.
@@ -129,7 +215,7 @@ fn parse_line(edit input: scan.Scanner, edit notices: Notices) {
 
       notices[id] = Notice.new(id, parse_title(edit input), Period { from, until })
     }
-    "postpones" | "extends" => {
+    _ if verb is "postpones" | "extends" or Verb.from_name(verb) is not none => {
       target = eat_name(edit input)
       if target.is_empty() { fail input.error("expected a notice's name") }
       edit notice = notices.get(target)
@@ -137,23 +223,25 @@ fn parse_line(edit input: scan.Scanner, edit notices: Notices) {
 
       // A move that's refused may have changed the expiry already.
       was = notice.period
-      parse_move(
-        edit input,
-        edit notice,
-        id,
-        is_postponement: verb == "postpones",
-      ) catch Refusal(refusal) {
-        fail input.error_at(line_start, "{refusal.message}: {target} has effect {was.text()}")
+      parse_change(edit input, edit notice, id, verb) catch Refusal(refusal) {
+        fail input.error_at(line_start, "{refusal.message}: {notice.standing_text(was)}")
       }
 
       _ = parse_title(edit input)
     }
-    else => fail input.error_at(verb_start, "expected effective, trial, postpones or extends")
+    else => fail input.error_at(
+      verb_start,
+      "expected effective, trial, postpones, extends, suspends or resumes",
+    )
   }
 }
 
-fn parse_move(edit input: scan.Scanner, edit notice: Notice, id: Str, is_postponement: Bool) {
-  if not is_postponement {
+fn parse_change(edit input: scan.Scanner, edit notice: Notice, id: Str, word: Str) {
+  if Verb.from_name(word) is some(verb) {
+    return notice.apply(Act { verb, day: parse_day_after(edit input, "on"), made_by: id })
+  }
+
+  if word == "extends" {
     return notice.extend(id, parse_day_after(edit input, "until"))
   }
 

@@ -61,7 +61,7 @@ test "tabs separate words as spaces do" {
 test "a name can't hold markup" {
   symbol = each(":", ",", "|", "\{", "}", "\\")
   expect refusal_of("N{symbol}1 effective 2021-03-01")
-    == "1:2: expected effective, trial, postpones or extends"
+    == "1:2: expected effective, trial, postpones, extends, suspends or resumes"
 }
 
 test "a date that's left over after a move is refused, and not ignored" {
@@ -74,7 +74,8 @@ test "a date that's left over after a move is refused, and not ignored" {
 
 test "a line that can't be read is refused" {
   expect refusal_of(": x") == "1:1: expected a notice's name"
-  expect refusal_of("N starts 2021-01-01") == "1:3: expected effective, trial, postpones or extends"
+  expect refusal_of("N starts 2021-01-01")
+    == "1:3: expected effective, trial, postpones, extends, suspends or resumes"
   expect refusal_of("N effective 2021-02-29") == "1:13: expected a real date, written as YYYY-MM-DD"
   expect refusal_of("N effective\n2021-02-28")
     == "1:12: expected a real date, written as YYYY-MM-DD"
@@ -114,4 +115,49 @@ test "a refusal quotes no date from the line that it refuses" {
 
 test "a notice can postpone itself" {
   expect effect_of("N1", base + "N1 postpones N1 to 2021-04-01") == "from 2021-04-01 onward"
+}
+
+test "a suspended notice has no effect until it's resumed" {
+  suspended = base + "S suspends N1 on 2021-04-01: Stayed on appeal\n"
+  expect effect_of("N1", suspended) == "from 2021-03-01 until 2021-04-01 (31 days)"
+  expect effect_of("N1", suspended + "R resumes N1 on 2021-04-02")
+    == "from 2021-03-01 until 2021-04-01 (31 days), from 2021-04-02 onward"
+  expect effect_of("N1", base + "S suspends N1 on 2021-03-01") == ""
+}
+
+test "a resumed trial keeps its expiry, and an extension doesn't resume one" {
+  suspended = base + "S suspends T1 on 2022-01-10\n"
+  extension = "X extends T1 until 2022-07-13\n"
+  resumption = "R resumes T1 on 2022-07-10\n"
+  expect effect_of("T1", suspended + resumption) == "from 2022-07-10 until 2022-07-11 (1 day)"
+  expect effect_of("T1", suspended + extension) == ""
+  expect effect_of("T1", suspended + each(extension + resumption, resumption + extension))
+    == "from 2022-07-10 until 2022-07-13 (3 days)"
+}
+
+test "a suspension or a resumption that makes no sense is refused" {
+  expect refusal_of("S suspends N1 on 2022-01-01\n" + base)
+    == "1:1: no earlier line gives N1 a date"
+  expect refusal_of(base + "S suspends N1 2022-01-01") == "3:15: expected 'on'"
+  expect refusal_of(base + "S suspends N1 on 2022-01-01 until 2022-02-01")
+    == "3:29: expected ': TITLE' or the end of the line"
+
+  trial = "T1 has effect from 2022-01-10 until 2022-07-11 (182 days)"
+  expect refusal_of(base + "S suspends T1 on {each("2022-01-09", "2022-07-11")}")
+    == "3:1: {Refusal.no_effect.message}: {trial}"
+  expect refusal_of(base + "R resumes T1 on 2022-02-01")
+    == "3:1: {Refusal.not_suspended.message}: {trial}"
+}
+
+test "a line that contradicts a suspension is refused, and told of it" {
+  (line, refusal) = each(
+    ("R resumes T1 on 2022-02-01", Refusal.out_of_order),
+    ("R resumes T1 on 2022-07-11", Refusal.expired),
+    ("R suspends T1 on 2022-03-01", Refusal.no_effect),
+    ("P postpones T1 to 2022-01-20", Refusal.too_late),
+    ("P postpones T1 to 2023-01-01 until 2024-01-01", Refusal.too_late),
+  )
+  trial = "T1 was to have effect from 2022-01-10 until 2022-07-11 (182 days)"
+  expect refusal_of(base + "S suspends T1 on 2022-02-01\n{line}")
+    == "4:1: {refusal.message}: {trial}, and was suspended on 2022-02-01 by S"
 }
