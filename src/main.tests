@@ -86,8 +86,9 @@ test "a byte-order mark and other line endings change nothing" with scenarios {
 test "bad input is refused, and nothing is printed" with scenarios {
   with_example(() => {
     expect run_command("show none list 2021-01-01") == refusal("none: no such file or folder")
-    expect run_command("show book book 2021-01-01")
-      == refusal("book:1:11: expected effective, trial, postpones, extends, suspends or resumes")
+    expect run_command("show book book 2021-01-01") == refusal(
+      "book:1:11: expected effective, trial, postpones, extends, suspends, resumes or withdraws"
+    )
     write_file("bad", "a\nb }")
     expect run_command("show bad list 2021-01-01") == refusal("bad:2:3: this } closes nothing")
     write_file("bad", concat(["a\nb", [u8(0xff)], "\nc"]))
@@ -505,5 +506,94 @@ test "a trial can't be resumed on the day that it expires" with scenarios {
     expect run_command("check book list") == refusal(
       "list:3:1: the trial has expired by that day: T was to have effect from 2024-05-01 until 2024-08-01 (92 days), and was suspended on 2024-06-03 by S1"
     )
+  })
+}
+
+const size_book = "# 4.1: Order size\nAt most \{until N: 500 | from N: 900} lots.\n"
+
+test "history tells of a suspension, a resumption and a withdrawal" with scenarios {
+  list = """
+    N effective 2024-02-01: Larger orders
+    X postpones N to 2024-03-01
+    S1 suspends N on 2024-04-01: Stayed on appeal
+    S2 resumes N on 2024-05-01
+    W1 withdraws N on 2024-09-02
+    """
+  expected = """
+    In force before 2024-03-01
+        4.1 Order size
+        At most 500 lots.
+
+    In force from 2024-03-01 until 2024-04-01 (31 days)
+    - N takes effect, postponed from 2024-02-01 by X: Larger orders
+        4.1 Order size
+        At most 900 lots.
+
+    In force from 2024-04-01 until 2024-05-01 (30 days)
+    - N is suspended by S1: Larger orders
+        4.1 Order size
+        At most 500 lots.
+
+    In force from 2024-05-01 until 2024-09-02 (124 days)
+    - N is resumed by S2: Larger orders
+        4.1 Order size
+        At most 900 lots.
+
+    In force from 2024-09-02 onward
+    - N is withdrawn by W1: Larger orders
+        4.1 Order size
+        At most 500 lots.
+
+    """
+  with_files(size_book, list, () => {
+    expect run_command("history book list 4.1") == CommandResult { stdout: expected }
+  })
+}
+
+test "a trial stays withdrawn when the notice that withdrew it is suspended" with scenarios {
+  list = """
+    N effective 2024-03-01
+    T trial 2024-05-01 until 2024-08-01: Pro-rata
+    N withdraws T on 2024-06-14: Ended early
+    S1 suspends N on 2024-06-03
+    """
+  with_files(size_book + priority_book, list, () => {
+    expect run_command("show book list 2024-06-14") == CommandResult {
+      stdout: "4.1 Order size\nAt most 500 lots.\n\n4.2 Priority\nOrders are filled by time.\n",
+    }
+  })
+}
+
+test "check reports what a suspension and a withdrawal broke, but not what's called off"
+    with scenarios {
+  book = """
+    # 4.1: Order size
+    At most \{until N: 500 | from N until M: 900 | from M: 2,000} lots.
+    For more, see Rule \{ref 7.2}.
+    # 7.2 from B: Blocks
+    Report within 5 minutes.
+    # 7.3 from K: Crosses
+    Expose a cross for one second.
+    """
+  list = """
+    B effective 2024-01-01
+    N effective 2024-03-01
+    M effective 2024-06-03
+    K effective 2024-07-01
+    S1 suspends B on 2024-04-01
+    S2 resumes B on 2024-04-15
+    W1 withdraws N on 2024-02-20
+    W1 withdraws K on 2024-07-01
+    """
+  expected = """
+    book:2: overlap: a passage in rule 4.1 has 2 versions from 2024-06-03 onward: "until N" (line 2), "from M" (line 2)
+    book:3: broken reference: rule 4.1 cites rule 7.2, which is not in force before 2024-01-01
+    book:3: broken reference: rule 4.1 cites rule 7.2, which is not in force from 2024-04-01 until 2024-04-15 (14 days)
+
+    """
+  with_files(book, list, () => {
+    expect run_command("check book list") == CommandResult { exit_code: 1, stdout: expected }
+    expect run_command("history book list 7.3")
+      == CommandResult { stdout: "Not in force on every day\n" }
   })
 }

@@ -10,6 +10,7 @@ pub data Move { moved_by: Text, was: Day }
 pub table Verb | participle: Str | gives_effect: Bool {
   suspends     | "suspended"     | false
   resumes      | "resumed"       | true
+  withdraws    | "withdrawn"     | false
 }
 
 // A line that changes a notice's effect from its day onward.
@@ -32,11 +33,12 @@ table Refusal   | message: Str {
   not_later     | "the new day has to be later than the one that it replaces"
   not_a_trial   | "only a trial has an expiry to move"
   no_days_left  | "the trial would expire before it had a day in force"
-  too_late      | "a notice can't be postponed once it's been suspended"
+  too_late      | "a notice can't be postponed once it's been suspended or withdrawn"
   out_of_order  | "the day has to be later than that of the last line that acted on the notice"
   no_effect     | "a notice can only be suspended on a day when it has effect"
   not_suspended | "only a suspended notice can be resumed"
   expired       | "the trial has expired by that day"
+  withdrawn     | "no line can act on a notice that's withdrawn"
 }
 
 fn Notice.new(id: Str, title: Str, period: Period) -> Notice {
@@ -64,7 +66,7 @@ fn Notice.postpone(edit self, moved_by: Str, start: Day) {
 }
 
 fn Notice.extend(edit self, moved_by: Str, expiry: Day) {
-  claim succeeds == (old @period.until is some(was) and expiry > was)
+  claim succeeds == (old @period.until is some(was) and expiry > was and not old @is_withdrawn())
 
   // It gains exactly the days between its two expiries, and none if it's suspended.
   claim if succeeds and old @period.until is some(was) {
@@ -74,6 +76,7 @@ fn Notice.extend(edit self, moved_by: Str, expiry: Day) {
     }
   }
 
+  if @is_withdrawn() { fail Refusal.withdrawn }
   was = @period.until else fail Refusal.not_a_trial
   if expiry <= was { fail Refusal.not_later }
   @extensions.push(Move { moved_by, was })
@@ -84,15 +87,18 @@ fn Notice.extend(edit self, moved_by: Str, expiry: Day) {
 
 fn Notice.is_suspended(self) -> Bool { @acts.last()?.verb == :suspends }
 
+fn Notice.is_withdrawn(self) -> Bool { @acts.last()?.verb == :withdraws }
+
 fn Notice.has_expired(self, day: Day) -> Bool { @period.until is some(expiry) and expiry <= day }
 
 fn Notice.refusal(self, act: Act) -> Refusal? {
+  if @is_withdrawn() { return :withdrawn }
   if @acts.last() is some(last) and act.day <= last.day { return :out_of_order }
   match act.verb {
     :suspends if not @effect.has(act.day) => :no_effect
     :resumes if not @is_suspended() => :not_suspended
-    :resumes if @has_expired(act.day) => :expired
-    :suspends | :resumes => none
+    :resumes | :withdraws if @has_expired(act.day) => :expired
+    :suspends | :resumes | :withdraws => none
   }
 }
 
@@ -106,7 +112,7 @@ fn Notice.apply(edit self, take act: Act) {
     every day: Day {
       if day >= act.day {
         @effect.includes(day) == match act.verb {
-          :suspends => false
+          :suspends | :withdraws => false
           :resumes => not (old self).has_expired(day)
         }
       }
@@ -231,7 +237,7 @@ fn parse_line(edit input: scan.Scanner, edit notices: Notices) {
     }
     else => fail input.error_at(
       verb_start,
-      "expected effective, trial, postpones, extends, suspends or resumes",
+      "expected effective, trial, postpones, extends, suspends, resumes or withdraws",
     )
   }
 }

@@ -61,7 +61,7 @@ test "tabs separate words as spaces do" {
 test "a name can't hold markup" {
   symbol = each(":", ",", "|", "\{", "}", "\\")
   expect refusal_of("N{symbol}1 effective 2021-03-01")
-    == "1:2: expected effective, trial, postpones, extends, suspends or resumes"
+    == "1:2: expected effective, trial, postpones, extends, suspends, resumes or withdraws"
 }
 
 test "a date that's left over after a move is refused, and not ignored" {
@@ -75,7 +75,7 @@ test "a date that's left over after a move is refused, and not ignored" {
 test "a line that can't be read is refused" {
   expect refusal_of(": x") == "1:1: expected a notice's name"
   expect refusal_of("N starts 2021-01-01")
-    == "1:3: expected effective, trial, postpones, extends, suspends or resumes"
+    == "1:3: expected effective, trial, postpones, extends, suspends, resumes or withdraws"
   expect refusal_of("N effective 2021-02-29") == "1:13: expected a real date, written as YYYY-MM-DD"
   expect refusal_of("N effective\n2021-02-28")
     == "1:12: expected a real date, written as YYYY-MM-DD"
@@ -160,4 +160,29 @@ test "a line that contradicts a suspension is refused, and told of it" {
   trial = "T1 was to have effect from 2022-01-10 until 2022-07-11 (182 days)"
   expect refusal_of(base + "S suspends T1 on 2022-02-01\n{line}")
     == "4:1: {refusal.message}: {trial}, and was suspended on 2022-02-01 by S"
+}
+
+test "a withdrawn notice has no effect from that day, or ever if it hadn't started" {
+  expect effect_of("N1", base + "W withdraws N1 on 2021-03-02: Called off")
+    == "from 2021-03-01 until 2021-03-02 (1 day)"
+  expect effect_of("N1", base + "W withdraws N1 on {each("2020-01-01", "2021-03-01")}") == ""
+  expect effect_of("T1", base + "S suspends T1 on 2022-01-11\nW withdraws T1 on 2022-07-10")
+    == "from 2022-01-10 until 2022-01-11 (1 day)"
+}
+
+test "what a notice did to others stands, though it's suspended or withdrawn" {
+  own = "N1 extends T1 until 2022-08-01\nN1 suspends T1 on 2022-07-20\n"
+  stop = "W {each("suspends", "withdraws")} N1 on 2021-03-01\n"
+  expect effect_of("T1", base + each(own + stop, stop + own))
+    == "from 2022-01-10 until 2022-07-20 (191 days)"
+}
+
+test "an expired trial can't be withdrawn, and nothing acts on a withdrawn one" {
+  period = "from 2022-01-10 until 2022-07-11 (182 days)"
+  expect refusal_of(base + "W withdraws T1 on 2022-07-11")
+    == "3:1: {Refusal.expired.message}: T1 has effect {period}"
+
+  line = each("extends T1 until", "suspends T1 on", "resumes T1 on", "withdraws T1 on")
+  expect refusal_of(base + "W withdraws T1 on 2022-02-01\nX {line} 2022-08-01")
+    == "4:1: {Refusal.withdrawn.message}: T1 was to have effect {period}, and was withdrawn on 2022-02-01 by W"
 }

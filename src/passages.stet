@@ -118,6 +118,11 @@ pub fn Marks.text(self) -> Text {
   if parts.is_empty() { "undated" } else { parts.join(" ") }
 }
 
+// Whether it has `from` notices, and none of them ever has effect.
+pub fn Marks.are_called_off(self) -> Bool {
+  not @began_by.is_empty() and @began_by.all(mark => mark.effect.is_empty())
+}
+
 pub spec fn Marks.allow(self, day: Day) -> Bool {
   (@began_by.size == 0 or any mark in @began_by { mark.effect.includes(day) })
     and not any mark in @ended_by { mark.effect.includes(day) }

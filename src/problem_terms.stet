@@ -27,11 +27,19 @@ pub spec fn is_overlap(book: Rulebook, ids: [PassageId], day: Day) -> Bool {
   }
 }
 
+// A passage that no notice ever begins is left out, since that's on purpose.
 spec fn is_never_in_force(book: Rulebook, id: Int) -> Bool {
   0 <= id < book.passages.all.size
     and book.passages.all[id].parent is some(parent)
     and (any day: Day { book.passages.is_in_force(parent, day) })
+    and is_ever_begun(book.passages.all[id].marks)
     and not any day: Day { book.passages.is_in_force(id, day) }
+}
+
+spec fn is_ever_begun(marks: passages.Marks) -> Bool {
+  marks.began_by.size == 0 or any mark in marks.began_by {
+    any day: Day { mark.effect.includes(day) }
+  }
 }
 
 pub spec fn is_faultless(book: Rulebook) -> Bool {

@@ -340,7 +340,7 @@ fn broken_text(
   "{where_is(book, citing)} cites rule {number}, which is {absence.text} {period.text()}"
 }
 
-// This leaves out a passage whose parent is never in force either.
+// This leaves out a passage whose parent is never in force either, and one that's called off.
 fn never_in_force(book: Rulebook) -> List<Problem> {
   claim every problem in result { problem.kind == :never_in_force and is_true(book, problem) }
   claim tells_of_all_never_in_force(book, result)
@@ -348,6 +348,7 @@ fn never_in_force(book: Rulebook) -> List<Problem> {
   var found = List<Problem>()
   for id, passage in book.passages.all {
     parent = passage.parent else continue
+    if passage.marks.are_called_off() { continue }
     if book.in_force[id].is_empty() and not book.in_force[parent].is_empty() {
       found.push(Problem {
         kind: :never_in_force,

@@ -5,6 +5,10 @@ const list = """
   B effective 2020-02-01
   C effective 2020-03-01
   T trial 2020-01-10 until 2020-02-10
+  Withdrawn effective 2020-01-01
+  X withdraws Withdrawn on 2020-01-01
+  PutOff effective 2020-01-01
+  X suspends PutOff on 2020-01-01
   """
 
 fn report(text: Str) -> List<Text> {
@@ -114,4 +118,24 @@ test "a reference to a rule that never existed is broken" {
 test "only the outermost passage that's never in force is reported" {
   expect report("# 1 until A:\n\{from B: \{from C: \{ref 9}}}")
     == [`book:2: never in force: "from B" (line 2) in rule 1`]
+}
+
+test "a passage whose from notices never have effect is never in force on purpose" {
+  names = each("Withdrawn", "PutOff", "Withdrawn, PutOff")
+  expect report("\{until {names}: a | from {names}: \{from B until A: b}}\n# 1 from {names}: c")
+    == []
+}
+
+test "one from notice that has effect is enough to report a passage, and so is none" {
+  expect report("\{from Withdrawn, B until A: a}\n# 1 from A: \{until Withdrawn, A: b}") == [
+    `book:1: never in force: "from Withdrawn, B until A" (line 1) in the preamble`,
+    `book:2: never in force: "until Withdrawn, A" (line 2) in rule 1`,
+  ]
+}
+
+test "what's called off still leaves its gaps and broken references" {
+  expect report("\{from Withdrawn: a | from PutOff: b}\n\{ref 1}\n# 1 from Withdrawn: c") == [
+    "book:1: gap: a passage in the preamble has no version on every day",
+    "book:2: broken reference: the preamble cites rule 1, which is not in force on every day",
+  ]
 }
