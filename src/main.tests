@@ -87,7 +87,7 @@ test "bad input is refused, and nothing is printed" with scenarios {
   with_example(() => {
     expect run_command("show none list 2021-01-01") == refusal("none: no such file or folder")
     expect run_command("show book book 2021-01-01") == refusal(
-      "book:1:11: expected effective, trial, postpones, extends, suspends, resumes or withdraws"
+      "book:1:11: expected effective, trial, postpones, extends, suspends, resumes, withdraws or adopts"
     )
     write_file("bad", "a\nb }")
     expect run_command("show bad list 2021-01-01") == refusal("bad:2:3: this } closes nothing")
@@ -595,5 +595,54 @@ test "check reports what a suspension and a withdrawal broke, but not what's cal
     expect run_command("check book list") == CommandResult { exit_code: 1, stdout: expected }
     expect run_command("history book list 7.3")
       == CommandResult { stdout: "Not in force on every day\n" }
+  })
+}
+
+test "an adoption with no break makes no entry, and is told of where the trial starts"
+    with scenarios {
+  lines = "X postpones T to 2024-06-03\nP1 adopts T on 2024-08-01: Made permanent\n"
+  expected = """
+    In force before 2024-06-03
+        4.2 Priority
+        Orders are filled by time.
+
+    In force from 2024-06-03 onward
+    - T takes effect as a trial, postponed from 2024-05-01 by X, adopted on 2024-08-01 by P1: Pro-rata
+        4.2 Priority
+        Orders are filled pro rata.
+        The first at the best price goes first.
+
+    """
+  with_files(priority_book, pro_rata_trial + lines, () => {
+    expect run_command("history book list 4.2") == CommandResult { stdout: expected }
+  })
+}
+
+test "history tells of a trial that expired before it was adopted" with scenarios {
+  expected = """
+    In force before 2024-05-01
+        4.2 Priority
+        Orders are filled by time.
+
+    In force from 2024-05-01 until 2024-08-01 (92 days)
+    - T takes effect as a trial, adopted on 2024-08-12 by P1: Pro-rata
+        4.2 Priority
+        Orders are filled pro rata.
+        The first at the best price goes first.
+
+    In force from 2024-08-01 until 2024-08-12 (11 days)
+    - T expires: Pro-rata
+        4.2 Priority
+        Orders are filled by time.
+
+    In force from 2024-08-12 onward
+    - T is adopted by P1: Pro-rata
+        4.2 Priority
+        Orders are filled pro rata.
+        The first at the best price goes first.
+
+    """
+  with_files(priority_book, pro_rata_trial + "P1 adopts T on 2024-08-12\n", () => {
+    expect run_command("history book list 4.2") == CommandResult { stdout: expected }
   })
 }

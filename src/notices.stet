@@ -11,6 +11,7 @@ pub table Verb | participle: Str | gives_effect: Bool {
   suspends     | "suspended"     | false
   resumes      | "resumed"       | true
   withdraws    | "withdrawn"     | false
+  adopts       | "adopted"       | true
 }
 
 // A line that changes a notice's effect from its day onward.
@@ -25,6 +26,7 @@ pub type Notice {
   pub readonly postponements: List<Move> = [],
   pub readonly extensions: List<Move> = [],
   pub readonly acts: List<Act> = [],  // in order of their days
+  pub readonly adoption: Act? = none,
 }
 
 pub type Notices = Map<Text, Notice>
@@ -33,12 +35,14 @@ table Refusal   | message: Str {
   not_later     | "the new day has to be later than the one that it replaces"
   not_a_trial   | "only a trial has an expiry to move"
   no_days_left  | "the trial would expire before it had a day in force"
-  too_late      | "a notice can't be postponed once it's been suspended or withdrawn"
+  too_late      | "a notice can't be postponed once it's been suspended, withdrawn or adopted"
   out_of_order  | "the day has to be later than that of the last line that acted on the notice"
   no_effect     | "a notice can only be suspended on a day when it has effect"
   not_suspended | "only a suspended notice can be resumed"
   expired       | "the trial has expired by that day"
   withdrawn     | "no line can act on a notice that's withdrawn"
+  not_adoptable | "only a trial can be adopted"
+  not_started   | "a trial can only be adopted after its starting day"
 }
 
 fn Notice.new(id: Str, title: Str, period: Period) -> Notice {
@@ -66,10 +70,10 @@ fn Notice.postpone(edit self, moved_by: Str, start: Day) {
 }
 
 fn Notice.extend(edit self, moved_by: Str, expiry: Day) {
-  claim succeeds == (old @period.until is some(was) and expiry > was and not old @is_withdrawn())
+  claim succeeds == (old @expiry() is some(was) and expiry > was and not old @is_withdrawn())
 
   // It gains exactly the days between its two expiries, and none if it's suspended.
-  claim if succeeds and old @period.until is some(was) {
+  claim if succeeds and old @expiry() is some(was) {
     every day: Day {
       @effect.includes(day)
         == ((old @effect).includes(day) or (was <= day < expiry and not old @is_suspended()))
@@ -77,7 +81,7 @@ fn Notice.extend(edit self, moved_by: Str, expiry: Day) {
   }
 
   if @is_withdrawn() { fail Refusal.withdrawn }
-  was = @period.until else fail Refusal.not_a_trial
+  was = @expiry() else fail Refusal.not_a_trial
   if expiry <= was { fail Refusal.not_later }
   @extensions.push(Move { moved_by, was })
   @period = Period { from: @period.from, until: expiry }
@@ -89,7 +93,12 @@ fn Notice.is_suspended(self) -> Bool { @acts.last()?.verb == :suspends }
 
 fn Notice.is_withdrawn(self) -> Bool { @acts.last()?.verb == :withdraws }
 
-fn Notice.has_expired(self, day: Day) -> Bool { @period.until is some(expiry) and expiry <= day }
+// Once a trial is adopted, it's no longer one for later lines.
+fn Notice.expiry(self) -> Day? {
+  if @adoption is none { @period.until } else { none }
+}
+
+fn Notice.has_expired(self, day: Day) -> Bool { @expiry() is some(expiry) and expiry <= day }
 
 fn Notice.refusal(self, act: Act) -> Refusal? {
   if @is_withdrawn() { return :withdrawn }
@@ -98,7 +107,9 @@ fn Notice.refusal(self, act: Act) -> Refusal? {
     :suspends if not @effect.has(act.day) => :no_effect
     :resumes if not @is_suspended() => :not_suspended
     :resumes | :withdraws if @has_expired(act.day) => :expired
-    :suspends | :resumes | :withdraws => none
+    :adopts if @expiry() is none => :not_adoptable
+    :adopts if act.day <= @period.from => :not_started
+    :suspends | :resumes | :withdraws | :adopts => none
   }
 }
 
@@ -114,6 +125,7 @@ fn Notice.apply(edit self, take act: Act) {
         @effect.includes(day) == match act.verb {
           :suspends | :withdraws => false
           :resumes => not (old self).has_expired(day)
+          :adopts => true
         }
       }
     }
@@ -121,7 +133,8 @@ fn Notice.apply(edit self, take act: Act) {
 
   if @refusal(act) is some(refusal) { fail refusal }
   @effect.set_from(act.day, act.verb.gives_effect)
-  if act.verb == :resumes and @period.until is some(expiry) { @effect.set_from(expiry, false) }
+  if act.verb == :resumes and @expiry() is some(expiry) { @effect.set_from(expiry, false) }
+  if act.verb == :adopts { @adoption = act }
   @acts.push(act)
 }
 
@@ -132,10 +145,16 @@ fn Notice.reason_on(self, day: Day) -> Reason {
   require @effect.changes_on(day)
   claim match result {
     :takes_effect => @effect.starts_on(day) and day == @period.from
-    :expires => @effect.stops_on(day) and @period.until == day
+    :expires => @effect.stops_on(day)
+      and @period.until == day
+      and (@adoption is not some(adoption) or day < adoption.day)
     :act(act) => @acts.has(act)
       and act.day == day
-      and if act.verb is :resumes { @effect.starts_on(day) } else { @effect.stops_on(day) }
+      and if act.verb is :resumes | :adopts {
+        @effect.starts_on(day)
+      } else {
+        @effect.stops_on(day)
+      }
   }
 
   if @acts.get(@acts.partition_point(act => act.day < day)) is some(act) and act.day == day {
@@ -150,7 +169,8 @@ pub fn Notice.event_text(self, day: Day) -> Text {
   event = match @reason_on(day) {
     :takes_effect => {
       manner = if @period.until is none { "" } else { " as a trial" }
-      "takes effect{manner}{moves_text("postponed", @postponements)}"
+      adoption = if @adoption is some(act) { ", {act.text()}" } else { "" }
+      "takes effect{manner}{moves_text("postponed", @postponements)}{adoption}"
     }
     :expires => "expires{moves_text("extended", @extensions)}"
     :act(act) => "is {act.verb.participle} by {act.made_by}"
@@ -237,7 +257,7 @@ fn parse_line(edit input: scan.Scanner, edit notices: Notices) {
     }
     else => fail input.error_at(
       verb_start,
-      "expected effective, trial, postpones, extends, suspends, resumes or withdraws",
+      "expected effective, trial, postpones, extends, suspends, resumes, withdraws or adopts",
     )
   }
 }

@@ -61,7 +61,7 @@ test "tabs separate words as spaces do" {
 test "a name can't hold markup" {
   symbol = each(":", ",", "|", "\{", "}", "\\")
   expect refusal_of("N{symbol}1 effective 2021-03-01")
-    == "1:2: expected effective, trial, postpones, extends, suspends, resumes or withdraws"
+    == "1:2: expected effective, trial, postpones, extends, suspends, resumes, withdraws or adopts"
 }
 
 test "a date that's left over after a move is refused, and not ignored" {
@@ -75,7 +75,7 @@ test "a date that's left over after a move is refused, and not ignored" {
 test "a line that can't be read is refused" {
   expect refusal_of(": x") == "1:1: expected a notice's name"
   expect refusal_of("N starts 2021-01-01")
-    == "1:3: expected effective, trial, postpones, extends, suspends, resumes or withdraws"
+    == "1:3: expected effective, trial, postpones, extends, suspends, resumes, withdraws or adopts"
   expect refusal_of("N effective 2021-02-29") == "1:13: expected a real date, written as YYYY-MM-DD"
   expect refusal_of("N effective\n2021-02-28")
     == "1:12: expected a real date, written as YYYY-MM-DD"
@@ -185,4 +185,43 @@ test "an expired trial can't be withdrawn, and nothing acts on a withdrawn one" 
   line = each("extends T1 until", "suspends T1 on", "resumes T1 on", "withdraws T1 on")
   expect refusal_of(base + "W withdraws T1 on 2022-02-01\nX {line} 2022-08-01")
     == "4:1: {Refusal.withdrawn.message}: T1 was to have effect {period}, and was withdrawn on 2022-02-01 by W"
+}
+
+test "an adopted trial has no expiry, and the days that it had lost stay lost" {
+  expect effect_of("T1", base + "P adopts T1 on {each("2022-01-11", "2022-07-11")}")
+    == "from 2022-01-10 onward"
+  expect effect_of("T1", base + "P adopts T1 on 2022-07-12")
+    == "from 2022-01-10 until 2022-07-11 (182 days), from 2022-07-12 onward"
+  expect effect_of("T1", base + "S suspends T1 on 2022-01-11\nP adopts T1 on 2022-02-01")
+    == "from 2022-01-10 until 2022-01-11 (1 day), from 2022-02-01 onward"
+}
+
+test "an adopted trial can be suspended, resumed and withdrawn past its old expiry" {
+  lines = """
+    P adopts T1 on 2022-02-01
+    S suspends T1 on 2022-07-11
+    R resumes T1 on 2023-01-01
+    W withdraws T1 on 2023-01-02
+    """
+  expect effect_of("T1", base + lines)
+    == "from 2022-01-10 until 2022-07-11 (182 days), from 2023-01-01 until 2023-01-02 (1 day)"
+  trial = parse(base + lines).get("T1") else panic("the test dates this notice")
+  expect trial.event_text(trial.period.until else panic("it was a trial")) == "T1 is suspended by S"
+}
+
+test "only a trial that has started can be adopted, and then it's no longer one" {
+  period = "from 2022-01-10 until 2022-07-11 (182 days)"
+  expect refusal_of(base + "P adopts N1 on 2022-01-01")
+    == "3:1: {Refusal.not_adoptable.message}: N1 has effect from 2021-03-01 onward"
+  expect refusal_of(base + "P adopts T1 on 2022-01-10")
+    == "3:1: {Refusal.not_started.message}: T1 has effect {period}"
+
+  (line, refusal) = each(
+    ("adopts T1 on", Refusal.not_adoptable),
+    ("extends T1 until", Refusal.not_a_trial),
+    ("resumes T1 on", Refusal.not_suspended),
+    ("postpones T1 to", Refusal.too_late),
+  )
+  expect refusal_of(base + "P adopts T1 on 2022-02-01\nX {line} 2022-08-01")
+    == "4:1: {refusal.message}: T1 was to have effect {period}, and was adopted on 2022-02-01 by P"
 }
