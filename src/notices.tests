@@ -1,3 +1,5 @@
+import ./timeline { Change, Line, Timeline, date }
+
 fn effect_of(id: Str, list: Str) -> Text {
   notices = parse(list)
   notice = notices.get(id) else panic("the test dates this notice")
@@ -224,4 +226,34 @@ test "only a trial that has started can be adopted, and then it's no longer one"
   )
   expect refusal_of(base + "P adopts T1 on 2022-02-01\nX {line} 2022-08-01")
     == "4:1: {refusal.message}: T1 was to have effect {period}, and was adopted on 2022-02-01 by P"
+}
+
+// Tries every next line up to this day, and goes on from each one that the model allows.
+const last_day = 6
+
+fn expect_like_model(model: Timeline) {
+  list = model.text("N")
+  notice = parse(list).get("N") else panic("the model dates this notice")
+  for day in 1..=last_day + 1 {
+    number = days.parse_day(date(day)) else panic("that's a date")
+    event = if notice.effect.changes_on(number) { some(notice.event_text(number)) } else { none }
+    expect (list, day, notice.effect.has(number), event)
+      == (list, day, model.has_effect(day), model.event_on(day).map(text => "N {text}"))
+  }
+
+  for change in Change.all {
+    for day in 1..=last_day {
+      line = Line { change, day }
+      if model.allows(line) {
+        expect_like_model(Timeline { ..model, lines: model.lines + [line] })
+      } else {
+        longer = list + line.text("N")
+        expect (longer, refusal_of(longer).cut(' ').0) == (longer, "{model.lines.size + 2}:1:")
+      }
+    }
+  }
+}
+
+test "every list for one notice within six days has the model's days, reasons and refusals" {
+  expect_like_model(Timeline { start: 2, expiry: each(none, 3, 5) })
 }
