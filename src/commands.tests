@@ -1,5 +1,6 @@
 // Compares each command with a model that asks about one day at a time, on generated rulebooks.
 import ./notices
+import ./timeline { Change, Line, Timeline, date }
 
 // Every date is in the first days of January 2020. The 1st is before them all, and the last of
 // these days is after them all.
@@ -10,9 +11,17 @@ type Start = Int where 2 <= it <= 7
 type Shift = Int where 0 <= it <= 2
 type Number = Int where 1 <= it <= 4
 type Level = Int where 1 <= it <= 3
+type Wait = Int where 0 <= it <= 4
 
-// A notice is a trial if it has any `trial_days`.
-type Dating { start: Start, trial_days: Shift, delay: Shift, extension: Shift }
+// A notice is a trial if it has any `trial_days`. Each later line's day is a wait after the last's.
+type Dating {
+  start: Start,
+  trial_days: Shift,
+  delay: Shift,
+  extension: Shift,
+  later: List<(Change, Wait)>,
+}
+
 type Datings = [Dating; 4]
 type Names = List<Name> where it.size <= 3
 type Dates { from: Names, until: Names }
@@ -29,37 +38,32 @@ type Step =
   | close
   | reference(Number)
 
-fn date(day: Int) -> Text { "2020-01-{day.zero_pad(2)}" }
-
 fn day_number(day: Int) -> Day { days.parse_day(date(day)) else panic("that's a date") }
 
-fn Dating.expiry(self) -> Int { @start + @delay + @trial_days + @extension }
-
-fn Dating.has_effect(self, day: Int) -> Bool {
-  day >= @start + @delay and (@trial_days == 0 or day < @expiry())
-}
-
-fn list_text(datings: Datings) -> Text {
-  var text = ""
-  for name in Name.all {
-    dating = datings[Int(name)]
-    if dating.trial_days == 0 {
-      text.add("{name.name} effective {date(dating.start)}\n")
-    } else {
-      text.add(
-        "{name.name} trial {date(dating.start)} until {date(dating.start + dating.trial_days)}\n"
-      )
-      if dating.delay + dating.extension > 0 {
-        text.add("x extends {name.name} until {date(dating.expiry())}\n")
-      }
-    }
-
-    for days_late in 1..=dating.delay {
-      text.add("p postpones {name.name} to {date(dating.start + days_late)}\n")
-    }
+// Skips a later line that the list would refuse, or that's past the model's days.
+fn Dating.timeline(self) -> Timeline {
+  var found = Timeline {
+    start: @start,
+    expiry: if @trial_days > 0 { @start + @trial_days } else { none },
   }
 
-  text
+  if @trial_days > 0 and @delay + @extension > 0 {
+    found.lines.push(Line { change: :extends, day: @start + @trial_days + @delay + @extension })
+  }
+
+  for days_late in 1..=@delay {
+    found.lines.push(Line { change: :postpones, day: @start + days_late })
+  }
+
+  var reached = @start + @delay - 1
+  for (change, wait) in @later {
+    line = Line { change, day: reached + wait }
+    if line.day >= day_count or not found.allows(line) { continue }
+    found.lines.push(line)
+    if change != :extends { reached = line.day }
+  }
+
+  found
 }
 
 fn Dates.text(self) -> Text {
@@ -89,7 +93,7 @@ const version_start = "<"
 const version_end = ">"
 
 type Model {
-  datings: Datings,
+  timelines: List<Timeline>,
   lines: List<Text> = [],
   nodes: List<Node> = [
     Node { line: 0, group: "book", dates: Dates { from: [], until: [] }, path: [0] },
@@ -156,21 +160,22 @@ fn Model.take_step(edit self, step: Step) {
 }
 
 fn model_of(datings: Datings, steps: [Step]) -> Model {
-  var model = Model { datings }
+  var model = Model { timelines: datings.map(dating => dating.timeline()) }
   for step in steps { model.take_step(step) }
   while model.is_in_braces() { model.close() }
   model
 }
 
 fn Model.book(self) -> Rulebook {
-  rulebook.parse(@lines.join("\n"), notices.parse(list_text(@datings)))
+  list = Name.all.map(name => @timelines[Int(name)].text(name.name)).join("")
+  rulebook.parse(@lines.join("\n"), notices.parse(list))
 }
 
 fn Model.is_on(self, node: Int, day: Int) -> Bool {
   @nodes[node].path.all(id => {
     dates = @nodes[id].dates
-    (dates.from.is_empty() or dates.from.any(name => @datings[Int(name)].has_effect(day)))
-      and not dates.until.any(name => @datings[Int(name)].has_effect(day))
+    (dates.from.is_empty() or dates.from.any(name => @timelines[Int(name)].has_effect(day)))
+      and not dates.until.any(name => @timelines[Int(name)].has_effect(day))
   })
 }
 
@@ -314,13 +319,23 @@ fn Model.is_ever_on(self, node: Int) -> Bool {
   runs(day => @is_on(node, day)).any(run => run.answer)
 }
 
+fn Model.is_called_off(self, node: Int) -> Bool {
+  from = @nodes[node].dates.from
+  not from.is_empty()
+    and from.all(
+      name => runs(day => @timelines[Int(name)].has_effect(day)).all(run => not run.answer)
+    )
+}
+
 // Each version has a line to itself, so two findings only have the same line and first day if one
 // is of a passage that's never in force. That one has no last day, and comes first.
 fn Model.findings(self) -> List<Finding> {
   var found = @words.flat_map(word => @broken_references(word))
   for group in Set.of(@nodes.map(node => node.group)) { found.append(@gaps_and_overlaps(group)) }
   for id, node in @nodes {
-    if not @is_ever_on(id) and @is_ever_on(node.path[node.path.size - 2]) {
+    if not @is_ever_on(id)
+        and @is_ever_on(node.path[node.path.size - 2])
+        and not @is_called_off(id) {
       message = "never in force: {@label(id)} in {@place(id)}"
       found.push(Finding { line: node.line, first: 1, last: 0, nodes: [id], message })
     }
@@ -386,19 +401,6 @@ test "check prints just the model's problems, word for word and in order" (
   }
 }
 
-// Says what happens to a notice on a day, if anything does.
-fn Dating.event_on(self, day: Int) -> Text? {
-  if @has_effect(day) == @has_effect(day - 1) { return none }
-  if not @has_effect(day) {
-    was = @start + @trial_days
-    return if was == day { "expires" } else { "expires, extended from {date(was)} by x" }
-  }
-
-  var text = if @trial_days == 0 { "takes effect" } else { "takes effect as a trial" }
-  for was in @start..day { text.add(", postponed from {date(was)} by p") }
-  text
-}
-
 fn Model.changes_on(self, node: Int, day: Int) -> Bool {
   @is_on(node, day) != @is_on(node, day - 1)
 }
@@ -410,7 +412,7 @@ fn Model.cause_lines(self, rule: Str, day: Int) -> Text {
     if not @is_inside(id, rule) or not @changes_on(id, day) { continue }
     for changed in node.path.reversed().filter(outer => @changes_on(outer, day)) {
       for name in @nodes[changed].dates.from + @nodes[changed].dates.until {
-        event = @datings[Int(name)].event_on(day) else continue
+        event = @timelines[Int(name)].event_on(day) else continue
         lines.push_unique("- {name.name} {event}\n")
       }
     }
@@ -457,6 +459,24 @@ test "history warns of just the model's problems with its rule" (
       .map(finding => finding.text())
     answer = history(book, "book", rule)
     expect answer.warnings == warnings and answer.is_clean == warnings.is_empty()
+  }
+}
+
+test "the last line that acts on a notice changes no wording before its day" (
+  datings: Datings,
+  steps: List<Step>,
+) {
+  model = model_of(datings, steps)
+  book = model.book()
+  for at in 0..model.timelines.size {
+    var without = copy model
+    line = without.timelines[at].lines.pop() else continue
+    if line.change is :postpones | :extends { continue }
+    earlier_book = without.book()
+    for day in 1..line.day {
+      expect show(book, "book", day_number(day), none).output
+        == show(earlier_book, "book", day_number(day), none).output
+    }
   }
 }
 
