@@ -60,3 +60,23 @@ finds_problems check hollow list
 count_is 50000 ': gap: .* onward, after '
 count_is 25000 'which is empty from 5500-01-01 onward'
 count_is 75000 ''
+
+# One notice that's suspended and resumed 100,000 times, and then withdrawn.
+awk 'BEGIN {
+  print "N effective 1000-01-01"
+  for (i = 0; i < 100000; i++) {
+    month = sprintf("%d-%02d", 1000 + int(i / 12), 1 + i % 12)
+    printf "S suspends N on %s-10\nR resumes N on %s-20\n", month, month
+  }
+  print "W withdraws N on 9999-01-01"
+}' > stays
+printf '# 1: {until N: few | from N: many} {ref 2}\n# 2 from N: Blocks\n' > stayed
+finds_problems check stayed stays
+count_is 100000 '(10 days)'
+count_is 100002 ''
+finds_problems show stayed stays 9333-04-19
+count_is 1 '^1 few 2$'
+finds_problems history stayed stays 1
+count_is 100000 '^- N is suspended by S$'
+count_is 100000 '^- N is resumed by R$'
+count_is 1 '^- N is withdrawn by W$'
