@@ -28,6 +28,45 @@ pub type Notice {
   pub readonly acts: List<Act> = [],  // in order of their days
   pub readonly adoption: Act? = none,
 }
+  claim every j in 0..@acts.size {
+    every i in 0..j { @acts[i].day < @acts[j].day }
+  }
+  claim every i in 1..@acts.size { @acts[i - 1].verb != :withdraws }
+  claim every day: Day {
+    if day < @period.from { not @effect.includes(day) }
+  }
+  claim every act in @acts { @effect.includes(act.day) == act.verb.gives_effect }
+  claim every act in @acts {
+    if act.verb == :adopts { @adoption == act }
+  }
+  claim if @adoption is some(act) {
+    @acts.has(act) and act.verb == :adopts and @period.until is not none
+  }
+  claim every day: Day {
+    if @acts.last() is not some(last) or day >= last.day {
+      @effect.includes(day) == @is_due_on(day)
+    }
+  }
+  claim if @acts.last() is some(last) and last.verb != :withdraws { last.day >= @period.from }
+  claim if @acts.last() is some(last) { not @has_expired(last.day) }
+  claim every day: Day {
+    if not any act in @acts { act.day == day } { @changes_as_dated(day) }
+  }
+
+// Whether it has effect on a day after which no line acts on it.
+spec fn Notice.is_due_on(self, day: Day) -> Bool {
+  day >= @period.from and not (@has_expired(day) or @is_suspended() or @is_withdrawn())
+}
+
+// With no line for the day, it can only start on its starting day, and only stop by expiring.
+spec fn Notice.changes_as_dated(self, day: Day) -> Bool {
+  (not @effect.starts_on(day) or day == @period.from)
+    and (not @effect.stops_on(day) or @expires_on(day))
+}
+
+spec fn Notice.expires_on(self, day: Day) -> Bool {
+  @period.until == day and (@adoption is not some(adoption) or day < adoption.day)
+}
 
 pub type Notices = Map<Text, Notice>
 
@@ -83,9 +122,10 @@ fn Notice.extend(edit self, moved_by: Str, expiry: Day) {
   if @is_withdrawn() { fail Refusal.withdrawn }
   was = @expiry() else fail Refusal.not_a_trial
   if expiry <= was { fail Refusal.not_later }
+  gains_days = not @is_suspended()
   @extensions.push(Move { moved_by, was })
   @period = Period { from: @period.from, until: expiry }
-  @effect.set_from(was, not @is_suspended())
+  @effect.set_from(was, gains_days)
   @effect.set_from(expiry, false)
 }
 
@@ -113,7 +153,23 @@ fn Notice.refusal(self, act: Act) -> Refusal? {
   }
 }
 
+// Whether the act may be the notice's next line.
+spec fn Notice.can_take(self, act: Act) -> Bool {
+  is_trial = @period.until is not none and not any earlier in @acts { earlier.verb == :adopts }
+  is_expired_trial = is_trial and @period.until is some(expiry) and act.day >= expiry
+  (every earlier in @acts { earlier.verb != :withdraws and earlier.day < act.day })
+    and match act.verb {
+      :suspends => @effect.includes(act.day)
+      :resumes => @acts.last() is some(last) and last.verb == :suspends and not is_expired_trial
+      :withdraws => not is_expired_trial
+      :adopts => is_trial and act.day > @period.from
+    }
+}
+
 fn Notice.apply(edit self, take act: Act) {
+  claim succeeds == (old self).can_take(act)
+  claim @period == old @period and @acts == if succeeds { old @acts + [act] } else { old @acts }
+
   // Nothing changes before the line's day.
   claim every day: Day {
     if day < act.day { @effect.includes(day) == (old @effect).includes(day) }
@@ -132,8 +188,9 @@ fn Notice.apply(edit self, take act: Act) {
   }
 
   if @refusal(act) is some(refusal) { fail refusal }
+  until = if act.verb == :resumes { @expiry() } else { none }
   @effect.set_from(act.day, act.verb.gives_effect)
-  if act.verb == :resumes and @expiry() is some(expiry) { @effect.set_from(expiry, false) }
+  if until is some(expiry) { @effect.set_from(expiry, false) }
   if act.verb == :adopts { @adoption = act }
   @acts.push(act)
 }
@@ -145,9 +202,7 @@ fn Notice.reason_on(self, day: Day) -> Reason {
   require @effect.changes_on(day)
   claim match result {
     :takes_effect => @effect.starts_on(day) and day == @period.from
-    :expires => @effect.stops_on(day)
-      and @period.until == day
-      and (@adoption is not some(adoption) or day < adoption.day)
+    :expires => @effect.stops_on(day) and @expires_on(day)
     :act(act) => @acts.has(act)
       and act.day == day
       and if act.verb is :resumes | :adopts {
@@ -305,4 +360,10 @@ fn parse_title(edit input: scan.Scanner) -> Text {
 
   _ = input.eat(":")
   input.eat_until('\n').trim()
+}
+
+// No later line brings a withdrawn notice back.
+pub proof fn stays_withdrawn(notice: Notice, act: Act, day: Day) {
+  require notice.acts.has(act) and act.verb == :withdraws and day >= act.day
+  claim not notice.effect.includes(day)
 }
