@@ -228,6 +228,31 @@ pub proof fn only_notices_change_the_text(
   prove identical(pieces_due(book, rule, one), pieces_due(book, rule, other))
 }
 
+// A line in the list changes no wording on a day when it leaves its notice's effect alone, as
+// suspending, resuming, withdrawing and adopting do on every day before their own.
+pub proof fn other_days_change_no_text(one: Rulebook, other: Rulebook, file_name: Str, day: Day) {
+  require rulebook.differ_only_on_other_days(one, other, day)
+  claim if show(one, file_name, day, none) returns first
+      and show(other, file_name, day, none) returns second {
+    first.output == second.output
+  }
+
+  prove every piece in one.pieces {
+    one.passages.is_in_force(piece.passage, day) == other.passages.is_in_force(piece.passage, day)
+  } by {
+    rulebook.same_passages_in_force(one, other, piece.passage, day)
+  }
+
+  filter_same(
+    one.pieces,
+    piece => is_asked_about(one, none, piece.passage)
+      and one.passages.is_in_force(piece.passage, day),
+    piece => is_asked_about(other, none, piece.passage)
+      and other.passages.is_in_force(piece.passage, day),
+  )
+  prove identical(pieces_due(one, none, day), pieces_due(other, none, day))
+}
+
 proof fn narrows_to_pieces_due(book: Rulebook, rule: Str?, tops: [PassageId], day: Day) {
   require if rule is some(number) {
     book.rules.get(number) is some(ids) and identical(ids[..], tops)

@@ -20,7 +20,8 @@ pub data Act { verb: Verb, day: Day, made_by: Text }
 pub type Notice {
   pub readonly id: Text,
   pub readonly title: Text,
-  // Its starting day and any expiry, after every postponement and extension. Only a trial's end.
+  // Its starting day and a trial's expiry, after every postponement and extension. The acts leave
+  // this alone, since a history tells of a trial as one even after it's adopted.
   pub readonly period: Period,
   pub readonly effect: Days,  // the days on which it has effect
   pub readonly postponements: List<Move> = [],
@@ -110,6 +111,7 @@ fn Notice.postpone(edit self, moved_by: Str, start: Day) {
 
 fn Notice.extend(edit self, moved_by: Str, expiry: Day) {
   claim succeeds == (old @expiry() is some(was) and expiry > was and not old @is_withdrawn())
+  claim if succeeds { @period.from == old @period.from and @period.until == expiry }
 
   // It gains exactly the days between its two expiries, and none if it's suspended.
   claim if succeeds and old @expiry() is some(was) {
@@ -240,8 +242,7 @@ fn moves_text(verb: Str, moves: [Move]) -> Text {
 
 fn Act.text(self) -> Text { "{@verb.participle} on {day_text(@day)} by {@made_by}" }
 
-// Says what the earlier lines made of the notice, for a refusal. `period` is the one that they gave
-// it.
+// For a refusal, says what the earlier lines made of the notice. They gave it `period`.
 fn Notice.standing_text(self, period: Period) -> Text {
   last = @acts.last() else return "{@id} has effect {period.text()}"
   "{@id} was to have effect {period.text()}, and was {last.text()}"

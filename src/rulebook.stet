@@ -88,6 +88,56 @@ pub proof fn whole_book_holds_all(book: Rulebook, id: PassageId) {
   if book.passages.all[id].parent is some(parent) { whole_book_holds_all(book, parent) }
 }
 
+// On a day when a notice has no effect, it takes another one to begin or to end a passage.
+pub proof fn idle_notice_does_nothing(book: Rulebook, name: Text, id: PassageId, day: Day) {
+  require book.notices.get(name) is some(notice) and not notice.effect.includes(day)
+  require id < book.passages.all.size
+
+  spec passage = book.passages.all[id]
+  claim if book.in_force[id].has(day) {
+    passage.marks.began_by.size == 0 or another_has_effect(passage.marks.began_by, name, day)
+  }
+
+  claim if (passage.parent is not some(parent) or book.in_force[parent].has(day))
+      and (passage.marks.began_by.size == 0
+        or another_has_effect(passage.marks.began_by, name, day)) {
+    book.in_force[id].has(day) or another_has_effect(passage.marks.ended_by, name, day)
+  }
+}
+
+spec fn another_has_effect(marks: [Mark], name: Text, day: Day) -> Bool {
+  any mark in marks { mark.notice != name and mark.effect.includes(day) }
+}
+
+// Whether they're one rulebook, read with two lists whose notices agree about this day.
+pub spec fn differ_only_on_other_days(one: Rulebook, other: Rulebook, day: Day) -> Bool {
+  identical(one.pieces, other.pieces)
+    and one.passages.all.size == other.passages.all.size
+    and (every id, passage in one.passages.all {
+      passage.parent == other.passages.all[id].parent
+        and name_the_same(passage.marks.began_by, other.passages.all[id].marks.began_by)
+        and name_the_same(passage.marks.ended_by, other.passages.all[id].marks.ended_by)
+    })
+    and every name, notice in one.notices {
+      other.notices.get(name) is some(twin)
+        and twin.effect.includes(day) == notice.effect.includes(day)
+    }
+}
+
+spec fn name_the_same(one: [Mark], other: [Mark]) -> Bool {
+  one.size == other.size and every i in 0..one.size { one[i].notice == other[i].notice }
+}
+
+pub proof fn same_passages_in_force(one: Rulebook, other: Rulebook, id: PassageId, day: Day) {
+  require differ_only_on_other_days(one, other, day)
+  claim one.passages.is_in_force(id, day) == other.passages.is_in_force(id, day)
+  decreases id
+
+  if id < one.passages.all.size and one.passages.all[id].parent is some(parent) {
+    same_passages_in_force(one, other, parent, day)
+  }
+}
+
 // Whether each mark has its notice's final days, after every line of the list.
 spec fn are_dated_by(marks: Marks, notices: Notices) -> Bool {
   (every mark in marks.began_by { is_dated_by(mark, notices) })
