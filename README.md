@@ -134,9 +134,9 @@ program stops.
 
 All three commands are compared with a day-by-day model on generated rulebooks: `check` and every
 warning word for word, `show` but for its whitespace, and `history` against `show` and the model's
-notices. So is every list of later lines, within six days, for one notice and two trials.
-test/large.sh runs the commands on 50,000 rules (7 MB), and on a notice that's suspended 100,000
-times. Measured by hand, each takes at most about 0.5 s and 200 MB there.
+notices. A notice's days, reasons and refusals are compared with the model for every sequence of
+later lines within six days. test/large.sh runs the commands on 50,000 rules (7 MB), and on a notice
+that's suspended 100,000 times. Measured by hand, each takes at most about 0.5 s and 200 MB there.
 
 Thousands of versions of one rule are slow, since the time grows with the square of their number.
 With 8,000, `check` takes about 2 s, and that rule's `history` about 10 s. Time and memory also grow
