@@ -2,8 +2,12 @@
 
 ## Open questions
 
-- **May a notice that's been withdrawn act on another in a later line?** Here it may. Only the notice
-  that a line acts on counts as named, so `N suspends M` is accepted below `W withdraws N`.
+- **Should `{ref 5.1(b)}` be reported while rule 5.1 has words, but no paragraph (b)?** Here it is.
+  The ticket on lettered paragraphs says that no command complains while 5.1 is in force and isn't
+  empty. But a reference to a repealed or mistyped paragraph points at nothing, and rule 5 below says
+  that you're told of every such reference. So rule 5 wins, on just those days.
+- **Does a paragraph of an inner rule count for the rule around it?** Here it does, since
+  `show --rule` prints it. So a line `(b)` in rule 5.1 is enough for `{ref 5(b)}`.
 
 ## Rules that must always hold
 
@@ -21,6 +25,8 @@
     line names.
 12. On a day when a notice has no effect, it neither begins nor ends any passage.
 13. Every notice that a history lists did start or stop having effect that day, for the reason given.
+14. A reference prints its number exactly as it's written, label included.
+15. I'm never warned of a reference to a paragraph on a day when that paragraph is in force.
 
 ## Other rules
 
@@ -31,9 +37,17 @@
 - A reference that's wrapped over lines can't start one with `#`, even if its rule's number does.
 - Names of notices and numbers of rules are compared exactly, and can't hold whitespace or any of
   `: , | { } \`. A rule's parent comes from its `#`s, and never from its number.
+- A reference may end with a label, which is one or more ASCII letters or digits in round brackets.
+  It cites that paragraph of the rule before the last label, unless some heading has the whole
+  number. Then it cites that rule on every day, even while a plain line has the same label.
+- A paragraph is in force while a line of its rule's wording, as it's printed that day, starts with
+  its label. The label may be indented, begin the title, be put together from dated words or have
+  nothing after it. In an overlap, each version is read as if it were the only one.
+- A missing paragraph is "not in the rulebook" if its rule has it on no day, and otherwise "not in
+  force". Days when the rule itself is missing or empty get the rule's report, apart from that one.
 - A notice has one `effective` or `trial` line at most, and may also act on any notices, itself
   included. A mark can only name a notice that has such a line, and may name one that's withdrawn.
-  A notice that no mark names is allowed.
+  A notice that no mark names is allowed. A withdrawn notice may act on another in a later line.
 - A postponed trial keeps its expiry, unless the postponement gives a new one. One that would leave
   the trial with no days is refused.
 - A line is judged by the lines above it. An extension lower down doesn't excuse suspending,
