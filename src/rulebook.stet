@@ -359,7 +359,7 @@ fn Parser.expect_no_indented_heading(self) {
 }
 
 // Someone who reads the line may not see these, and would take a `#` after them for a heading.
-fn is_indent(c: Char) -> Bool { c.is_space() or unicode.category(c) is :control | :format }
+pub fn is_indent(c: Char) -> Bool { c.is_space() or unicode.category(c) is :control | :format }
 
 fn Parser.expect_all_closed(self, limit: Str) {
   if @open_choices.last() is some(choice) {

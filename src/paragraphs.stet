@@ -1,0 +1,151 @@
+// References to lettered paragraphs, and the days on which those paragraphs are in force.
+import unicode
+import ./days { Days }
+import ./passages { PassageId }
+import ./rulebook { Rulebook }
+
+// Returns the rule that a reference is checked against, which is `number` unless that cites a
+// paragraph.
+pub fn cited_rule(book: Rulebook, number: Str) -> Str {
+  if book.rules.has(number) { return number }
+  at = label_start(number) else return number
+  number[..at]
+}
+
+// Returns where the label is, if the number ends with one.
+fn label_start(number: Str) -> Size? {
+  at = try number.find_last('(')
+  inside = try number[at + 1..].strip_suffix(")")
+  if at == 0 or inside.is_empty() { return none }
+  if inside.bytes.all(byte => byte.is_letter() or byte.is_digit()) { at } else { none }
+}
+
+// Returns the days of each paragraph that's cited, by the number that cites it.
+pub fn days_of_cited(book: Rulebook) -> Map<Text, Days> {
+  var found = Map<Text, Days>(), labels = List<Text>()
+  for piece in book.pieces {
+    :reference(number, _) = piece.content else continue
+    rule = cited_rule(book, number)
+    if rule == number or found.has(number) { continue }
+    found[number] = days.no_days()
+    labels.push(number[rule.size..])
+  }
+
+  if found.is_empty() { return found }
+
+  var reader = Reader { labels: labels.sorted(), found }
+  reader.read_book(book)
+  take reader.found
+}
+
+// What the current line has so far, less its indent, with the days on which it has that. A line
+// that can no longer start with a cited label is left out.
+type Openings = Map<Text, Days>
+
+type OpenRule { passage: PassageId, number: Text }
+
+// `after` has what's left by the versions that have been read, and by the days that have none.
+type OpenChoice { before: Openings, after: Openings }
+
+// Reads the wording of all days at once, since dated words can move a label or be a part of one.
+type Reader {
+  labels: List<Text>,  // sorted
+  found: Map<Text, Days>,
+  openings: Openings = Map(),
+  open_rules: List<OpenRule> = [],
+}
+
+fn Reader.read_book(edit self, book: Rulebook) {
+  var open_choices = List<OpenChoice>()
+  for piece in book.pieces {
+    in_force = book.in_force[piece.passage]
+    match piece.content {
+      :words(text) | :reference(text, _) => @read_text(text, in_force)
+      :heading(number) => {
+        parent = book.passages.all[piece.passage].parent else panic("the whole book is no rule")
+        @open_rules.retain(rule => rule.passage <= parent)
+
+        // Its number starts a line of the rules around it, and its own wording starts at the title.
+        @read_text("\n{number}", in_force)
+        @openings = Map.of_pairs([("", in_force)])
+        @open_rules.push(OpenRule { passage: piece.passage, number })
+      }
+      :choice_start(choice) => {
+        filled = days.union_of(book.choices[choice].map(id => book.in_force[id]))
+        after = only_on(@openings, in_force.difference(filled))
+        open_choices.push(OpenChoice { before: replace(edit @openings, Map()), after })
+      }
+      :version_start(_) => {
+        edit choice = open_choices.last() else panic("a version is inside braces")
+        add_all(edit choice.after, @openings)
+        @openings = only_on(choice.before, in_force)
+      }
+      :choice_end(_) => {
+        choice = open_choices.pop() else panic("the parser pairs the braces")
+        add_all(edit @openings, choice.after)
+      }
+    }
+  }
+}
+
+// Whitespace beside braces doesn't break a label, since it may not be printed if words are absent.
+fn Reader.read_text(edit self, text: Str, in_force: Days) {
+  words = text.trim_end()
+  for at, line in words.split('\n').list() {
+    if at > 0 { @openings = Map.of_pairs([("", in_force)]) }
+    @read_on_line(line.trim_start())
+  }
+
+  if text[words.size..].has('\n') { add_days(edit @openings, "", in_force) }
+}
+
+fn Reader.read_on_line(edit self, words: Str) {
+  before = replace(edit @openings, Map())
+  for opening, when in before {
+    line = if opening.is_empty() { without_indent(words) } else { "{opening}{words}" }
+    if line.find(')') is some(end) {
+      @add_paragraph(line[..end + 1], when)
+    } else if @could_be_cited(line) {
+      add_days(edit @openings, line, when)
+    }
+  }
+}
+
+fn Reader.add_paragraph(edit self, label: Str, when: Days) {
+  if not @could_be_cited(label) { return }
+  for rule in @open_rules {
+    edit known = @found.get("{rule.number}{label}") else continue
+    known = known.union(when)
+  }
+}
+
+// Whether a cited label starts with this. Overlapping versions could spell too many to keep all.
+fn Reader.could_be_cited(self, opening: Str) -> Bool {
+  @labels.get(@labels.partition_point(label => label < opening)) is some(next)
+    and next.starts_with(opening)
+}
+
+fn without_indent(line: Str) -> Text {
+  for (at, c) in unicode.char_indices(line) {
+    if not rulebook.is_indent(c) { return line[at..] }
+  }
+
+  ""
+}
+
+fn only_on(openings: Openings, allowed: Days) -> Openings {
+  var kept: Openings = Map()
+  for opening, when in openings { add_days(edit kept, opening, when.intersection(allowed)) }
+
+  kept
+}
+
+fn add_all(edit openings: Openings, more: Openings) {
+  for opening, when in more { add_days(edit openings, opening, when) }
+}
+
+fn add_days(edit openings: Openings, opening: Str, when: Days) {
+  if when.is_empty() { return }
+  edit known = openings.get_or_insert(opening, days.no_days())
+  known = known.union(when)
+}
