@@ -1,11 +1,15 @@
 // The terms that the claims in problems.stet use. They ask about one day at a time.
 part of problems
 
-// Whether the piece is a reference that's in force, to a rule that's missing or empty.
+// Whether the piece is a reference that's in force, to a rule that's missing or empty, or to a
+// paragraph that's missing.
 pub spec fn is_broken(book: Rulebook, piece: Piece, day: Day) -> Bool {
   piece.content is :reference(number, _)
     and book.passages.is_in_force(piece.passage, day)
-    and (not book.has_rule_on(number, day) or book.is_empty_on(number, day))
+    and (not book.has_rule_on(cited_rule(book, number), day)
+      or book.is_empty_on(cited_rule(book, number), day)
+      or (paragraphs.days_of_cited(book).get(number) is some(present)
+        and not present.includes(day)))
 }
 
 // Whether there are several versions, and none is in force though their parent is.
@@ -118,8 +122,15 @@ spec fn Problem.says_why(self, book: Rulebook, piece: Piece, day: Day) -> Bool {
 }
 
 spec fn absence_on(book: Rulebook, number: Text, day: Day) -> Absence {
-  if not book.rules.has(number) { return :unknown }
-  if book.has_rule_on(number, day) { :empty } else { :not_in_force }
+  rule = cited_rule(book, number)
+  if not book.rules.has(rule) { return :unknown }
+  if not book.has_rule_on(rule, day) { return :not_in_force }
+  if book.is_empty_on(rule, day) { return :empty }
+  if paragraphs.days_of_cited(book).get(number) is some(present) and not present.is_empty() {
+    :not_in_force
+  } else {
+    :unknown
+  }
 }
 
 spec fn is_true(book: Rulebook, problem: Problem) -> Bool {

@@ -2,6 +2,7 @@
 part problem_terms
 
 import ./days { Day, Days, Period }
+import ./paragraphs { cited_rule }
 import ./passages { PassageId }
 import ./rulebook { Piece, Rulebook }
 import ./versions
@@ -272,25 +273,38 @@ fn broken_references(book: Rulebook) -> List<Problem> {
 
   empty_days = book.empty_days_of_rules()
   rule_days = book.days_of_rules()
+  paragraph_days = paragraphs.days_of_cited(book)
   var found = List<Problem>()
   for at, piece in book.pieces {
     invariant every i in 0..at { tells_of_break(book, found, book.pieces[i]) }
 
     :reference(number, _) = piece.content else continue
-    found.append(breaks_of(book, piece, rule_days.get(number), empty_days.get(number)))
+    rule = cited_rule(book, number)
+    found.append(
+      breaks_of(book, piece, rule_days.get(rule), empty_days.get(rule), paragraph_days.get(number))
+    )
   }
 
   found
 }
 
 // `target` has the days of the rule that's cited, and `empty` those on which it's empty.
-fn breaks_of(book: Rulebook, piece: Piece, target: read Days?, empty: read Days?) -> List<Problem> {
+// `paragraph` is none if the reference is to the whole rule.
+fn breaks_of(
+  book: Rulebook,
+  piece: Piece,
+  target: read Days?,
+  empty: read Days?,
+  paragraph: read Days?,
+) -> List<Problem> {
   proved require book.pieces.has(piece)
   proved require piece.content is :reference(number, _)
-    and (target is not none) == book.rules.has(number)
+    and (target is not none) == book.rules.has(cited_rule(book, number))
+    and paragraph == paragraphs.days_of_cited(book).get(number)
     and every day: Day {
-      (target is some(set) and set.includes(day)) == book.has_rule_on(number, day)
-        and (empty is some(set) and set.includes(day)) == book.is_empty_on(number, day)
+      (target is some(set) and set.includes(day)) == book.has_rule_on(cited_rule(book, number), day)
+        and (empty is some(set) and set.includes(day))
+          == book.is_empty_on(cited_rule(book, number), day)
     }
 
   claim every problem in result { is_true_break(book, problem) }
@@ -298,9 +312,15 @@ fn breaks_of(book: Rulebook, piece: Piece, target: read Days?, empty: read Days?
 
   citing = book.in_force[piece.passage]
   in_force = target else return break_reports(book, piece, :unknown, citing)
-  missing = break_reports(book, piece, :not_in_force, citing.difference(in_force))
-  without_content = empty else return missing
-  missing + break_reports(book, piece, :empty, citing.intersection(without_content))
+  var found = break_reports(book, piece, :not_in_force, citing.difference(in_force))
+  if empty is some(without_content) {
+    found.append(break_reports(book, piece, :empty, citing.intersection(without_content)))
+  }
+
+  present = paragraph else return found
+  with_content = in_force.difference(empty else days.no_days())
+  absence: Absence = if present.is_empty() { :unknown } else { :not_in_force }
+  found + break_reports(book, piece, absence, citing.intersection(with_content).difference(present))
 }
 
 fn break_reports(book: Rulebook, piece: Piece, absence: Absence, broken: Days) -> List<Problem> {

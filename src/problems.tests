@@ -139,3 +139,37 @@ test "what's called off still leaves its gaps and broken references" {
     "book:2: broken reference: the preamble cites rule 1, which is not in force on every day",
   ]
 }
+
+test "a reference to a paragraph that's been repealed, or hasn't begun, is broken on just those days" {
+  expect report("\{ref 2(b)} \{ref 2(a)}\n# 2: Title\n(a) x\n\{from A until B: (b) y}") == [
+    "book:1: broken reference: the preamble cites rule 2(b), which is not in force before 2020-01-01",
+    "book:1: broken reference: the preamble cites rule 2(b), which is not in force from 2020-02-01 onward",
+  ]
+  expect report("\{from A until B: \{ref 2(b)}}\n# 2: Title\n\{from A until B: (b) y}") == []
+}
+
+test "a reference to a paragraph that its rule never has is still not in the rulebook" {
+  expect report("\{ref 2(c)}\n# 2: Title\n(a) See (c).\n# 3:\n(c) x") == [
+    "book:1: broken reference: the preamble cites rule 2(c), which is not in the rulebook, on every day",
+  ]
+}
+
+test "a missing paragraph leaves the reports of its rule's own days as they are" {
+  expect report("\{ref 2(b)}\n# 2 from A:\n\{from B: (a) x}\n\{from C: (b) y}") == [
+    "book:1: broken reference: the preamble cites rule 2(b), which is not in force before 2020-01-01",
+    "book:1: broken reference: the preamble cites rule 2(b), which is empty from 2020-01-01 until 2020-02-01 (31 days)",
+    "book:1: broken reference: the preamble cites rule 2(b), which is not in force from 2020-02-01 until 2020-03-01 (29 days)",
+  ]
+}
+
+test "a heading with the whole number is what's cited, even while a line has its label" {
+  expect report("\{ref 2(b)}\n# 2:\n\{from A: (b) x}\n## 2(b) until A: y") == [
+    "book:1: broken reference: the preamble cites rule 2(b), which is not in force from 2020-01-01 onward",
+  ]
+}
+
+test "a second label needs a heading with the first" {
+  expect report("\{ref 2(b)(ii)}\n# 2:\n(b) x\n(ii) y") == [
+    "book:1: broken reference: the preamble cites rule 2(b)(ii), which is not in the rulebook, on every day",
+  ]
+}
