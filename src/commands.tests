@@ -10,6 +10,7 @@ type Name = a | b | c | d
 type Start = Int where 2 <= it <= 7
 type Shift = Int where 0 <= it <= 2
 type Number = Int where 1 <= it <= 4
+type Letter = a | b
 type Level = Int where 1 <= it <= 3
 type Wait = Int where 0 <= it <= 4
 
@@ -37,6 +38,11 @@ type Step =
   | pair(Version, Version)
   | close
   | reference(Number)
+  | lettered_heading(Level, Number, Letter, Version)
+  | paragraph(Letter)
+  | lettered_reference(Number, Letter, Letter?)
+
+fn Letter.label(self) -> Text { "({@name})" }
 
 fn day_number(day: Int) -> Day { days.parse_day(date(day)) else panic("that's a date") }
 
@@ -86,7 +92,10 @@ type Node {
   has_words: Bool = true,
 }
 
-type Word { text: Text, node: Int, line: Int, cites: Text? = none }
+// A reference's number is its `stem` and then its last label, which may be empty.
+type Citation { stem: Text, label: Text = "" }
+
+type Word { text: Text, node: Int, line: Int, cites: Citation? = none }
 
 // These stand around each version in braces. What they print depends on the other versions.
 const version_start = "<"
@@ -106,7 +115,7 @@ fn Model.top(self) -> Int { @path[@path.size - 1] }
 
 fn Model.is_in_braces(self) -> Bool { @nodes[@top()].group.starts_with("braces") }
 
-fn Model.say(edit self, text: Str, cites: Text? = none) {
+fn Model.say(edit self, text: Str, cites: Citation? = none) {
   @words.push(Word { text, node: @top(), line: @lines.size, cites })
 }
 
@@ -128,16 +137,27 @@ fn Model.close(edit self) {
   if has_words { @say("after") }
 }
 
+// Skips a heading that would put a rule inside itself.
+fn Model.head(edit self, level: Level, number: Str, version: Version) {
+  while @is_in_braces() { @close() }
+  outer = @path.filter(id => @nodes[id].level < level)
+  if outer.any(id => @nodes[id].group == number) { return }
+  @path = outer
+  @begin("{"#".repeat(level)} {number}", number, version, level)
+}
+
+fn Model.cite(edit self, citation: Citation) {
+  number = citation.stem + citation.label
+  @lines.push("\{ref {number}}")
+  @say(number, cites: citation)
+}
+
 // Skips a step that the format doesn't allow where it comes.
 fn Model.take_step(edit self, step: Step) {
   match step {
-    :heading(level, number, version) => {
-      while @is_in_braces() { @close() }
-      outer = @path.filter(id => @nodes[id].level < level)
-      if outer.any(id => @nodes[id].group == "{number}") { return }
-      @path = outer
-      @begin("{"#".repeat(level)} {number}", "{number}", version, level)
-    }
+    :heading(level, number, version) => @head(level, "{number}", version)
+    :lettered_heading(level, number, letter, version) =>
+      @head(level, "{number}{letter.label()}", version)
     :alternative(version) if @is_in_braces() and version.dates.text() != "" => {
       group = @nodes[@top()].group
       @say(version_end)
@@ -152,10 +172,15 @@ fn Model.take_step(edit self, step: Step) {
       @take_step(:alternative(second))
     }
     :close => if @is_in_braces() { @close() }
-    :reference(number) => {
-      @lines.push("\{ref {number}}")
-      @say("{number}", cites: "{number}")
+    :paragraph(letter) => {
+      @lines.push(letter.label())
+      @say(letter.label())
     }
+    :reference(number) => @cite(Citation { stem: "{number}" })
+    :lettered_reference(number, letter, none) =>
+      @cite(Citation { stem: "{number}", label: letter.label() })
+    :lettered_reference(number, letter, some(inner)) =>
+      @cite(Citation { stem: "{number}{letter.label()}", label: inner.label() })
   }
 }
 
@@ -307,12 +332,37 @@ fn Model.absence_on(self, rule: Str, day: Int) -> Text? {
   if printed.size == headings { "empty" } else { none }
 }
 
-fn Model.broken_references(self, word: Word) -> List<Finding> {
-  target = word.cites else return []
-  start = "broken reference: {@place(word.node)} cites rule {target}, which is"
-  runs(day => if @is_on(word.node, day) { @absence_on(target, day) } else { none }).filter_map(
+// Only a paragraph has a word that's just a label.
+fn Model.has_paragraph_on(self, citation: Citation, day: Int) -> Bool {
+  @words.any(
+    word => word.text == citation.label
+      and @is_inside(word.node, citation.stem)
+      and @is_on(word.node, day)
+  )
+}
+
+// Says why a paragraph is missing, if it is though its rule has something to read.
+fn Model.paragraph_absence_on(self, citation: Citation, day: Int) -> Text? {
+  if @absence_on(citation.stem, day) is not none or @has_paragraph_on(citation, day) { return none }
+  is_ever_there = runs(other => @has_paragraph_on(citation, other)).any(run => run.answer)
+  if is_ever_there { "not in force" } else { "not in the rulebook," }
+}
+
+fn Model.breaks(self, word: Word, absence_on: fn(Int) -> Text?) -> List<Finding> {
+  start = "broken reference: {@place(word.node)} cites rule {word.text}, which is"
+  runs(day => if @is_on(word.node, day) { absence_on(day) } else { none }).filter_map(
     run => run.finding(word.line, [word.node], "{start} {try run.answer} {run.dates()}")
   )
+}
+
+fn Model.broken_references(self, word: Word) -> List<Finding> {
+  citation = word.cites else return []
+  if citation.label == "" or not @members(word.text).is_empty() {
+    return @breaks(word, day => @absence_on(word.text, day))
+  }
+
+  @breaks(word, day => @absence_on(citation.stem, day))
+    + @breaks(word, day => @paragraph_absence_on(citation, day))
 }
 
 fn Model.is_ever_on(self, node: Int) -> Bool {
@@ -389,16 +439,32 @@ test "show has just the model's words and warnings for each day" (
   for rule in model.rules() { expect_shown(model, book, rule) }
 }
 
-test "check prints just the model's problems, word for word and in order" (
-  datings: Datings,
-  steps: List<Step>,
-) {
-  model = model_of(datings, steps)
+fn expect_checked(model: Model) {
   findings = model.findings()
   expect check(model.book(), "book") == Answer {
     output: findings.map(finding => "{finding.text()}\n").join(""),
     is_clean: findings.is_empty(),
   }
+}
+
+test "check prints just the model's problems, word for word and in order" (
+  datings: Datings,
+  steps: List<Step>,
+) {
+  expect_checked(model_of(datings, steps))
+}
+
+// Left to chance, a reference seldom names a paragraph that's there.
+test "check prints just the model's problems when each rule's paragraphs are cited" (
+  datings: Datings,
+  steps: List<Step>,
+) {
+  var model = model_of(datings, steps)
+  for rule in model.rules() {
+    for letter in Letter.all { model.cite(Citation { stem: rule, label: letter.label() }) }
+  }
+
+  expect_checked(model)
 }
 
 fn Model.changes_on(self, node: Int, day: Int) -> Bool {
@@ -459,6 +525,24 @@ test "history warns of just the model's problems with its rule" (
       .map(finding => finding.text())
     answer = history(book, "book", rule)
     expect answer.warnings == warnings and answer.is_clean == warnings.is_empty()
+  }
+}
+
+// This goes by what's printed, and not by the model's idea of a paragraph.
+test "show warns of a reference to a paragraph just when it prints no line with that label" (
+  datings: Datings,
+  steps: List<Step>,
+) {
+  version = Version { dates: Dates { from: [], until: [] }, has_words: false }
+  first: List<Step> = [:lettered_reference(1, :b, none), :heading(1, 1, version)]
+  book = model_of(datings, first + steps).book()
+  if book.rules.has("1(b)") { return }
+  for day in 1..=day_count {
+    // Each version in an overlap is given a line of its own.
+    text = show(book, "book", day_number(day), "1").output.replace("\{", "\n").replace("|", "\n")
+    warnings = show(book, "book", day_number(day), none).warnings
+    expect warnings.any(warning => warning.starts_with("book:1: broken reference"))
+      != text.lines().any(line => line.trim().starts_with("(b)"))
   }
 }
 
