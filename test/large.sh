@@ -80,3 +80,29 @@ finds_problems history stayed stays 1
 count_is 100000 '^- N is suspended by S$'
 count_is 100000 '^- N is resumed by R$'
 count_is 1 '^- N is withdrawn by W$'
+
+# 50,000 rules with lettered paragraphs. Each cites a lasting one, and every tenth a repealed one.
+awk 'BEGIN {
+  for (i = 0; i < 50000; i++) {
+    if (i % 100 == 0) printf "# C%d: Chapter\n\n", i / 100
+    printf "## %d: Order types\n(a) Limit orders are accepted under Rule {ref %d(c)}.\n", i, (i + 1) % 50000
+    printf "{until N%d: (b) Stop orders are accepted.}\n(c) Others are refused.\n", i % 5000
+    if (i % 10 == 0) printf "(d) But see Rule {ref %d(b)}.\n", i
+  }
+}' > lettered
+finds_problems check lettered list
+count_is 5000 '(b), which is not in force from .* onward'
+count_is 5000 ''
+finds_problems show lettered list 3499-12-31
+count_is 50000 'under Rule [0-9]*(c)\.$'
+finds_problems history lettered list C7
+count_is 101 '^In force'
+
+# One rule with 50,000 paragraphs, each of which cites the next.
+awk 'BEGIN {
+  print "# 1:"
+  for (i = 0; i < 50000; i++) printf "{from N1: (%d) See Rule {ref 1(%d)}.}\n", i, i + 1
+}' > long
+finds_problems check long list
+count_is 1 'cites rule 1(50000), which is not in the rulebook, from 1001-01-01 onward'
+count_is 1 ''
