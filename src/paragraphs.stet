@@ -7,13 +7,34 @@ import ./rulebook { Rulebook }
 // Returns the rule that a reference is checked against, which is `number` unless that cites a
 // paragraph.
 pub fn cited_rule(book: Rulebook, number: Str) -> Str {
+  claim if book.rules.has(number) or not any at in 1..number.size { is_label_from(number, at) } {
+    result == number
+  }
+
+  claim every at in 1..number.size {
+    if not book.rules.has(number) and is_label_from(number, at) {
+      result.bytes == number.bytes[..at]
+    }
+  }
+
   if book.rules.has(number) { return number }
   at = label_start(number) else return number
   number[..at]
 }
 
+// Whether the rest of the number is one or more ASCII letters or digits in round brackets.
+spec fn is_label_from(number: Str, at: Int) -> Bool {
+  0 <= at < number.size - 2
+    and number[at] == '('
+    and number[number.size - 1] == ')'
+    and every i in at + 1..number.size - 1 { number[i] is 'a'..='z' | 'A'..='Z' | '0'..='9' }
+}
+
 // Returns where the label is, if the number ends with one.
 fn label_start(number: Str) -> Size? {
+  claim if result is some(start) { 0 < start < number.size }
+  claim every start in 1..number.size { (result == start) == is_label_from(number, start) }
+
   at = try number.find_last('(')
   inside = try number[at + 1..].strip_suffix(")")
   if at == 0 or inside.is_empty() { return none }
@@ -22,8 +43,21 @@ fn label_start(number: Str) -> Size? {
 
 // Returns the days of each paragraph that's cited, by the number that cites it.
 pub fn days_of_cited(book: Rulebook) -> Map<Text, Days> {
+  claim every piece in book.pieces {
+    if piece.content is :reference(number, _) {
+      result.has(number) == (cited_rule(book, number) != number)
+    }
+  }
+
   var found = Map<Text, Days>(), labels = List<Text>()
-  for piece in book.pieces {
+  for at, piece in book.pieces {
+    invariant every known, _ in found { cited_rule(book, known) != known }
+    invariant every done in book.pieces[..at] {
+      if done.content is :reference(cited, _) and cited_rule(book, cited) != cited {
+        found.has(cited)
+      }
+    }
+
     :reference(number, _) = piece.content else continue
     rule = cited_rule(book, number)
     if rule == number or found.has(number) { continue }
@@ -54,6 +88,9 @@ type Reader {
   openings: Openings = Map(),
   open_rules: List<OpenRule> = [],
 }
+  claim every method {
+    every number: Text { @found.has(number) == (old @found).has(number) }
+  }
 
 fn Reader.read_book(edit self, book: Rulebook) {
   var open_choices = List<OpenChoice>()
