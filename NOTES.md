@@ -37,14 +37,14 @@
 - A reference that's wrapped over lines can't start one with `#`, even if its rule's number does.
 - Names of notices and numbers of rules are compared exactly, and can't hold whitespace or any of
   `: , | { } \`. A rule's parent comes from its `#`s, and never from its number.
-- A reference may end with a label, which is one or more ASCII letters or digits in round brackets.
-  It cites that paragraph of the rule before the last label, unless some heading has the whole
-  number. Then it cites that rule on every day, even while a plain line has the same label.
+- If a heading has a labelled reference's whole number, it cites that rule on every day, even while
+  that rule isn't in force and a plain line has the same label.
 - A paragraph is in force while a line of its rule's wording, as it's printed that day, starts with
   its label. The label may be indented, begin the title, be put together from dated words or have
-  nothing after it. In an overlap, each version is read as if it were the only one.
+  nothing after it. Spaces beside braces inside a label are ignored. In an overlap, each version is
+  read as if it were the only one.
 - A missing paragraph is "not in the rulebook" if its rule has it on no day, and otherwise "not in
-  force". Days when the rule itself is missing or empty get the rule's report, apart from that one.
+  force". Days when the rule itself is missing or empty are reported separately, as for the rule.
 - A notice has one `effective` or `trial` line at most, and may also act on any notices, itself
   included. A mark can only name a notice that has such a line, and may name one that's withdrawn.
   A notice that no mark names is allowed. A withdrawn notice may act on another in a later line.

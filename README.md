@@ -71,6 +71,7 @@ break makes no entry, but the trial's "takes effect" line always tells of it:
 | `{until A: old \| from A: new}` | Versions of the same words, of which one should be in force at a time. |
 | `from A, B` or `until A, B` | A passage that either notice begins, or ends. |
 | `{ref 7.2}` | A cross-reference, which prints as `7.2`. |
+| `{ref 5.1(b)}` | A reference to paragraph (b) of rule 5.1, which prints as `5.1(b)`. |
 
 A passage is in force on a day if one of its `from` notices has effect (or it names none), none of
 its `until` notices does, and its parent is in force. So wording that a trial ended returns when
@@ -81,6 +82,20 @@ A line that has only whitespace, or control or format characters such as a direc
 `#` is refused. Remove the indent if it's a heading, or write `\#` if it isn't. A `#` after other
 text is words.
 
+A *paragraph* is a line of a rule's wording that starts with its label, which is one or more ASCII
+letters or digits in round brackets. It needs no heading:
+
+    ## 5.1: Order types
+    (a) Limit orders are accepted.
+    (b) Stop orders are accepted.
+
+    ## 5.2: Triggers
+    An order under Rule {ref 5.1(b)} is triggered by a trade.
+
+If any heading has the whole number, as in `### 5.1(b): Stops`, the reference is to that rule. Only
+the last label comes off, so `{ref 5.1(b)(ii)}` needs a heading `5.1(b)`. `show --rule` and
+`history` take only a heading's number.
+
 ## Problems
 
 | `check` reports | When |
@@ -88,7 +103,7 @@ text is words.
 | gap, in braces | They have two or more versions, and none is in force though their parent is. |
 | gap, in a rule | No version is in force, though one was before, one is after, and their parent is. |
 | overlap | Several versions are in force. `show` prints them all, and words as `{one \| other}`. |
-| broken reference | A reference is in force, and its rule isn't, or is empty. |
+| broken reference | A reference is in force, and its rule isn't, or is empty, or lacks the paragraph that it cites. |
 | never in force | A passage has no day at all, as when a postponement takes its start past its end. It isn't reported if it has `from` notices and none of them ever has effect. |
 
 So `{until A: 500 | from A until B: 900}` has a gap from B onward. To say that words were added or
@@ -123,6 +138,7 @@ those is only tested. The proofs cover every rulebook and every day.
 | If each notice has effect on both of two days or on neither, `show` prints the same text for both. So the earlier wording returns after a trial, and a postponed notice changes nothing early. | |
 | `show` prints just the words in force in the book or the rule, each once and in order, with braces around versions that overlap. | This ignores whitespace. Spaces and line breaks are only tested, and so is which words a brace or a bar stands beside. |
 | Every gap, overlap and broken reference is found on exactly its days, every outermost passage that's never in force is found unless it has `from` notices and none ever has effect, and nothing else is. An overlap has exactly the versions in force, and a broken reference has the right reason: unknown, not in force or empty. Problems are in order of line, and then of date. | Only tested: which versions share a pair of braces, which ones a gap names, the line of all but a broken reference, joining days into one report, and turning a problem into words. |
+| A reference is checked against the rule before its last label, unless a heading has its whole number. While that rule is in force and isn't empty, a reference to its paragraph is reported on just the days when the paragraph wasn't found. `show` prints the number that was read, label included. | Reading the number and finding a paragraph's days are only tested. So it's tested, and not proved, that a paragraph in force is never warned of. |
 | `check` finds the book clean just when it has none of those. `show` and `history` give a warning whenever their wording has a broken reference or a gap in braces, or is in one side of an overlap, even a whole chapter's. A faultless book gets none, unless the rule isn't in force on the day. | Warning of a gap in a rule or of a passage that's never in force, and just which warnings are given, are only tested. |
 | A history's entries cover the calendar in order, and each has the text that `show` prints on every one of its days. Neighbors differ. A notice that an entry lists does start or stop having effect on its first day, and the reason that's found for it is true. | Printing the entries, putting the reason into words, and which of that day's notices are listed, are only tested. |
 
@@ -135,7 +151,8 @@ program stops.
 All three commands are compared with a day-by-day model on generated rulebooks: `check` and every
 warning word for word, `show` but for its whitespace, and `history` against `show` and the model's
 notices. A notice's days, reasons and refusals are compared with the model for every sequence of
-later lines within six days. test/large.sh runs the commands on 50,000 rules (7 MB), and on a notice
+later lines within six days. A paragraph's days are also compared with the lines that `show` prints.
+test/large.sh runs the commands on 50,000 rules (7 MB), with and without paragraphs, and on a notice
 that's suspended 100,000 times. Measured by hand, each takes at most about 0.5 s and 200 MB there.
 
 Thousands of versions of one rule are slow, since the time grows with the square of their number.
