@@ -124,25 +124,33 @@ unknown rule, and 3 if output was lost.
 
 ## What's proved, and what's tested
 
-The proofs start from the passages and notices that were read from the files. They end at `show`'s
-text, at the list of problems and at a history's entries. That `check` and `history` print all of
-those is only tested. The proofs cover every rulebook and every day.
+The proofs cover every rulebook and every day, but not every step. For all of the rules below,
+these steps are only tested:
 
-| Proved | Where the proof stops |
+- **Reading the files:** the words, dates and numbers, which notice a line or a mark names, what's
+  inside what, which versions share a pair of braces, and refusing bad input with its line.
+- **Finding the days when a lettered paragraph is in force.** The proofs take those days on trust. So
+  it's tested, and not proved, that a missing paragraph is always reported and that one in force
+  never is.
+- **Printing the answer:** that every problem, warning and history entry is printed, with the right
+  words and dates. The command line and the exit codes are also only tested.
+
+| Proved | Only tested |
 |-|-|
-| Each passage is in force on exactly the days of the rule above: with its starting day, without its ending day, and never without its parent. | Reading its marks and finding its parent are only tested. |
-| A postponement takes away exactly the days before its new one, and an extension adds exactly the days up to its new expiry, or none if the trial is suspended. Each mark has its notice's final days. | Reading those dates, and which notice they move, is only tested. |
-| A notice is suspended, resumed, withdrawn or adopted just when the rules above allow it. It then has exactly the days that they give, and a withdrawn one never comes back. | Only tested: reading the line, finding its notice, and that it leaves other notices alone. |
-| None of those four changes its notice's effect before the line's day. If two lists agree on which notices have effect on a day, `show` prints the same text for the whole book with both. | That the rulebook is read into the same passages with both lists is only tested. |
+| A passage is in force on exactly the days that its notices give: with its starting day, without its ending day, and never without its parent. | |
+| A postponement takes away exactly the days before its new one. An extension adds exactly the days up to its new expiry, or none if the trial is suspended. Passages follow the dates as they stand at the end of the list. | That other notices are left alone, here and in the next row. |
+| A notice can be suspended, resumed, withdrawn or adopted just when "The list of notices" allows it, and then has exactly the days given there. Nothing changes for it before the line's day, and a withdrawn notice never comes back. | |
 | On a day when a notice has no effect, it neither begins nor ends any passage. | |
-| If each notice has effect on both of two days or on neither, `show` prints the same text for both. So the earlier wording returns after a trial, and a postponed notice changes nothing early. | |
-| `show` prints just the words in force in the book or the rule, each once and in order, with braces around versions that overlap. | This ignores whitespace. Spaces and line breaks are only tested, and so is which words a brace or a bar stands beside. |
-| Every gap, overlap and broken reference is found on exactly its days, every outermost passage that's never in force is found unless it has `from` notices and none ever has effect, and nothing else is. An overlap has exactly the versions in force, and a broken reference has the right reason: unknown, not in force or empty. Problems are in order of line, and then of date. | Only tested: which versions share a pair of braces, which ones a gap names, the line of all but a broken reference, joining days into one report, and turning a problem into words. |
-| A reference is checked against the rule before its last label, unless a heading has its whole number. While that rule is in force and isn't empty, a reference to its paragraph is reported on just the days when the paragraph wasn't found. `show` prints the number that was read, label included. | Reading the number and finding a paragraph's days are only tested. So it's tested, and not proved, that a paragraph in force is never warned of. |
-| `check` finds the book clean just when it has none of those. `show` and `history` give a warning whenever their wording has a broken reference or a gap in braces, or is in one side of an overlap, even a whole chapter's. A faultless book gets none, unless the rule isn't in force on the day. | Warning of a gap in a rule or of a passage that's never in force, and just which warnings are given, are only tested. |
-| A history's entries cover the calendar in order, and each has the text that `show` prints on every one of its days. Neighbors differ. A notice that an entry lists does start or stop having effect on its first day, and the reason that's found for it is true. | Printing the entries, putting the reason into words, and which of that day's notices are listed, are only tested. |
-
-Also only tested: the refusal of bad input with its line, the command line, and the exit codes.
+| `show` prints the same text for two days when the same notices have effect. So, other notices aside, the earlier wording returns after a trial, and a postponed notice changes nothing early. | |
+| A change to the list leaves the whole book's text alone on any day when the same notices still have effect. | That the rulebook is read in the same way with both lists. |
+| `show` prints just the words in force in the book or the rule, each once and in order, with braces around words that overlap. A reference prints its whole number, label included. | Spaces and line breaks, and so that words don't run together. Which words a brace or a bar stands beside. |
+| Every gap, overlap and broken reference is found on exactly its days. An overlap names exactly the versions in force. A broken reference has its line and the right reason: not in the rulebook, not in force or empty. | Which versions a gap names, the lines of the other problems, and that a run of days makes one report. |
+| A reference with a label is checked against the rule before its last label, unless a heading has the whole number. | |
+| Every outermost passage that's never in force is found, unless it has `from` notices and none of them ever has effect. | |
+| `check` finds nothing but those four kinds of problem, and calls a book clean just when it has none. Problems are in order of line, and then of date. | |
+| `show` and `history` give at least one warning if their wording has a broken reference or a gap in braces, or is in one side of an overlap, even a whole chapter's. A clean book gets no warning, unless the rule isn't in force on the day. | Which warnings are given. That they warn of a gap in a rule, or of a passage that's never in force. |
+| A history's entries cover the calendar in order. Each has the text that `show` prints on every one of its days, which differs from that of the entry before. | |
+| A notice that a history's entry lists did start or stop having effect on the entry's first day, for the reason given. | Which of that day's notices are listed, and so that none is left out. |
 
 The proofs are about runs that finish, and don't rule out a crash or a hang. Some indexes and sums
 are checked at run time, as is that a period ends after it starts. If such a check fails, the
@@ -153,7 +161,7 @@ warning word for word, `show` but for its whitespace, and `history` against `sho
 notices. A notice's days, reasons and refusals are compared with the model for every sequence of
 later lines within six days. A paragraph's days are also compared with the lines that `show` prints.
 test/large.sh runs the commands on 50,000 rules (7 MB), with and without paragraphs, and on a notice
-that's suspended 100,000 times. Measured by hand, each takes at most about 0.5 s and 200 MB there.
+that's suspended 100,000 times. Measured by hand, each takes under a second and about 200 MB at most.
 
 Thousands of versions of one rule are slow, since the time grows with the square of their number.
 With 8,000, `check` takes about 2 s, and that rule's `history` about 10 s. Time and memory also grow
