@@ -52,3 +52,66 @@ ones that matter most come first. `N` takes effect on 2024-02-01, and `⏎` is a
 7. **A notice that's named like `#12` is a comment.** `#12 postpones N to 2024-05-01` is skipped
    with no warning, so `show` prints N's wording three months early. Do your notices ever have such
    names?
+
+## 2027-01-07, at e2efb1e: one cosmetic bug
+
+Below, `N` takes effect on 2024-02-01, `B` on 2024-03-01, and `⏎` is a line break.
+
+### What I tried
+
+I looked where the review above didn't, and used the release build too.
+
+- 12,000 generated rulebooks against a new model, written from README.md and NOTES.md. The program
+  agreed on the warnings and exit codes of `show --rule` and `history`, on each history entry's
+  notice lines, on every line of `check` word for word, and on the line of 8,853 refused lists.
+- 6,000 rulebooks with labels that resemble each other, such as `(i)`, `(ii)`, `(1)` and `(10)`,
+  among escapes and odd indents. A paragraph was warned of just when `show` printed no line for it.
+  The release and `stet build` gave the same output.
+- By hand: quotation marks, footnotes and tables beside absent words, slips in the markup, joined
+  files, a link, a folder, repeated options, names that aren't UTF-8, and a full or closed stderr.
+- Large inputs of other shapes: a chapter of 500 rules restated 200 times, that book twice over,
+  200,000 passages on one line, and a chapter that 1,000 trials interrupt. The slowest took 3.6 s.
+
+### The bug
+
+**Absent words leave a space before some punctuation.** No word or date is wrong.
+
+- Input: `# 4: Prices⏎The “best price {until N: band}” applies.`, with `show` on 2024-02-15.
+- Right answer: `The “best price” applies.` NOTES.md says that absent words leave no "space before
+  punctuation". Its one exception is a mark that runs on into a letter or a digit, as in `.5`. With
+  round brackets in place of the quotation marks, the space does go.
+- What it did: it printed `The “best price ” applies.`, as did `history`. The space also stays
+  before `"` and `…`, and before a full stop with a footnote: `At most 5 {until N: lots}.[1]` prints
+  `At most 5 .[1]`.
+
+### For the owner to decide
+
+These follow on from the seven above. README.md or NOTES.md allows each one, but in each I saw
+`check` exit 0, and `show` print the text with no warning. The ones that matter most come first.
+
+8. **Rival wordings in separate braces are never an overlap.** On 2024-02-15,
+   `{until B: (b) Stops are accepted.}⏎{from N: (b) Stops are refused.}` prints both paragraphs, and
+   `At most {until B: 500}{from N: 900} lots.` prints `At most 500900 lots.` Only versions that share
+   one pair of braces are compared. Should braces that touch, or paragraphs with one label, be too?
+9. **A forgotten bar turns a version into words.** `At most {until N: 500 from N: 900} lots.` prints
+   `At most 500 from N: 900 lots.` before N, and `At most lots.` from N onward. Should `from N:` in a
+   version's words be refused, when N is a notice?
+10. **A list item such as `#1:` is a heading, and frees later rules from their chapter's dates.** With
+    `# 4 from N: Orders⏎## 4.1: Ties⏎#1: Price.⏎## 4.2: Icebergs`, rule 4.2 is printed before N,
+    since it's now inside a rule 1. And `show --rule 4.1` leaves out `Price.` Writing `\#1` avoids
+    it, but a slip goes unreported. Should a heading need a space after its `#`s?
+11. **An amendment inside a withdrawn version is lost.** Take
+    `# 7 until N: Old⏎# 7 from N: New⏎{from B: Report in 5 minutes.}`, and add
+    `W withdraws N on 2024-01-20`. B takes effect, but its words are never in force, and rule 7's
+    history doesn't mention it. Withdrawing N excuses all that's inside its version. Should words
+    from a notice that does have effect still be reported as never in force?
+12. **Inner rules belong only to the version just above them.** With
+    `# 7 until N: Old⏎# 7 from N: New⏎## 7.1: Reports`, meant only to retitle the chapter, there's no
+    rule 7.1 before N. Should you be told when one version has inner rules and another has none?
+13. **A label that's left outside the braces hides a repeal.** With `(b) {until N: Stops.}` in rule
+    5, `{ref 5(b)}` points at a bare `(b)` from N onward. A reference to a bare rule number is
+    reported as empty. If you keep the reports in case 1, should this be one?
+14. **Joining files that lack a last line break loses dates.** `Any size.# 7 from N: Blocks` is
+    words, so it's printed before N too. In the list, the second file's first line becomes part of a
+    title, as in `N effective 2024-02-01: Larger ordersX postpones N to 2024-05-01`, so N's wording
+    is printed three months early. Do you join files? If so, should such lines be refused?
