@@ -759,3 +759,26 @@ test "a heading's number may end with a label, and its paragraphs may be cited" 
     expect run_command("check book list") == CommandResult { exit_code: 1, stdout: expected }
   })
 }
+
+const three_notices = "N effective 2024-02-01\nA effective 2024-03-01\nB effective 2024-03-01\n"
+
+test "a version that has lost its bar is refused, with the line of its mark" with scenarios {
+  book = "# 4: Size\nAt most \{until N: 500\nfrom N until B: 900 | from B: 2,000} lots.\n"
+  with_files(book, three_notices, () => {
+    expect run_command("show book list 2024-02-15")
+      == refusal(`book:3:1: put a | before this if it starts a version, or write \: if it's words`)
+  })
+}
+
+test "a time, a mark with an escaped colon and a mark outside braces are words" with scenarios {
+  book = """
+    # 4: Hours
+    \{until N: Trade from 9:00 until 16:30. Fees apply from B\\: see below. | from N: Closed.}
+    Changes from A: none.
+    """
+  with_files(book, three_notices, () => {
+    expect run_command("show book list 2024-01-15") == CommandResult {
+      stdout: "4 Hours\nTrade from 9:00 until 16:30. Fees apply from B: see below.\nChanges from A: none.\n",
+    }
+  })
+}
