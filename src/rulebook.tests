@@ -152,3 +152,59 @@ test "any control or format character before a line's # is refused with that lin
     }
   }
 }
+
+// Returns every list of this many words, where A is a notice that the list dates and P isn't.
+fn all_phrases(size: Int) -> List<List<Text>> {
+  if size == 0 { return [[]] }
+  words: List<Text> = ["from", "until", "A", "P", ",", ":"]
+  all_phrases(size - 1).flat_map(start => words.map(word => start + [word]))
+}
+
+// These are all the marks of five words or fewer.
+const short_marks: List<Text> = [
+  "from A :", "until A :", "from A , A :", "until A , A :", "from A until A :",
+]
+
+fn printed_words(text: Str) -> Text {
+  parsed(text).pieces
+    .filter_map(piece => if piece.content is :words(words) { words } else { none })
+    .join("")
+    .trim()
+}
+
+// Each word has a line to itself, so that a refusal's line says where the mark starts.
+test "a version's words are refused just when they hold a mark, and with its line" {
+  for phrase in all_phrases(5) {
+    words = phrase.join("\n")
+    mark = List
+      .filled_by(phrase.size, at => phrase[at..].join(" "))
+      .find_where(rest => short_marks.any(short => rest.starts_with(short)))
+    expected = if mark is some(at) { "{at + 1}" } else { "accepted" }
+    expect (words, refusal_of("\{from B: {words}}").cut(':').0) == (words, expected[..])
+    expect printed_words("\{from B: {words.replace(":", `\:`)}}") == words
+    expect printed_words("\{from B:}{words}") == words
+  }
+}
+
+test "a lost bar is refused, whatever comes before it and however its mark is spaced" {
+  before = each("", "x ", "500", "x.", "x(", "é\u{a0}", "x #", `x\|`, `{ref 7}`, `{from A: x}`)
+  mark = each("from_A:", "until_B_:", "from_A,B_,_A_until_B,_A:", "from_N#1:", "until_(é):")
+  spaced = mark.replace("_", each(" ", "\t", " \n ", "\u{a0}"))
+  (open, close) = each((`{until A:`, "}"), (`{from A: y | until A: {from B: y | until B:`, "}}"))
+  odd_names = notices.parse("{list}\nN#1 effective 2020-01-01\n(é) effective 2020-01-01")
+  expect parse("\n{open}{before}{spaced} z{close}", odd_names) fails scan.ParseError { line: 2, .. }
+}
+
+test "what only looks like a mark is words" {
+  words = each(
+    "therefrom A: x",
+    "fromA: x",
+    "From A: x",
+    "from A and B: x",
+    "from AB: x",
+    "from A. Then: x",
+    "from\u{a0}9:00",
+    "from A",
+  )
+  expect printed_words("\{from B: {words}}") == words
+}
