@@ -27,6 +27,7 @@
 13. Every notice that a history lists did start or stop having effect that day, for the reason given.
 14. A reference prints its number exactly as it's written, label included.
 15. I'm never warned of a reference to a paragraph on a day when that paragraph is in force.
+16. A mark that's written inside dated braces is never printed as words, unless I escape its colon.
 
 ## Other rules
 
@@ -34,6 +35,9 @@
 - An indent before a `#` in the rulebook may be any mix of Unicode's whitespace, control and format
   characters. It's refused ahead of any other mistake in the markup. A byte-order mark is no indent,
   since it's ignored.
+- A mark among a version's words may be spaced by any whitespace, and may come straight after
+  anything but a letter. So `500from N:` is refused, and `therefrom N:` is words. `\:` prints a colon
+  outside braces too.
 - A reference that's wrapped over lines can't start one with `#`, even if its rule's number does.
 - Names of notices and numbers of rules are compared exactly, and can't hold whitespace or any of
   `: , | { } \`. A rule's parent comes from its `#`s, and never from its number.

@@ -75,8 +75,12 @@ break makes no entry, but the trial's "takes effect" line always tells of it:
 
 A passage is in force on a day if one of its `from` notices has effect (or it names none), none of
 its `until` notices does, and its parent is in force. So wording that a trial ended returns when
-the trial expires. To print a brace, a bar, a `#` or a backslash that would be markup, put a
-backslash before it.
+the trial expires. To print a brace, a bar, a `#`, a colon or a backslash that would be markup, put
+a backslash before it.
+
+A version whose words hold a mark, as in `{until N: 500 from N: 900}`, is refused, since it has
+probably lost a bar. A mark is `from` or `until`, then only notices that the list dates, then a
+colon. So `until 16:30` is words, and so are `from N\:` and anything outside dated braces.
 
 A line that has only whitespace, or control or format characters such as a direction mark, before a
 `#` is refused. Remove the indent if it's a heading, or write `\#` if it isn't. A `#` after other

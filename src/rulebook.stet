@@ -243,6 +243,7 @@ const whitespace = ascii_set(" \t\r\n")
 fn Parser.parse_next(edit self) {
   words = @input.eat_until_one_of(markup)
   start = @input.offset()
+  if not @open_choices.is_empty() { @expect_no_mark(start - words.size, start) }
   ends_version = not @open_choices.is_empty() and @input.peek_byte() is some('|' | '}')
   @add_words(if ends_version { words.trim_end() } else { words })
 
@@ -283,7 +284,7 @@ fn Parser.add_words(edit self, words: Str) {
 }
 
 fn Parser.parse_escape(edit self) {
-  for symbol in ["\{", "}", "|", "#", "\\"] {
+  for symbol in ["\{", "}", "|", "#", ":", "\\"] {
     if @input.eat(symbol) { return @add_words(symbol) }
   }
 
@@ -360,6 +361,48 @@ fn Parser.expect_no_indented_heading(self) {
 
 // Someone who reads the line may not see these, and would take a `#` after them for a heading.
 pub fn is_indent(c: Char) -> Bool { c.is_space() or unicode.category(c) is :control | :format }
+
+// A mark that starts among a version's words has probably lost its bar.
+fn Parser.expect_no_mark(self, start: Size, end: Size) {
+  text = @input.text
+  for at in start..end {
+    if text[at] is not 'f' | 'u' or not starts_with_mark(text[at..], @notices) { continue }
+
+    // The end of a longer word, such as "therefrom", is no keyword.
+    var before = text[..at]
+    if before.next_back() is some(c) and unicode.is_letter(c) { continue }
+    fail @input.error_at(
+      at,
+      `put a | before this if it starts a version, or write \: if it's words`,
+    )
+  }
+}
+
+// Unlike `parse_marks`, this refuses nothing, since most text that starts like a mark is words.
+fn starts_with_mark(text: Str, notices: Notices) -> Bool {
+  var input = scan.new(text)
+  for keyword in ["from", "until"] {
+    if not input.eat(keyword) { continue }
+    if not (eat_spaces(edit input) and eat_dated_names(edit input, notices)) { return false }
+    if input.eat(":") { return true }
+  }
+
+  false
+}
+
+fn eat_dated_names(edit input: scan.Scanner, notices: Notices) -> Bool {
+  while notices.has(input.eat_chars_while(c => not c.is_space() and c is not ',' | ':')) {
+    _ = eat_spaces(edit input)
+    if not input.eat(",") { return true }
+    _ = eat_spaces(edit input)
+  }
+
+  false
+}
+
+fn eat_spaces(edit input: scan.Scanner) -> Bool {
+  not input.eat_chars_while(c => c.is_space()).is_empty()
+}
 
 fn Parser.expect_all_closed(self, limit: Str) {
   if @open_choices.last() is some(choice) {
