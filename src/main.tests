@@ -782,3 +782,56 @@ test "a time, a mark with an escaped colon and a mark outside braces are words" 
     }
   })
 }
+
+test "a rule whose replacement is stayed has a gap, which each command tells of" with scenarios {
+  list = three_notices + "S suspends B on 2024-03-01\n"
+  problem = `book:1: gap: rule 7 has no version from 2024-03-01 onward, after "until A" (line 1)`
+  with_files("# 7 until A: Old\n# 7 from B: New\n", list, () => {
+    expect run_command("check book list") == CommandResult { exit_code: 1, stdout: "{problem}\n" }
+    for command in ["show book list 2024-03-01", "history book list 7"] {
+      warned = run_command(command)
+      expect warned.exit_code == 1 and warned.stderr == "rulebook: {problem}\n"
+    }
+  })
+}
+
+test "a stay leaves a gap only while a rule with several versions has one to come" with scenarios {
+  book = """
+    # 7 until A: Old
+    # 7 from B: New
+    # 8 until A: Old
+    # 8 from N2: New
+    # 9 until T, A: Old
+    # 9 from T: Trial
+    # 10 from N2: Only version
+    # 11 until N: Old
+    # 11 from B until R: New
+    """
+  lines = """
+    N2 effective 2024-03-01
+    R effective 2024-04-01
+    T trial 2024-01-08 until 2024-02-05
+    S suspends B on 2024-03-01
+    W withdraws T on 2024-01-22
+    W withdraws N2 on 2024-06-03
+    """
+  expected = """
+    book:1: gap: rule 7 has no version from 2024-03-01 onward, after "until A" (line 1)
+    book:4: gap: rule 8 has no version from 2024-06-03 onward, after "from N2" (line 4)
+    book:8: gap: rule 11 has no version from 2024-02-01 until 2024-04-01 (60 days), after "until N" (line 8)
+
+    """
+  with_files(book, three_notices + lines, () => {
+    expect run_command("check book list") == CommandResult { exit_code: 1, stdout: expected }
+  })
+}
+
+test "a rule whose repeal was withdrawn has a gap when it's stayed" with scenarios {
+  lines = "R effective 2024-04-01\nW withdraws R on 2024-03-15\nS suspends B on 2024-06-03\n"
+  with_files("# 7 until A: Old\n# 7 from B until R: New\n", three_notices + lines, () => {
+    expect run_command("check book list") == CommandResult {
+      exit_code: 1,
+      stdout: "book:2: gap: rule 7 has no version from 2024-06-03 onward, after \"from B until R\" (line 2)\n",
+    }
+  })
+}
