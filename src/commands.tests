@@ -196,12 +196,21 @@ fn Model.book(self) -> Rulebook {
   rulebook.parse(@lines.join("\n"), notices.parse(list))
 }
 
-fn Model.is_on(self, node: Int, day: Int) -> Bool {
+fn Model.is_on(self, node: Int, day: Int) -> Bool { @is_on_with(@timelines, node, day) }
+
+fn Model.is_on_with(self, timelines: [Timeline], node: Int, day: Int) -> Bool {
   @nodes[node].path.all(id => {
     dates = @nodes[id].dates
-    (dates.from.is_empty() or dates.from.any(name => @timelines[Int(name)].has_effect(day)))
-      and not dates.until.any(name => @timelines[Int(name)].has_effect(day))
+    (dates.from.is_empty() or dates.from.any(name => timelines[Int(name)].has_effect(day)))
+      and not dates.until.any(name => timelines[Int(name)].has_effect(day))
   })
+}
+
+// Returns the list once for each choice of the notices that lose their stays.
+fn other_lists(timelines: [Timeline]) -> List<List<Timeline>> {
+  last = timelines.last() else return [[]]
+  choices = Set.of([last, last.without_stays()])
+  other_lists(timelines[..timelines.size - 1]).flat_map(start => choices.map(end => start + [end]))
 }
 
 fn Model.members(self, group: Str) -> List<Int> {
@@ -261,19 +270,37 @@ fn runs<T: Equal + Owned>(answer_on: fn(Int) -> T) -> List<Run<T>> {
   found
 }
 
-// If this day is in a gap, returns the version on each side of it that has one.
-fn Model.gap_on(self, group: Str, day: Int) -> (Int?, Int?)? {
+// Whether there are several versions, and none is in force though their parent is.
+fn Model.lacks_a_version(self, group: Str, day: Int) -> Bool {
   members = @members(group)
   parents = @nodes[members[0]].path.filter(
     id => members.all(member => member != id and @nodes[member].path.has(id))
   )
-  if members.size == 1 or not @members_on(group, day).is_empty() { return none }
-  if not parents.all(id => @is_on(id, day)) { return none }
+  members.size > 1 and @members_on(group, day).is_empty() and parents.all(id => @is_on(id, day))
+}
+
+fn Model.has_version_to_come(self, rule: Str, day: Int) -> Bool {
+  members = @members(rule)
+  for timelines in other_lists(@timelines) {
+    for later in day..=day_count {
+      if members.any(id => @is_on_with(timelines, id, later)) { return true }
+    }
+  }
+
+  false
+}
+
+// If this day is in a gap, returns the version on each side of it that has one.
+fn Model.gap_on(self, group: Str, day: Int) -> (Int?, Int?)? {
+  if not @lacks_a_version(group, day) { return none }
 
   var before: Int? = none, after: Int? = none
   for earlier in 1..day { before = @members_on(group, earlier).last() else before }
   for later in day..=day_count { after = after else @members_on(group, later).first() }
-  if not group.starts_with("braces") and (before is none or after is none) { return none }
+  if not group.starts_with("braces") and (before is none or not @has_version_to_come(group, day)) {
+    return none
+  }
+
   (before, after)
 }
 
@@ -465,6 +492,42 @@ test "check prints just the model's problems when each rule's paragraphs are cit
   }
 
   expect_checked(model)
+}
+
+// Left to chance, a rule seldom has a version that's stayed after another has ended.
+const replacements: List<Dates> = [
+  Dates { from: [:b], until: [] },
+  Dates { from: [:b], until: [:c] },
+  Dates { from: [:b, :c], until: [:c, :d] },
+]
+
+fn with_replaced_rule(datings: Datings, steps: [Step], replacement: Dates) -> Model {
+  versions = [Dates { from: [], until: [:a] }, replacement]
+  last: List<Step> = versions.map(dates => :heading(2, 1, Version { dates, has_words: true }))
+  model_of(datings, steps + last)
+}
+
+test "check prints just the model's problems when a rule is replaced" (
+  datings: Datings,
+  steps: List<Step>,
+) {
+  for dates in replacements { expect_checked(with_replaced_rule(datings, steps, dates)) }
+}
+
+// This goes by what's printed with fewer lines in the list, and not by the model's idea of a gap.
+test "show warns of a gap on each day when a stay takes a replaced rule away" (datings: Datings) {
+  for dates in replacements {
+    model = with_replaced_rule(datings, [], dates)
+    book = model.book()
+    others = other_lists(model.timelines).map(timelines => Model { ..model, timelines }.book())
+    for day in 1..=day_count {
+      answer = show(book, "book", day_number(day), none)
+      if answer.output == ""
+          and others.any(other => show(other, "book", day_number(day), none).output != "") {
+        expect answer.warnings.any(warning => warning.contains("gap: rule 1 has no version"))
+      }
+    }
+  }
 }
 
 fn Model.changes_on(self, node: Int, day: Int) -> Bool {

@@ -30,6 +30,13 @@ pub fn Timeline.text(self, name: Str) -> Text {
   first + @lines.map(line => line.text(name)).join("")
 }
 
+pub fn Timeline.without_stays(self) -> Timeline {
+  Timeline {
+    ..self,
+    lines: @lines.filter(line => line.change is not :suspends | :resumes | :withdraws),
+  }
+}
+
 fn Timeline.last_day_of(self, change: Change) -> Int? {
   @lines.last_where(line => line.change == change)?.day
 }
