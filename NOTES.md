@@ -2,6 +2,12 @@
 
 ## Open questions
 
+- **Should a stay be a gap after the day of a repeal that was itself stayed?** Here it is. Take
+  `# 7 until A: Old` and `# 7 from B until R: New`, withdraw R, and suspend B after R's day. With no
+  `suspends`, `resumes` or `withdraws` lines at all, rule 7 would have been repealed by then, so the
+  ticket's test finds no later version. But the suspension leaves the rule with none, and rule 17
+  says that you're told of every such day. So a version also counts if it would be in force with
+  only some notices' lines left out.
 - **Should `{ref 5.1(b)}` be reported while rule 5.1 has words, but no paragraph (b)?** Here it is.
   The ticket on lettered paragraphs says that no command complains while 5.1 is in force and isn't
   empty. But a reference to a repealed or mistyped paragraph points at nothing, and rule 5 below says
@@ -28,6 +34,8 @@
 14. A reference prints its number exactly as it's written, label included.
 15. I'm never warned of a reference to a paragraph on a day when that paragraph is in force.
 16. A mark that's written inside dated braces is never printed as words, unless I escape its colon.
+17. I'm told of every day when a suspension or withdrawal leaves a rule that has several versions
+    with none, if it had one before and their parent is in force.
 
 ## Other rules
 
@@ -65,8 +73,9 @@
   each heading. A mark that runs on into a letter or a digit, as in `.5`, keeps its space.
 - A passage with only one version has no gaps, even while a trial suspends it. To leave a break on
   purpose, write an empty version for it.
-- Suspending one of several versions is a gap, and the report has that version on both sides. That
-  includes a rule whose chapter is suspended, if another version of the rule is in another chapter.
+- Suspending one of several versions is a gap, and if it returns, the report has it on both sides.
+  That includes a rule whose chapter is suspended, if another version of the rule is in another
+  chapter.
 - A gap names the version that was last in force before it and the next one after it, and has the
   line of the later one, or of the only one. If no version in some braces is ever in force, their gap
   names none and has the first one's line. Each is also reported as never in force, unless it has

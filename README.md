@@ -105,7 +105,7 @@ the last label comes off, so `{ref 5.1(b)(ii)}` needs a heading `5.1(b)`. `show 
 | `check` reports | When |
 |-|-|
 | gap, in braces | They have two or more versions, and none is in force though their parent is. |
-| gap, in a rule | No version is in force, though one was before, one is after, and their parent is. |
+| gap, in a rule | No version is in force, though one was before, one is to come, and their parent is. |
 | overlap | Several versions are in force. `show` prints them all, and words as `{one \| other}`. |
 | broken reference | A reference is in force, and its rule isn't, or is empty, or lacks the paragraph that it cites. |
 | never in force | A passage has no day at all, as when a postponement takes its start past its end. It isn't reported if it has `from` notices and none of them ever has effect. |
@@ -116,7 +116,11 @@ repealed on purpose, give those days an empty version, or put dated braces aroun
     Orders are {until A: small | from A until B: large | from B: } ones.
     {from A: At least {until B: 5 | from B: 10} lots.}
 
-Braces with one version have no gaps, and a rule whose last version ends is repealed.
+Braces or a rule with one version have no gaps, and a rule whose last version ends is repealed. But
+a version is still *to come* if it would be in force, that day or later, were it not for the
+`suspends`, `resumes` and `withdraws` lines of some or all of the notices. So a rule whose
+replacement is stayed has a gap. The report names only versions that really are in force at some
+time.
 
 A rule is *empty* on a day when it's in force, but no title, words, reference or inner rule is in
 force in any of its versions. An empty version closes a gap, but a reference to it is still broken.
@@ -148,7 +152,7 @@ these steps are only tested:
 | `show` prints the same text for two days when the same notices have effect. So, other notices aside, the earlier wording returns after a trial, and a postponed notice changes nothing early. | |
 | A change to the list leaves the whole book's text alone on any day when the same notices still have effect. | That the rulebook is read in the same way with both lists. |
 | `show` prints just the words in force in the book or the rule, each once and in order, with braces around words that overlap. A reference prints its whole number, label included. | Spaces and line breaks, and so that words don't run together. Which words a brace or a bar stands beside. |
-| Every gap, overlap and broken reference is found on exactly its days. An overlap names exactly the versions in force. A broken reference has its line and the right reason: not in the rulebook, not in force or empty. | Which versions a gap names, the lines of the other problems, and that a run of days makes one report. |
+| Every gap, overlap and broken reference is found on exactly its days, including a gap that a suspension or withdrawal leaves in a rule. A gap in a rule names only versions that are in force at some time, and an overlap names exactly those in force. A broken reference has its line and the right reason: not in the rulebook, not in force or empty. | That a gap names the nearest versions, the lines of the other problems, and that a run of days makes one report. |
 | A reference with a label is checked against the rule before its last label, unless a heading has the whole number. | |
 | Every outermost passage that's never in force is found, unless it has `from` notices and none of them ever has effect. | |
 | `check` finds nothing but those four kinds of problem, and calls a book clean just when it has none. Problems are in order of line, and then of date. | |

@@ -82,6 +82,16 @@ pub fn Days.is_empty(self) -> Bool {
   @edges.is_empty()
 }
 
+pub fn Days.is_endless(self) -> Bool {
+  claim every day: Day {
+    if result {
+      any later: Day { later >= day and @includes(later) }
+    }
+  }
+
+  @edges.size % 2 == 1
+}
+
 pub fn Days.changes_on(self, day: Day) -> Bool {
   claim result == (@starts_on(day) or @stops_on(day))
 
@@ -94,6 +104,8 @@ pub fn Days.last_change(self, day: Day) -> Day? {
     if result is none and earlier <= day { not @includes(earlier) }
   }
 
+  claim if result is not none { not @is_empty() }
+
   @edges.get(@edges.partition_point(edge => edge <= day) - 1)
 }
 
@@ -102,6 +114,8 @@ pub fn Days.next_change(self, day: Day) -> Day? {
   claim every later: Day {
     if result is none and later > day { @includes(later) == @includes(day) }
   }
+
+  claim if result is not none { not @is_empty() }
 
   @edges.get(@edges.partition_point(edge => edge <= day))
 }
@@ -226,6 +240,16 @@ pub fn Days.extent(self) -> Days {
 
   from = @edges.first() else return no_days()
   Period { from, until: if @edges.size % 2 == 0 { @edges.last() } else { none } }.days()
+}
+
+// Returns every day from the set's first onward.
+pub fn Days.onward(self) -> Days {
+  claim every day: Day {
+    result.includes(day) == any earlier: Day { earlier <= day and @includes(earlier) }
+  }
+
+  from = @edges.first() else return no_days()
+  Period { from }.days()
 }
 
 pub fn union_of(sets: [Days]) -> Days {

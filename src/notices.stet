@@ -53,6 +53,25 @@ pub type Notice {
   claim every day: Day {
     if not any act in @acts { act.day == day } { @changes_as_dated(day) }
   }
+  claim every day: Day {
+    if @effect.includes(day) { @is_planned_on(day) }
+  }
+  claim every day: Day {
+    if @is_planned_on(day) and every act in @acts { act.verb == :adopts } { @effect.includes(day) }
+  }
+
+// Whether it would have effect if no line suspended, resumed or withdrew it.
+pub spec fn Notice.is_planned_on(self, day: Day) -> Bool {
+  @period.has(day) or (@adoption is some(act) and day >= act.day)
+}
+
+pub fn Notice.planned_days(self) -> Days {
+  claim every day: Day { result.includes(day) == @is_planned_on(day) }
+
+  var planned = @period.days()
+  if @adoption is some(act) { planned.set_from(act.day, true) }
+  planned
+}
 
 // Whether it has effect on a day after which no line acts on it.
 spec fn Notice.is_due_on(self, day: Day) -> Bool {

@@ -239,6 +239,8 @@ fn expect_like_model(model: Timeline) {
     event = if notice.effect.changes_on(number) { some(notice.event_text(number)) } else { none }
     expect (list, day, notice.effect.has(number), event)
       == (list, day, model.has_effect(day), model.event_on(day).map(text => "N {text}"))
+    expect (list, day, notice.planned_days().has(number))
+      == (list, day, model.without_stays().has_effect(day))
   }
 
   for change in Change.all {

@@ -32,7 +32,7 @@ pub spec fn Passages.holds(self, outer: Int, id: Int) -> Bool {
 }
 
 // Returns this passage and each one around it.
-fn Passages.holders(self, id: PassageId) -> List<PassageId> {
+pub fn Passages.holders(self, id: PassageId) -> List<PassageId> {
   claim every outer: PassageId { result.has(outer) == @holds(outer, id) }
 
   var found: List<PassageId> = [id], at = id
@@ -162,7 +162,7 @@ pub fn Passages.days_in_force(self) -> List<Days> {
   in_force
 }
 
-fn Marks.allowed_days(self) -> Days {
+pub fn Marks.allowed_days(self) -> Days {
   claim every day: Day { result.includes(day) == @allow(day) }
 
   begun = if @began_by.is_empty() { days.all_days() } else { days_of_any(@began_by) }

@@ -20,7 +20,7 @@ pub spec fn lacks_a_version(book: Rulebook, ids: [PassageId], day: Day) -> Bool 
 spec fn is_gap(book: Rulebook, group: Group, ids: [PassageId], day: Day) -> Bool {
   lacks_a_version(book, ids, day)
     and (group == :braces
-      or (has_version_before(book, ids, day) and has_version_after(book, ids, day)))
+      or (has_version_before(book, ids, day) and has_version_to_come(book, ids, day)))
 }
 
 pub spec fn is_overlap(book: Rulebook, ids: [PassageId], day: Day) -> Bool {
@@ -85,6 +85,19 @@ spec fn has_version_before(book: Rulebook, ids: [PassageId], day: Day) -> Bool {
 
 spec fn has_version_after(book: Rulebook, ids: [PassageId], day: Day) -> Bool {
   any later: Day { later > day and has_version_on(book, ids, later) }
+}
+
+spec fn has_version_to_come(book: Rulebook, ids: [PassageId], day: Day) -> Bool {
+  has_version_after(book, ids, day)
+    or any later: Day { later >= day and could_have_version_on(book, ids, later) }
+}
+
+spec fn could_have_version_on(book: Rulebook, ids: [PassageId], day: Day) -> Bool {
+  any id in ids { stays.could_be_in_force(book, id, day) }
+}
+
+spec fn is_ever_in_force(book: Rulebook, id: PassageId) -> Bool {
+  any day: Day { book.passages.is_in_force(id, day) }
 }
 
 // Whether every passage that holds all of these is in force.
@@ -152,10 +165,17 @@ spec fn is_true_among(book: Rulebook, problem: Problem, group: Group, ids: [Pass
 
 spec fn is_true_gap(book: Rulebook, problem: Problem, group: Group, ids: [PassageId]) -> Bool {
   problem.is_among(:gap, ids)
-    and (group == :braces or problem.passages.size > 1)
+    and (group == :braces or problem.names_its_sides(book, ids))
     and every day: Day {
       if problem.is_on(day) { is_gap(book, group, ids, day) }
     }
+}
+
+// A gap in a rule names only versions that really are in force, and two if one really comes later.
+spec fn Problem.names_its_sides(self, book: Rulebook, ids: [PassageId]) -> Bool {
+  (every id in @passages { is_ever_in_force(book, id) })
+    and @period is some(period)
+    and (@passages.size > 1 or not has_version_after(book, ids, period.from))
 }
 
 // It has to list just the versions that are in force.

@@ -5,6 +5,7 @@ import ./days { Day, Days, Period }
 import ./paragraphs { cited_rule }
 import ./passages { PassageId }
 import ./rulebook { Piece, Rulebook }
+import ./stays
 import ./versions
 
 table Kind         | label: Str {
@@ -22,7 +23,8 @@ table Absence  | text: Str {
 }
 
 // What some versions are versions of. A rule can be added or repealed, so it only has gaps between
-// its versions. Braces need one of theirs whenever their parent is in force.
+// its versions, of which the later may be stayed. Braces need one of theirs whenever their
+// parent is in force.
 type Group = rule | braces
 
 pub type Problem {
@@ -146,7 +148,10 @@ fn gaps_among(
 
   parent = book.in_force[shared_parent(book, ids)]
   gaps = match group {
-    :rule => versions.gaps(in_force, parent)
+    // Most rules end with a version that's later than any gap, so their stays needn't be looked at.
+    :rule if in_force.any(set => set.is_endless()) =>
+      versions.gaps(in_force, days.no_days(), parent)
+    :rule => versions.gaps(in_force, possible_days(book, ids), parent)
     :braces => parent.difference(days.union_of(in_force))
   }
 
@@ -158,9 +163,17 @@ fn gaps_among(
   gaps.periods().map(period => gap_report(book, subject, ids, period))
 }
 
+fn possible_days(book: Rulebook, ids: [PassageId]) -> Days {
+  claim every day: Day {
+    result.includes(day) == could_have_version_on(book, ids, day)
+  }
+
+  days.union_of(ids.map(id => stays.possible_days(book, id)))
+}
+
 fn gap_report(book: Rulebook, subject: Str, ids: [PassageId], period: Period) -> Problem {
   claim result.is_among(:gap, ids) and result.period == period
-  claim if is_gap(book, :rule, ids, period.from) { result.passages.size > 1 }
+  claim if is_gap(book, :rule, ids, period.from) { result.names_its_sides(book, ids) }
 
   (named, sides): (List<PassageId>, Text) = match neighbors(book, ids, period) {
     (some(before), some(after)) =>
@@ -251,13 +264,13 @@ fn shared_parent(book: Rulebook, ids: [PassageId]) -> PassageId {
 // Returns the version that stopped last before a gap, and the one that starts first after it.
 fn neighbors(book: Rulebook, ids: [PassageId], gap: Period) -> (PassageId?, PassageId?) {
   claim if result.0 is some(before) {
-    ids.has(before)
+    ids.has(before) and is_ever_in_force(book, before)
   } else {
     not has_version_before(book, ids, gap.from)
   }
 
   claim if result.1 is some(after) {
-    ids.has(after)
+    ids.has(after) and is_ever_in_force(book, after)
   } else {
     has_version_on(book, ids, gap.from) or not has_version_after(book, ids, gap.from)
   }

@@ -3,17 +3,24 @@
 import ./days { Day, Days, Period }
 
 // Returns the days between two versions on which there's none, though their parent is in force.
-pub fn gaps(versions: [Days], parent: Days) -> Days {
+// `possible` has the days on which there could have been one, and those count as a later version.
+pub fn gaps(versions: [Days], possible: Days, parent: Days) -> Days {
   claim every day: Day {
     result.includes(day)
       == (parent.includes(day)
         and not has_version(versions, day)
         and (any earlier: Day { earlier < day and has_version(versions, earlier) })
-        and (any later: Day { later > day and has_version(versions, later) }))
+        and (any later: Day {
+          later >= day and (has_version(versions, later) or possible.includes(later))
+        }))
   }
 
   covered = days.union_of(versions)
-  covered.extent().difference(covered).intersection(parent)
+  covered.union(possible)
+    .extent()
+    .intersection(covered.onward())
+    .difference(covered)
+    .intersection(parent)
 }
 
 pub spec fn has_version(versions: [Days], day: Day) -> Bool {

@@ -1,0 +1,120 @@
+// The days that a passage could have had, but for stays. A notice's stays are the lines that
+// suspend, resume or withdraw it.
+import ./days { Day, Days }
+import ./passages { Mark, Marks, PassageId }
+import ./rulebook { Rulebook }
+
+// Whether it would be in force if only the notices in `stayed` had their stays.
+pub spec fn would_be_in_force(book: Rulebook, stayed: Set<Text>, id: PassageId, day: Day) -> Bool {
+  every outer, passage in book.passages.all {
+    if book.passages.holds(outer, id) { would_allow(book, stayed, passage.marks, day) }
+  }
+}
+
+spec fn would_allow(book: Rulebook, stayed: Set<Text>, marks: Marks, day: Day) -> Bool {
+  (marks.began_by.size == 0
+      or any mark in marks.began_by { would_have_effect(book, stayed, mark.notice, day) })
+    and not any mark in marks.ended_by { would_have_effect(book, stayed, mark.notice, day) }
+}
+
+spec fn would_have_effect(book: Rulebook, stayed: Set<Text>, name: Text, day: Day) -> Bool {
+  book.notices.get(name) is some(notice)
+    and if stayed.has(name) { notice.effect.includes(day) } else { notice.is_planned_on(day) }
+}
+
+// Whether it would be in force if some or all of the notices had no stays.
+pub spec fn could_be_in_force(book: Rulebook, id: PassageId, day: Day) -> Bool {
+  any stayed: Set<Text> { would_be_in_force(book, stayed, id, day) }
+}
+
+pub fn possible_days(book: Rulebook, id: PassageId) -> Days {
+  claim every day: Day { result.includes(day) == could_be_in_force(book, id, day) }
+
+  stayed = ending_notices(book, book.passages.holders(id))
+  prove every day: Day {
+    every other: Set<Text> {
+      if would_be_in_force(book, other, id, day) { would_be_in_force(book, stayed, id, day) }
+    }
+  } by {
+    no_choice_has_more_days(book, stayed, other, id, day)
+  }
+
+  days_if_stayed(book, stayed, id)
+}
+
+fn ending_notices(book: Rulebook, ids: [PassageId]) -> Set<Text> {
+  claim every name: Text {
+    result.has(name) == any id in ids { ends(book, name, id) }
+  }
+
+  var found = Set<Text>()
+  for id in ids {
+    for mark in book.passages.all[id].marks.ended_by { found.add(mark.notice) }
+  }
+
+  found
+}
+
+spec fn ends(book: Rulebook, name: Text, id: PassageId) -> Bool {
+  book.passages.all.get(id) is some(passage)
+    and any mark in passage.marks.ended_by { mark.notice == name }
+}
+
+// A passage has the most days if just the notices that would end it keep their stays.
+proof fn no_choice_has_more_days(
+  book: Rulebook,
+  stayed: Set<Text>,
+  other: Set<Text>,
+  id: PassageId,
+  day: Day,
+) {
+  require every name: Text {
+    stayed.has(name)
+      == any outer: PassageId { book.passages.holds(outer, id) and ends(book, name, outer) }
+  }
+
+  claim if would_be_in_force(book, other, id, day) { would_be_in_force(book, stayed, id, day) }
+}
+
+fn days_if_stayed(book: Rulebook, stayed: Set<Text>, id: PassageId) -> Days {
+  claim every day: Day {
+    result.includes(day) == would_be_in_force(book, stayed, id, day)
+  }
+
+  holders = book.passages.holders(id)
+  var found = days.all_days()
+  for at, outer in holders {
+    invariant every day: Day {
+      found.includes(day) == every done in holders[..at] {
+        would_allow(book, stayed, book.passages.all[done].marks, day)
+      }
+    }
+
+    found = found.intersection(allowed_days(book, stayed, book.passages.all[outer].marks))
+  }
+
+  found
+}
+
+fn allowed_days(book: Rulebook, stayed: Set<Text>, marks: Marks) -> Days {
+  claim every day: Day {
+    result.includes(day) == would_allow(book, stayed, marks, day)
+  }
+
+  Marks {
+    began_by: marks.began_by.map(mark => redated(book, stayed, mark.notice)),
+    ended_by: marks.ended_by.map(mark => redated(book, stayed, mark.notice)),
+  }.allowed_days()
+}
+
+fn redated(book: Rulebook, stayed: Set<Text>, name: Text) -> Mark {
+  claim every day: Day {
+    result.effect.includes(day) == would_have_effect(book, stayed, name, day)
+  }
+
+  notice = book.notices.get(name) else panic("the parser refuses a mark with no notice")
+  Mark {
+    notice: name,
+    effect: if stayed.has(name) { notice.effect } else { notice.planned_days() },
+  }
+}
