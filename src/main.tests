@@ -835,3 +835,12 @@ test "a rule whose repeal was withdrawn has a gap when it's stayed" with scenari
     }
   })
 }
+
+test "a list item that starts with # is refused, and frees no rule from its chapter"
+    with scenarios {
+  book = "# 4 from N: Orders\n##\t4.1: Ties\n#1: Price.\n## 4.2: Icebergs\n"
+  with_files(book, three_notices, () => {
+    expect run_command("show book list 2024-01-15")
+      == refusal(`book:3:2: put a space here if this is a heading, or write \# if it isn't`)
+  })
+}
