@@ -208,3 +208,21 @@ test "what only looks like a mark is words" {
   )
   expect printed_words("\{from B: {words}}") == words
 }
+
+test "a line's opening #s make a heading just when a space or a tab comes next" {
+  hashes = each("#", "###")
+  advice = `put a space here if this is a heading, or write \# if it isn't`
+  for c in all_chars_where(c => c != '#' and (Int(c) < 0x100 or "{c}".is_blank())) {
+    expected = if c is ' ' | '\t' { "accepted" } else { "2:{hashes.size + 1}: {advice}" }
+    expect (c, refusal_of("a\n{hashes}{c}1: b")) == (c, expected)
+  }
+
+  expect refusal_of(hashes) == "1:{hashes.size + 1}: {advice}"
+  expect refusal_of("\{from A:\n{hashes}1: b}") == "2:{hashes.size + 1}: {advice}"
+}
+
+test "a line with no space after its opening #s is never accepted, wherever it is" {
+  for (text, _) in with_new_line(each("#9", "#9:", "##9 from A:")) {
+    expect (text, refusal_of(text)) != (text, "accepted")
+  }
+}
