@@ -83,8 +83,9 @@ probably lost a bar. A mark is `from` or `until`, then only notices that the lis
 colon. So `until 16:30` is words, and so are `from N\:` and anything outside dated braces.
 
 A line that has only whitespace, or control or format characters such as a direction mark, before a
-`#` is refused. Remove the indent if it's a heading, or write `\#` if it isn't. A `#` after other
-text is words.
+`#` is refused. So is one whose opening `#`s have no space or tab after them, such as the list item
+`#1: Price`. Remove the indent or add the space if it's a heading, or write `\#` if it isn't. A `#`
+after other text is words.
 
 A *paragraph* is a line of a rule's wording that starts with its label, which is one or more ASCII
 letters or digits in round brackets. It needs no heading:

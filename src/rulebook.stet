@@ -320,8 +320,12 @@ fn Parser.parse_version(edit self, choice: OpenChoice) {
 
 // A rule runs up to the next heading that has as many #s, or fewer.
 fn Parser.parse_heading(edit self, start: Size) {
-  @expect_all_closed("the next heading")
   level = 1 + @input.eat_while("#").size
+  if @input.peek_byte() is not some(' ' | '\t') {
+    fail @input.error(`put a space here if this is a heading, or write \# if it isn't`)
+  }
+
+  @expect_all_closed("the next heading")
   number = @parse_name("a rule's number", blanks)
   marks = @parse_marks(blanks)
   @expect_symbol(":", blanks)

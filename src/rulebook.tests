@@ -58,7 +58,7 @@ test "mistakes in the markup are refused where they are" {
     == "2:1: expected a rule's number, but a line that starts with # is a heading"
   expect refusal_of("# 1 Orders") == "1:5: expected ':'"
   expect refusal_of("# 1\nfrom A: x") == "1:4: expected ':'"
-  expect refusal_of("#\n1: x") == "1:2: expected a rule's number"
+  expect refusal_of("# \n1: x") == "1:3: expected a rule's number"
   expect refusal_of("# 1: a\n## 1: b") == "2:1: rule 1 is inside itself"
   expect refusal_of("# 1: a\n## 2: b\n### 1: c") == "3:1: rule 1 is inside itself"
   expect refusal_of("\{from A:\n\{from B: b")
@@ -126,7 +126,7 @@ fn with_new_line(start: Str) -> List<(Text, Int)> {
 }
 
 test "a line that starts with # is a heading or is refused, wherever it is" {
-  for (text, line) in with_new_line(each("#", "# 9:", "##9 from A:")) {
+  for (text, line) in with_new_line(each("#", "# 9:", "##9 from A:", "## 9 from A:")) {
     book = parsed(text) catch _ { continue }
     expect book.pieces.any(
       piece => piece.content is :heading(_) and book.places[piece.passage].line == line
