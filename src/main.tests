@@ -844,3 +844,34 @@ test "a list item that starts with # is refused, and frees no rule from its chap
       == refusal(`book:3:2: put a space here if this is a heading, or write \# if it isn't`)
   })
 }
+
+test "words that start a line after a version's colon start one when printed" with scenarios {
+  book = """
+    # 5.1: Order types
+    (a) Limit orders are accepted.\{from N:
+    (b) Stop orders are accepted. \{from N:
+      (i) They name a price.}
+    }
+    (c) Orders are filled \{until B: by time
+    | from B: pro rata}.
+
+    # 5.2: Triggers
+    \{from N: See Rule \{ref 5.1(b)}.}
+    """
+  expected = """
+    5.1 Order types
+    (a) Limit orders are accepted.
+    (b) Stop orders are accepted.
+      (i) They name a price.
+    (c) Orders are filled by time.
+
+    5.2 Triggers
+    See Rule 5.1(b).
+
+    """
+  with_files(book, three_notices, () => {
+    expect run_command("show book list 2024-02-15") == CommandResult { stdout: expected }
+    write_file("book", "5\{from N:\n10 lots}")
+    expect run_command("show book list 2024-02-15") == CommandResult { stdout: "5\n10 lots\n" }
+  })
+}
