@@ -103,6 +103,9 @@ table Token      | written: Str                   | plain: Str {
   dated_digit    | `{from Past: 2}`               | "2"
   dated_point    | `{from Past: .}`               | "."
   spaced_absence | ` {from Future: x}`            | " "
+  dated_line     | "\{from Past:\n3\n}"           | "\n3"
+  absent_line    | "\{from Future:\nx\n}"         | ""
+  empty_line     | "\{from Past:\n}"              | ""
 }
 
 // Returns each word's letters and digits. An opening bracket starts a word, as a space does.
@@ -119,4 +122,15 @@ fn bare_words(text: Str) -> List<Text> {
 test "absent words never join two words or numbers, or split one" (tokens: List<Token>) {
   expect bare_words(printed(tokens.map(token => token.written).join("")))
     == bare_words(tokens.map(token => token.plain).join(""))
+}
+
+test "a version's words start a line, with their indent, just when they're written on a new one" {
+  before = each("", " ", "\n", "\n   ", ` {from Future: x}`, `{from Past:}`)
+  opening = each(`{from Past:`, `{until Past: x | from Past:`, `{from Past: {from Past:`)
+  (words, plain) = each(("b", "b"), (", b", ", b"), (`{ref 7}`, "7"), (`{from Past: b}`, "b"))
+  (space, indent) = each(("\n", ""), (" \t\n\t ", "\t "), ("\n \n  ", "  "))
+  closing = "}".repeat(opening.count("\{"))
+  expect printed("a{before}{opening}{space}{words}\n {closing}c") == "a\n{indent}{plain}c"
+  expect printed("a{opening} \t{words}\n {closing}c") == "a{plain}c"
+  expect printed("a {opening}{space}{closing}, c") == "a, c"
 }
