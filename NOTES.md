@@ -68,9 +68,11 @@
   nothing left to resume.
 - Publication days play no part. Answers follow the list as it stands now.
 - Braces have to close before the next heading, and a rule can't be inside one with its own number.
-- Lines are printed as they're written. Whitespace just inside a version is dropped, absent words
-  leave no doubled space, blank line or space before punctuation, and one blank line comes before
-  each heading. A mark that runs on into a letter or a digit, as in `.5`, keeps its space.
+- Lines are printed as they're written, and one blank line comes before each heading. Whitespace
+  just inside a version is dropped, blank lines included. But words or braces that start a line
+  after its colon start one when they're printed, with their indent.
+- Absent words leave no doubled space, blank line or space before punctuation. A mark that runs on
+  into a letter or a digit, as in `.5`, keeps its space.
 - A passage with only one version has no gaps, even while a trial suspends it. To leave a break on
   purpose, write an empty version for it.
 - Suspending one of several versions is a gap, and if it returns, the report has it on both sides.

@@ -311,11 +311,18 @@ fn Parser.parse_version(edit self, choice: OpenChoice) {
   marks = @parse_marks(whitespace)
   if marks == Marks {} { fail @input.error("expected 'from' or 'until'") }
   @expect_symbol(":", whitespace)
-  @input.skip_while(whitespace)
+  @skip_opening_space()
 
   @begin_passage(choice.parent, marks, start)
   @choices[choice.id].push(@current)
   @add(:version_start(choice.id))
+}
+
+// Words that start a line keep the last line break and their indent.
+fn Parser.skip_opening_space(edit self) {
+  var ahead = copy @input
+  space = ahead.eat_while(whitespace)
+  _ = @input.eat(space[..space.find_last('\n') else space.size])
 }
 
 // A rule runs up to the next heading that has as many #s, or fewer.
