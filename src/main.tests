@@ -875,3 +875,18 @@ test "words that start a line after a version's colon start one when printed" wi
     expect run_command("show book list 2024-02-15") == CommandResult { stdout: "5\n10 lots\n" }
   })
 }
+
+test "absent words leave no space in curly quotes, or before an ellipsis or a footnote"
+    with scenarios {
+  book = """
+    # 4: Prices
+    The “\{until N: firm} best price \{until N: band}” applies.
+    At most 5 \{until N: lots}.[1]
+    Wait \{until N: here}… or pay \{until N: 1}.5 cents.
+    """
+  with_files(book, three_notices, () => {
+    expect run_command("show book list 2024-02-15") == CommandResult {
+      stdout: "4 Prices\nThe “best price” applies.\nAt most 5.[1]\nWait… or pay .5 cents.\n",
+    }
+  })
+}
