@@ -134,3 +134,36 @@ test "a version's words start a line, with their indent, just when they're writt
   expect printed("a{opening} \t{words}\n {closing}c") == "a{plain}c"
   expect printed("a {opening}{space}{closing}, c") == "a, c"
 }
+
+// What can stand around a word in well-spaced prose, and what can come straight after that.
+table Frame       | before: Str | after: Str {
+  bare            | ""          | ""
+  round           | "("         | ")"
+  square          | "["         | "]"
+  double_quotes   | "“"         | "”"
+  single_quotes   | "‘"         | "’"
+  stop            | ""          | "."
+  comma           | ""          | ","
+  ellipsis        | ""          | "…"
+  footnote        | ""          | ".[1]"
+  quoted_footnote | "“"         | "”[a]"
+  quoted_prefix   | "“"         | "”-based"
+  quoted_aside    | "‘"         | "’—if"
+  trailing_off    | ""          | "…or"
+}
+
+test "a phrase with absent words at either end prints as if they'd never been written" {
+  inner = each(Frame.all)
+  outer = each(Frame.all)
+  absent = each(`{from Future: x}`, `{until Past: x | from Past:} {from Future: y}`)
+  start = "a {outer.before}{inner.before}"
+  end = "{inner.after}{outer.after} c"
+  expect printed("{start}{absent} b {absent}{end}") == "{start}b{end}"
+}
+
+test "an apostrophe that starts a word keeps its space, and so do marks with no absent words" {
+  word = each("’90s", "’tis", `’{from Past: em}`)
+  expect printed("the \{from Future: late} {word}") == printed("the {word}")
+  expect printed("the \{from Future: late}{word}") == printed("the {word}")
+  expect printed(`“ {from Past: a} ” ‘ b ’ … c .[1]`) == "“ a ” ‘ b ’ … c .[1]"
+}
