@@ -71,8 +71,10 @@
 - Lines are printed as they're written, and one blank line comes before each heading. Whitespace
   just inside a version is dropped, blank lines included. But words or braces that start a line
   after its colon start one when they're printed, with their indent.
-- Absent words leave no doubled space, blank line or space before punctuation. A mark that runs on
-  into a letter or a digit, as in `.5`, keeps its space.
+- Absent words leave no doubled space, no blank line, and no space before punctuation or just inside
+  brackets or curly quotation marks. A straight quotation mark keeps its space. So does a mark that
+  runs on into a letter or a digit, as in `.5` or `’90s`, unless a closing curly quotation mark, `…`
+  or `[` comes first, as in `.[1]`.
 - A passage with only one version has no gaps, even while a trial suspends it. To leave a break on
   purpose, write an empty version for it.
 - Suspending one of several versions is a gap, and if it returns, the report has it on both sides.

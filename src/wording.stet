@@ -146,8 +146,8 @@ type Page {
 }
   claim every byte in @indent.bytes { byte.is_space() }
 
-const closing_punctuation = ascii_set(".,;:!?)]")
-const opening_punctuation = ascii_set("([")
+const closing_punctuation = ['.', ',', ';', ':', '!', '?', ')', ']', '”', '’', '…']
+const opening_punctuation = ['(', '[', '“', '‘']
 
 fn Page.add(edit self, text: Str) {
   claim ink(@text) == ink(old @text) + ink(text)
@@ -188,9 +188,10 @@ fn Page.hold(edit self, space: Str) {
   @is_at_hole = false
 }
 
-// Whether absent words would have been the first in the text or in a bracket.
+// Whether absent words would have been the first in the text, a bracket or a quotation.
 fn Page.is_at_opening_hole(self) -> Bool {
-  @is_at_hole and (@text.bytes.last() is not some(last) or opening_punctuation.has(last))
+  var text = @text[..]
+  @is_at_hole and (text.next_back() is not some(last) or opening_punctuation.has(last))
 }
 
 // Punctuation after absent words joins the word before it, unless that's in another paragraph.
@@ -204,15 +205,20 @@ fn Page.drop_space(edit self) {
 }
 
 // A mark that runs on into a letter or a digit, as in .5, starts a word and isn't punctuation.
+// It doesn't run on past a closing quotation mark, an ellipsis or the bracket of a footnote.
 fn starts_with_punctuation(pieces: [Piece]) -> Bool {
   :words(first) = pieces[0].content else return false
-  if not closing_punctuation.has(first[0]) { return false }
+  if first.chars.first() is not some(mark) or not closing_punctuation.has(mark) { return false }
 
+  var previous = ' '
   for at, piece in pieces {
     match piece.content {
       :words(words) => for c in words.chars {
-        if c.is_space() { return true }
         if unicode.is_letter(c) or unicode.is_digit(c) { return false }
+
+        // Straight before a letter or a digit, as in ’90s, ’ is an apostrophe.
+        if c.is_space() or c is '”' | '…' | '[' or previous == '’' { return true }
+        previous = c
       }
       :reference(_, _) => return false
       :heading(_) => return true
