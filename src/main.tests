@@ -890,3 +890,22 @@ test "absent words leave no space in curly quotes, or before an ellipsis or a fo
     }
   })
 }
+
+test "an inner rule's wording doesn't hide a repealed paragraph" with scenarios {
+  book = """
+    ## 5.1: Order types
+    (a) Limit orders are accepted.
+    \{until N: (b) Stop orders are accepted.}
+    ### 5.1.01: Guidance
+    (b) Sizes are in lots.
+    ### (c): Icebergs
+    ## 5.2: Triggers
+    See Rules \{ref 5.1(b)}, \{ref 5.1.01(b)} and \{ref 5.1(c)}.
+    """
+  with_files(book, three_notices, () => {
+    expect run_command("check book list") == CommandResult {
+      exit_code: 1,
+      stdout: "book:8: broken reference: rule 5.2 cites rule 5.1(b), which is not in force from 2024-02-01 onward\n",
+    }
+  })
+}
