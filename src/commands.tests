@@ -363,7 +363,7 @@ fn Model.absence_on(self, rule: Str, day: Int) -> Text? {
 fn Model.has_paragraph_on(self, citation: Citation, day: Int) -> Bool {
   @words.any(
     word => word.text == citation.label
-      and @is_inside(word.node, citation.stem)
+      and @place(word.node) == "rule {citation.stem}"
       and @is_on(word.node, day)
   )
 }
@@ -591,21 +591,29 @@ test "history warns of just the model's problems with its rule" (
   }
 }
 
+// Whether rule 1's text has a line (b) that isn't under the heading of an inner rule. Only a
+// heading comes after a blank line, and each version in an overlap is given a line of its own.
+fn prints_own_paragraph(text: Str) -> Bool {
+  text.split_text("\n\n").any(rule => {
+    lines = rule.replace("\{", "\n").replace("|", "\n")
+    rule.words().first() == "1" and lines.lines().any(line => line.trim().starts_with("(b)"))
+  })
+}
+
 // This goes by what's printed, and not by the model's idea of a paragraph.
-test "show warns of a reference to a paragraph just when it prints no line with that label" (
+test "show warns of a reference to a paragraph just when its rule prints no line with that label" (
   datings: Datings,
-  steps: List<Step>,
+  own: List<Step>,
+  inner: List<Step>,
 ) {
   version = Version { dates: Dates { from: [], until: [] }, has_words: false }
   first: List<Step> = [:lettered_reference(1, :b, none), :heading(1, 1, version)]
-  book = model_of(datings, first + steps).book()
+  book = model_of(datings, first + own + [:heading(2, 2, version)] + inner).book()
   if book.rules.has("1(b)") { return }
   for day in 1..=day_count {
-    // Each version in an overlap is given a line of its own.
-    text = show(book, "book", day_number(day), "1").output.replace("\{", "\n").replace("|", "\n")
     warnings = show(book, "book", day_number(day), none).warnings
     expect warnings.any(warning => warning.starts_with("book:1: broken reference"))
-      != text.lines().any(line => line.trim().starts_with("(b)"))
+      != prints_own_paragraph(show(book, "book", day_number(day), "1").output)
   }
 }
 

@@ -41,16 +41,22 @@ test "a label anywhere else, or another label, isn't that paragraph" {
   expect days_of("5(b)", "# 5:\n{line}") == ""
 }
 
-test "a paragraph is in its own rule and those around it, and in no other" {
+test "a paragraph is in its own rule, and in no other" {
   book = "(a)\n# 4:\n(b)\n# 5:\n## 5.1 from A:\n(c)\n## 5.2:\n# 6:\n(d)\n# 5.:\n2(c)"
-  expect days_of(each("5(c)", "5.1(c)"), book) == "from 2020-01-01 onward"
-  expect days_of(each("5(a)", "5(b)", "5(d)", "5.2(c)", "4(c)"), book) == ""
+  expect days_of("5.1(c)", book) == "from 2020-01-01 onward"
+  expect days_of(each("5(a)", "5(b)", "5(c)", "5(d)", "5.2(c)", "4(c)"), book) == ""
 }
 
 test "an inner rule whose number is a label is a paragraph of the rule around it" {
   book = "# 5:\n## (b) until A: Stops"
   expect days_of("5(b)", book) == "before 2020-01-01"
   expect days_of("(b)(b)", book) == ""
+}
+
+test "an inner rule's title, and a label that numbers a rule inside it, are its own" {
+  book = each("# 5:\n## 5.1: (b) Title", "# 5:\n## 5.1:\n### (b): Stops")
+  expect days_of("5.1(b)", book) == "on every day"
+  expect days_of("5(b)", book) == ""
 }
 
 test "a paragraph has the days of each version that it's in" {
