@@ -8,12 +8,6 @@
   ticket's test finds no later version. But the suspension leaves the rule with none, and rule 17
   says that you're told of every such day. So a version also counts if it would be in force with
   only some notices' lines left out.
-- **Should `{ref 5.1(b)}` be reported while rule 5.1 has words, but no paragraph (b)?** Here it is.
-  The ticket on lettered paragraphs says that no command complains while 5.1 is in force and isn't
-  empty. But a reference to a repealed or mistyped paragraph points at nothing, and rule 5 below says
-  that you're told of every such reference. So rule 5 wins, on just those days.
-- **Does a paragraph of an inner rule count for the rule around it?** Here it does, since
-  `show --rule` prints it. So a line `(b)` in rule 5.1 is enough for `{ref 5(b)}`.
 
 ## Rules that must always hold
 
@@ -36,6 +30,7 @@
 16. A mark that's written inside dated braces is never printed as words, unless I escape its colon.
 17. I'm told of every day when a suspension or withdrawal leaves a rule that has several versions
     with none, if it had one before and their parent is in force.
+18. An inner rule's wording never hides a repealed paragraph.
 
 ## Other rules
 

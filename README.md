@@ -87,8 +87,8 @@ A line that has only whitespace, or control or format characters such as a direc
 `#1: Price`. Remove the indent or add the space if it's a heading, or write `\#` if it isn't. A `#`
 after other text is words.
 
-A *paragraph* is a line of a rule's wording that starts with its label, which is one or more ASCII
-letters or digits in round brackets. It needs no heading:
+A *paragraph* is a line of a rule's own wording that starts with its label, which is one or more
+ASCII letters or digits in round brackets. It needs no heading:
 
     ## 5.1: Order types
     (a) Limit orders are accepted.
@@ -96,6 +96,9 @@ letters or digits in round brackets. It needs no heading:
 
     ## 5.2: Triggers
     An order under Rule {ref 5.1(b)} is triggered by a trade.
+
+An inner rule's wording doesn't count for the rule around it, but a heading that's numbered `(b)`
+directly inside 5.1 does.
 
 If any heading has the whole number, as in `### 5.1(b): Stops`, the reference is to that rule. Only
 the last label comes off, so `{ref 5.1(b)(ii)}` needs a heading `5.1(b)`. `show --rule` and

@@ -1,7 +1,6 @@
 // References to lettered paragraphs, and the days on which those paragraphs are in force.
 import unicode
 import ./days { Days }
-import ./passages { PassageId }
 import ./rulebook { Rulebook }
 
 // Returns the rule that a reference is checked against, which is `number` unless that cites a
@@ -76,8 +75,6 @@ pub fn days_of_cited(book: Rulebook) -> Map<Text, Days> {
 // that can no longer start with a cited label is left out.
 type Openings = Map<Text, Days>
 
-type OpenRule { passage: PassageId, number: Text }
-
 // `after` has what's left by the versions that have been read, and by the days that have none.
 type OpenChoice { before: Openings, after: Openings }
 
@@ -86,7 +83,7 @@ type Reader {
   labels: List<Text>,  // sorted
   found: Map<Text, Days>,
   openings: Openings = Map(),
-  open_rules: List<OpenRule> = [],
+  rule: Text? = none,  // the one whose own wording is being read
 }
   claim every method {
     every number: Text { @found.has(number) == (old @found).has(number) }
@@ -100,12 +97,12 @@ fn Reader.read_book(edit self, book: Rulebook) {
       :words(text) | :reference(text, _) => @read_text(text, in_force)
       :heading(number) => {
         parent = book.passages.all[piece.passage].parent else panic("the whole book is no rule")
-        @open_rules.retain(rule => rule.passage <= parent)
 
-        // Its number starts a line of the rules around it, and its own wording starts at the title.
+        // Its number starts a line of the rule just around it. Its own wording starts at the title.
+        @rule = book.places[parent].rule
         @read_text("\n{number}", in_force)
         @openings = Map.of_pairs([("", in_force)])
-        @open_rules.push(OpenRule { passage: piece.passage, number })
+        @rule = number
       }
       :choice_start(choice) => {
         filled = days.union_of(book.choices[choice].map(id => book.in_force[id]))
@@ -150,10 +147,9 @@ fn Reader.read_on_line(edit self, words: Str) {
 
 fn Reader.add_paragraph(edit self, label: Str, when: Days) {
   if not @could_be_cited(label) { return }
-  for rule in @open_rules {
-    edit known = @found.get("{rule.number}{label}") else continue
-    known = known.union(when)
-  }
+  rule = @rule else return
+  edit known = @found.get("{rule}{label}") else return
+  known = known.union(when)
 }
 
 // Whether a cited label starts with this. Overlapping versions could spell too many to keep all.
