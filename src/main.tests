@@ -909,3 +909,22 @@ test "an inner rule's wording doesn't hide a repealed paragraph" with scenarios 
     }
   })
 }
+
+test "a heading with the whole number doesn't hide a paragraph that's in force" with scenarios {
+  book = """
+    ## 5.1: Order types
+    (a) Limit orders are accepted.
+    \{from B: (b) Stop orders are accepted.}
+    ### 5.1(b) until N: Stops
+    Stop orders are accepted.
+
+    ## 5.2: Triggers
+    See Rule \{ref 5.1(b)}.
+    """
+  with_files(book, three_notices, () => {
+    expect run_command("check book list") == CommandResult {
+      exit_code: 1,
+      stdout: "book:8: broken reference: rule 5.2 cites rule 5.1(b), which is not in force from 2024-02-01 until 2024-03-01 (29 days)\n",
+    }
+  })
+}
