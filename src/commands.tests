@@ -385,7 +385,11 @@ fn Model.breaks(self, word: Word, absence_on: fn(Int) -> Text?) -> List<Finding>
 fn Model.broken_references(self, word: Word) -> List<Finding> {
   citation = word.cites else return []
   if citation.label == "" or not @members(word.text).is_empty() {
-    return @breaks(word, day => @absence_on(word.text, day))
+    return @breaks(word, day => if @has_paragraph_on(citation, day) {
+      none
+    } else {
+      @absence_on(word.text, day)
+    })
   }
 
   @breaks(word, day => @absence_on(citation.stem, day))
@@ -614,6 +618,29 @@ test "show warns of a reference to a paragraph just when its rule prints no line
     warnings = show(book, "book", day_number(day), none).warnings
     expect warnings.any(warning => warning.starts_with("book:1: broken reference"))
       != prints_own_paragraph(show(book, "book", day_number(day), "1").output)
+  }
+}
+
+test "a heading with the whole number is warned of just when neither it nor the paragraph has words" (
+  datings: Datings,
+  paragraph: Dates,
+  heading: Version,
+  steps: List<Step>,
+) {
+  first: List<Step> = [
+    :lettered_reference(1, :b, none),
+    :heading(1, 1, Version { dates: Dates { from: [], until: [] }, has_words: false }),
+    :open(Version { dates: paragraph, has_words: true }),
+    :paragraph(:b),
+    :lettered_heading(2, 1, :b, heading),
+  ]
+  model = model_of(datings, first + steps)
+  book = model.book()
+  for day in 1..=day_count {
+    warnings = show(book, "book", day_number(day), none).warnings
+    expect warnings.any(warning => warning.starts_with("book:1: broken reference"))
+      == (model.absence_on("1(b)", day) is not none
+        and not prints_own_paragraph(show(book, "book", day_number(day), "1").output))
   }
 }
 

@@ -6,9 +6,7 @@ import ./rulebook { Rulebook }
 // Returns the rule that a reference is checked against, which is `number` unless that cites a
 // paragraph.
 pub fn cited_rule(book: Rulebook, number: Str) -> Str {
-  claim if book.rules.has(number) or not any at in 1..number.size { is_label_from(number, at) } {
-    result == number
-  }
+  claim if book.rules.has(number) or not ends_with_label(number) { result == number }
 
   claim every at in 1..number.size {
     if not book.rules.has(number) and is_label_from(number, at) {
@@ -19,6 +17,10 @@ pub fn cited_rule(book: Rulebook, number: Str) -> Str {
   if book.rules.has(number) { return number }
   at = label_start(number) else return number
   number[..at]
+}
+
+pub spec fn ends_with_label(number: Str) -> Bool {
+  any at in 1..number.size { is_label_from(number, at) }
 }
 
 // Whether the rest of the number is one or more ASCII letters or digits in round brackets.
@@ -43,9 +45,7 @@ fn label_start(number: Str) -> Size? {
 // Returns the days of each paragraph that's cited, by the number that cites it.
 pub fn days_of_cited(book: Rulebook) -> Map<Text, Days> {
   claim every piece in book.pieces {
-    if piece.content is :reference(number, _) {
-      result.has(number) == (cited_rule(book, number) != number)
-    }
+    if piece.content is :reference(number, _) { result.has(number) == ends_with_label(number) }
   }
 
   var found = Map<Text, Days>(), labels = List<Text>()

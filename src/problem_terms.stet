@@ -2,14 +2,24 @@
 part of problems
 
 // Whether the piece is a reference that's in force, to a rule that's missing or empty, or to a
-// paragraph that's missing.
+// paragraph that's missing. A paragraph stands in for a heading that has its whole number.
 pub spec fn is_broken(book: Rulebook, piece: Piece, day: Day) -> Bool {
   piece.content is :reference(number, _)
     and book.passages.is_in_force(piece.passage, day)
-    and (not book.has_rule_on(cited_rule(book, number), day)
-      or book.is_empty_on(cited_rule(book, number), day)
-      or (paragraphs.days_of_cited(book).get(number) is some(present)
-        and not present.includes(day)))
+    and if book.rules.has(number) {
+      has_nothing_on(book, number, day) and not has_paragraph_on(book, number, day)
+    } else {
+      has_nothing_on(book, cited_rule(book, number), day)
+        or (cited_rule(book, number) != number and not has_paragraph_on(book, number, day))
+    }
+}
+
+spec fn has_nothing_on(book: Rulebook, rule: Text, day: Day) -> Bool {
+  not book.has_rule_on(rule, day) or book.is_empty_on(rule, day)
+}
+
+spec fn has_paragraph_on(book: Rulebook, number: Text, day: Day) -> Bool {
+  paragraphs.days_of_cited(book).get(number) is some(present) and present.includes(day)
 }
 
 // Whether there are several versions, and none is in force though their parent is.

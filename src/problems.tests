@@ -162,9 +162,11 @@ test "a missing paragraph leaves the reports of its rule's own days as they are"
   ]
 }
 
-test "a heading with the whole number is what's cited, even while a line has its label" {
-  expect report("\{ref 2(b)}\n# 2:\n\{from A: (b) x}\n## 2(b) until A: y") == [
-    "book:1: broken reference: the preamble cites rule 2(b), which is not in force from 2020-01-01 onward",
+test "a heading with the whole number is what's cited, except while a line has its label" {
+  expect report("\{ref 2(b)}\n# 2:\n\{from A: (b) x}\n## 2(b) until A: y") == []
+  expect report("\{ref 2(b)}\n# 2:\n\{from A until C: (b) x}\n## 2(b) until B:") == [
+    "book:1: broken reference: the preamble cites rule 2(b), which is empty before 2020-01-01",
+    "book:1: broken reference: the preamble cites rule 2(b), which is not in force from 2020-03-01 onward",
   ]
 }
 
