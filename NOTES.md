@@ -20,7 +20,8 @@
 7. A file that can't be understood is refused, with its line. No date is ever guessed.
 8. A rulebook line that starts with `#`, indented or not, is a heading or is refused.
 9. I'm told of every day when braces with several versions have none in force while their parent is.
-10. I'm told of exactly the days when a reference points at a missing or empty rule.
+10. I'm told of exactly the days when a reference points at a missing or empty rule, or at a missing
+    paragraph.
 11. Suspending, resuming, withdrawing or adopting a notice changes no wording before the day that the
     line names.
 12. On a day when a notice has no effect, it neither begins nor ends any passage.
@@ -30,7 +31,8 @@
 16. A mark that's written inside dated braces is never printed as words, unless I escape its colon.
 17. I'm told of every day when a suspension or withdrawal leaves a rule that has several versions
     with none, if it had one before and their parent is in force.
-18. An inner rule's wording never hides a repealed paragraph.
+18. An inner rule's wording never hides a repealed paragraph, and a heading never hides one that's in
+    force.
 
 ## Other rules
 
@@ -44,12 +46,10 @@
 - A reference that's wrapped over lines can't start one with `#`, even if its rule's number does.
 - Names of notices and numbers of rules are compared exactly, and can't hold whitespace or any of
   `: , | { } \`. A rule's parent comes from its `#`s, and never from its number.
-- If a heading has a labelled reference's whole number, it cites that rule on every day, even while
-  that rule isn't in force and a plain line has the same label.
-- A paragraph is in force while a line of its rule's wording, as it's printed that day, starts with
-  its label. The label may be indented, begin the title, be put together from dated words or have
-  nothing after it. Spaces beside braces inside a label are ignored. In an overlap, each version is
-  read as if it were the only one.
+- A paragraph is in force while a line of its rule's own wording, as it's printed that day, starts
+  with its label. The label may be indented, begin the title or be put together from dated words.
+  Spaces beside braces inside a label are ignored. In an overlap, each version is read as if it were
+  the only one. The number of a rule that's directly inside counts as such a line.
 - A missing paragraph is "not in the rulebook" if its rule has it on no day, and otherwise "not in
   force". Days when the rule itself is missing or empty are reported separately, as for the rule.
 - A notice has one `effective` or `trial` line at most, and may also act on any notices, itself

@@ -100,9 +100,9 @@ ASCII letters or digits in round brackets. It needs no heading:
 An inner rule's wording doesn't count for the rule around it, but a heading that's numbered `(b)`
 directly inside 5.1 does.
 
-If any heading has the whole number, as in `### 5.1(b): Stops`, the reference is to that rule. Only
-the last label comes off, so `{ref 5.1(b)(ii)}` needs a heading `5.1(b)`. `show --rule` and
-`history` take only a heading's number.
+If any heading has the whole number, as in `### 5.1(b): Stops`, the reference is to that rule, except
+on days when rule 5.1 has the paragraph. Only the last label comes off, so `{ref 5.1(b)(ii)}` needs
+a heading `5.1(b)`. `show --rule` and `history` take only a heading's number.
 
 ## Problems
 
@@ -157,7 +157,7 @@ these steps are only tested:
 | A change to the list leaves the whole book's text alone on any day when the same notices still have effect. | That the rulebook is read in the same way with both lists. |
 | `show` prints just the words in force in the book or the rule, each once and in order, with braces around words that overlap. A reference prints its whole number, label included. | Spaces and line breaks, and so that words don't run together. Which words a brace or a bar stands beside. |
 | Every gap, overlap and broken reference is found on exactly its days, including a gap that a suspension or withdrawal leaves in a rule. A gap in a rule names only versions that are in force at some time, and an overlap names exactly those in force. A broken reference has its line and the right reason: not in the rulebook, not in force or empty. | That a gap names the nearest versions, the lines of the other problems, and that a run of days makes one report. |
-| A reference with a label is checked against the rule before its last label, unless a heading has the whole number. | |
+| A reference with a label is checked against the rule before its last label, unless a heading has the whole number. Then it's checked against that heading, except on the days found for the paragraph. | |
 | Every outermost passage that's never in force is found, unless it has `from` notices and none of them ever has effect. | |
 | `check` finds nothing but those four kinds of problem, and calls a book clean just when it has none. Problems are in order of line, and then of date. | |
 | `show` and `history` give at least one warning if their wording has a broken reference or a gap in braces, or is in one side of an overlap, even a whole chapter's. A clean book gets no warning, unless the rule isn't in force on the day. | Which warnings are given. That they warn of a gap in a rule, or of a passage that's never in force. |

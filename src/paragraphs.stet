@@ -42,7 +42,8 @@ fn label_start(number: Str) -> Size? {
   if inside.bytes.all(byte => byte.is_letter() or byte.is_digit()) { at } else { none }
 }
 
-// Returns the days of each paragraph that's cited, by the number that cites it.
+// Returns the days of each paragraph that's cited, by the number that cites it. That includes one
+// whose whole number a heading has.
 pub fn days_of_cited(book: Rulebook) -> Map<Text, Days> {
   claim every piece in book.pieces {
     if piece.content is :reference(number, _) { result.has(number) == ends_with_label(number) }
@@ -50,18 +51,16 @@ pub fn days_of_cited(book: Rulebook) -> Map<Text, Days> {
 
   var found = Map<Text, Days>(), labels = List<Text>()
   for at, piece in book.pieces {
-    invariant every known, _ in found { cited_rule(book, known) != known }
+    invariant every known, _ in found { ends_with_label(known) }
     invariant every done in book.pieces[..at] {
-      if done.content is :reference(cited, _) and cited_rule(book, cited) != cited {
-        found.has(cited)
-      }
+      if done.content is :reference(cited, _) and ends_with_label(cited) { found.has(cited) }
     }
 
     :reference(number, _) = piece.content else continue
-    rule = cited_rule(book, number)
-    if rule == number or found.has(number) { continue }
+    start = label_start(number) else continue
+    if found.has(number) { continue }
     found[number] = days.no_days()
-    labels.push(number[rule.size..])
+    labels.push(number[start..])
   }
 
   if found.is_empty() { return found }

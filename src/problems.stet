@@ -302,7 +302,7 @@ fn broken_references(book: Rulebook) -> List<Problem> {
 }
 
 // `target` has the days of the rule that's cited, and `empty` those on which it's empty.
-// `paragraph` is none if the reference is to the whole rule.
+// `paragraph` is none if the reference has no label.
 fn breaks_of(
   book: Rulebook,
   piece: Piece,
@@ -314,6 +314,7 @@ fn breaks_of(
   proved require piece.content is :reference(number, _)
     and (target is not none) == book.rules.has(cited_rule(book, number))
     and paragraph == paragraphs.days_of_cited(book).get(number)
+    and (paragraph is not none) == paragraphs.ends_with_label(number)
     and every day: Day {
       (target is some(set) and set.includes(day)) == book.has_rule_on(cited_rule(book, number), day)
         and (empty is some(set) and set.includes(day))
@@ -323,13 +324,19 @@ fn breaks_of(
   claim every problem in result { is_true_break(book, problem) }
   claim tells_of_break(book, result, piece)
 
-  citing = book.in_force[piece.passage]
+  // A heading with the whole number is only needed on the days when the paragraph isn't there.
+  :reference(cited, _) = piece.content else panic("only a reference can be broken")
+  has_heading = book.rules.has(cited)
+  var citing = book.in_force[piece.passage]
+  if has_heading and paragraph is some(instead) { citing = citing.difference(instead) }
+
   in_force = target else return break_reports(book, piece, :unknown, citing)
   var found = break_reports(book, piece, :not_in_force, citing.difference(in_force))
   if empty is some(without_content) {
     found.append(break_reports(book, piece, :empty, citing.intersection(without_content)))
   }
 
+  if has_heading { return found }
   present = paragraph else return found
   with_content = in_force.difference(empty else days.no_days())
   absence: Absence = if present.is_empty() { :unknown } else { :not_in_force }
