@@ -106,3 +106,30 @@ awk 'BEGIN {
 finds_problems check long list
 count_is 1 'cites rule 1(50000), which is not in the rulebook, from 1001-01-01 onward'
 count_is 1 ''
+
+# 50,000 rules whose replacements are all stayed. Each has a paragraph in place of an old heading.
+awk 'BEGIN {
+  for (i = 0; i < 50000; i++) {
+    printf "# %d until N%d: Old\n{from N0:\n(b) See Rule {ref %d(b)}.}\n", i, 1 + i % 5000, i
+    printf "## %d(b) until N0: Stops\n# %d from B: New\n", i, i
+  }
+}' > replaced
+{ cat list; printf 'B effective 7000-01-01\nS suspends B on 7000-01-01\n'; } > stayed_list
+finds_problems check replaced stayed_list
+count_is 50000 ': gap: .* onward, after "until N'
+count_is 50000 ''
+finds_problems show replaced stayed_list 3499-12-31
+count_is 25010 '^(b) See Rule'
+finds_problems history replaced stayed_list 7
+count_is 1 '^Not in force from 1008-01-01 onward'
+
+# A version with 200,000 phrases that are nearly marks, and then one that is.
+awk 'BEGIN {
+  print "{from N1:"
+  for (i = 0; i < 200000; i++) print "from N1, N2 until N3"
+  print ": x}"
+}' > barless
+code=0
+"$PROGRAM" check barless list 2> out || code=$?
+[ "$code" = 2 ] || { echo "barless: expected exit code 2, but got $code"; exit 1; }
+count_is 1 '^rulebook: barless:200001:1: put a |'
