@@ -134,13 +134,22 @@ Any words count, so a reference to a rule that only says "[Deleted]" isn't repor
 0 if there are none, 1 for problems or a rule that isn't in force on the day, 2 for bad input or an
 unknown rule, and 3 if output was lost.
 
+### What isn't reported
+
+- Only versions in one pair of braces are compared, as are those of one rule. Rival wordings in
+  separate braces are never an overlap, so `{until B: 500}{from N: 900}` can print `500900`.
+- A bare label counts as a paragraph. With `(b) {until N: Stops.}`, a reference to (b) isn't
+  reported from N onward. Put the label inside the braces.
+- An amendment inside a withdrawn notice's version isn't reported, though it's never in force.
+
 ## What's proved, and what's tested
 
 The proofs cover every rulebook and every day, but not every step. For all of the rules below,
 these steps are only tested:
 
 - **Reading the files:** the words, dates and numbers, which notice a line or a mark names, what's
-  inside what, which versions share a pair of braces, and refusing bad input with its line.
+  inside what, which versions share a pair of braces, and refusing bad input, such as a lost bar or
+  a list item that looks like a heading, with its line.
 - **Finding the days when a lettered paragraph is in force.** The proofs take those days on trust. So
   it's tested, and not proved, that a missing paragraph is always reported and that one in force
   never is.
@@ -156,7 +165,7 @@ these steps are only tested:
 | `show` prints the same text for two days when the same notices have effect. So, other notices aside, the earlier wording returns after a trial, and a postponed notice changes nothing early. | |
 | A change to the list leaves the whole book's text alone on any day when the same notices still have effect. | That the rulebook is read in the same way with both lists. |
 | `show` prints just the words in force in the book or the rule, each once and in order, with braces around words that overlap. A reference prints its whole number, label included. | Spaces and line breaks, and so that words don't run together. Which words a brace or a bar stands beside. |
-| Every gap, overlap and broken reference is found on exactly its days, including a gap that a suspension or withdrawal leaves in a rule. A gap in a rule names only versions that are in force at some time, and an overlap names exactly those in force. A broken reference has its line and the right reason: not in the rulebook, not in force or empty. | That a gap names the nearest versions, the lines of the other problems, and that a run of days makes one report. |
+| Every gap, overlap and broken reference is found on exactly its days, including a gap that a suspension or withdrawal leaves in a rule. A gap in a rule names only versions that are in force at some time, and an overlap names exactly those in force. A broken reference has its line and the right reason: not in the rulebook, not in force or empty. | That the days found for a notice without its `suspends`, `resumes` and `withdraws` lines are those of the shorter list. That a gap names the nearest versions, the lines of the other problems, and that a run of days makes one report. |
 | A reference with a label is checked against the rule before its last label, unless a heading has the whole number. Then it's checked against that heading, except on the days found for the paragraph. | |
 | Every outermost passage that's never in force is found, unless it has `from` notices and none of them ever has effect. | |
 | `check` finds nothing but those four kinds of problem, and calls a book clean just when it has none. Problems are in order of line, and then of date. | |
@@ -171,8 +180,9 @@ program stops.
 All three commands are compared with a day-by-day model on generated rulebooks: `check` and every
 warning word for word, `show` but for its whitespace, and `history` against `show` and the model's
 notices. A notice's days, reasons and refusals are compared with the model for every sequence of
-later lines within six days. A paragraph's days are also compared with the lines that `show` prints.
-test/large.sh runs the commands on 50,000 rules (7 MB), with and without paragraphs, and on a notice
+later lines within six days. A paragraph's days are also compared with the lines that `show` prints,
+and the gaps in a replaced rule with what it prints for shorter lists. test/large.sh runs the
+commands on 50,000 rules (7 MB), with and without paragraphs or stayed replacements, and on a notice
 that's suspended 100,000 times. Measured by hand, each takes under a second and about 200 MB at most.
 
 Thousands of versions of one rule are slow, since the time grows with the square of their number.
