@@ -69,7 +69,7 @@
 - Absent words leave no doubled space, no blank line, and no space before punctuation or just inside
   brackets or curly quotation marks. A straight quotation mark keeps its space. So does a mark that
   runs on into a letter or a digit, as in `.5` or `’90s`, unless a closing curly quotation mark, `…`
-  or `[` comes first, as in `.[1]`.
+  or `[` comes first, as in `.[1]`. A line break after an opening mark and absent words stays.
 - A passage with only one version has no gaps, even while a trial suspends it. To leave a break on
   purpose, write an empty version for it.
 - Suspending one of several versions is a gap, and if it returns, the report has it on both sides.
