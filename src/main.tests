@@ -928,3 +928,110 @@ test "a heading with the whole number doesn't hide a paragraph that's in force" 
     }
   })
 }
+
+test "a top-level heading (b) is no paragraph of the rule before it" with scenarios {
+  book = """
+    # 4: Triggers
+    See Rule \{ref 5(b)}.
+    # 5: Order types
+    (a) Limit orders are accepted.
+    # (b): Annex
+    """
+  with_files(book, three_notices, () => {
+    expect run_command("check book list") == CommandResult {
+      exit_code: 1,
+      stdout: "book:2: broken reference: rule 4 cites rule 5(b), which is not in the rulebook, on every day\n",
+    }
+  })
+}
+
+test "a mark straight after a bracket is refused, even with a no-break space in it" with scenarios {
+  book = "# 4: Size\nAt most \{until N: 500 (net)from\u{a0}N: 900} lots.\n"
+  with_files(book, three_notices, () => {
+    expect run_command("check book list")
+      == refusal(`book:2:28: put a | before this if it starts a version, or write \: if it's words`)
+  })
+}
+
+test "an overlap, an apostrophe and a word that ends like a keyword all print as they should"
+    with scenarios {
+  book = """
+    # 4: Size
+    At most \{until B: 500 | from N: 900} lots.
+    Limits of the \{until N: late} ’90s apply\{from N: , and therefrom B: fees}.
+    """
+  problem = `book:2: overlap: a passage in rule 4 has 2 versions from 2024-02-01 until 2024-03-01 (29 days): "until B" (line 2), "from N" (line 2)`
+  with_files(book, three_notices, () => {
+    expect run_command("show book list 2024-02-15") == CommandResult {
+      exit_code: 1,
+      stdout: "4 Size\nAt most \{500 | 900} lots.\nLimits of the ’90s apply, and therefrom B: fees.\n",
+      stderr: "rulebook: {problem}\n",
+    }
+  })
+}
+
+test "check reports a chapter that's postponed to its end, and a gap between two chapters"
+    with scenarios {
+  book = """
+    # 4 from N until A: Orders
+    ## 4.1 from B: Size
+    # 5 until A: Old trades
+    ## 9: Blocks
+    # 6 from C: Trades
+    ## 9: Blocks
+    """
+  expected = """
+    book:1: never in force: "from N until A" (line 1) in rule 4
+    book:6: gap: rule 9 has no version from 2024-03-01 until 2024-04-01 (31 days), between "undated" (line 4) and "undated" (line 6)
+
+    """
+  with_files(book, three_notices + "C effective 2024-04-01\nX postpones N to 2024-03-01\n", () => {
+    expect run_command("check book list") == CommandResult { exit_code: 1, stdout: expected }
+  })
+}
+
+test "history tells of a line that moves both of a trial's days" with scenarios {
+  book = "# 4.2: Priority\nOrders are filled \{until T: by time | from T: pro rata}.\n"
+  expected = """
+    In force before 2024-09-02
+        4.2 Priority
+        Orders are filled by time.
+
+    In force from 2024-09-02 until 2024-12-02 (91 days)
+    - T takes effect as a trial, postponed from 2024-05-01 by X: Pro-rata
+        4.2 Priority
+        Orders are filled pro rata.
+
+    In force from 2024-12-02 onward
+    - T expires, extended from 2024-08-01 by X: Pro-rata
+        4.2 Priority
+        Orders are filled by time.
+
+    """
+  with_files(book, pro_rata_trial + "X postpones T to 2024-09-02 until 2024-12-02\n", () => {
+    expect run_command("history book list 4.2") == CommandResult { stdout: expected }
+  })
+}
+
+test "a trial can't be postponed to its new expiry, and the refusal has its old days"
+    with scenarios {
+  list = pro_rata_trial + "X postpones T to 2024-12-02 until 2024-12-02\n"
+  with_files(priority_book, list, () => {
+    expect run_command("check book list") == refusal(
+      "list:2:1: the trial would expire before it had a day in force: T has effect from 2024-05-01 until 2024-08-01 (92 days)"
+    )
+  })
+}
+
+test "the two files may have different line endings" with scenarios {
+  book =
+    "\u{feff}# 4 until B: Orders\r\n## 4.1: Size\r\nAt most 500 lots.\r\n# 4 from N: No limit\r\n"
+  problem = `book:4: overlap: rule 4 has 2 versions from 2024-02-01 until 2024-03-01 (29 days): "until B" (line 1), "from N" (line 4)`
+  with_files(book, "\u{feff}" + three_notices.replace("\n", "\r"), () => {
+    expect run_command("show book list 2024-02-15 --rule 4.1") == CommandResult {
+      exit_code: 1,
+      stdout: "4.1 Size\nAt most 500 lots.\n",
+      stderr: "rulebook: {problem}\n",
+    }
+  })
+}

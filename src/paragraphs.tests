@@ -53,6 +53,11 @@ test "an inner rule whose number is a label is a paragraph of the rule around it
   expect days_of("(b)(b)", book) == ""
 }
 
+test "a heading that's numbered with a label is no paragraph of a rule that it only follows" {
+  book = each("# 5:\n# (b): Annex", "# 4:\n## 5:\n# (b): Annex", "# 4:\n## 5:\n## (b): Annex")
+  expect days_of("5(b)", book) == ""
+}
+
 test "an inner rule's title, and a label that numbers a rule inside it, are its own" {
   book = each("# 5:\n## 5.1: (b) Title", "# 5:\n## 5.1:\n### (b): Stops")
   expect days_of("5.1(b)", book) == "on every day"

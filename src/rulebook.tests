@@ -195,6 +195,15 @@ test "a lost bar is refused, whatever comes before it and however its mark is sp
   expect parse("\n{open}{before}{spaced} z{close}", odd_names) fails scan.ParseError { line: 2, .. }
 }
 
+test "a mark is refused straight after any character but a letter" {
+  mark = each("from A:", "until\u{a0}B:")
+  for c in all_chars_where(c => Int(c) < 0x100 or c is '’' | '”' | '…') {
+    before = if c is '{' | '}' | '|' { "\\{c}" } else { "{c}" }
+    is_refused = refusal_of("\{from B: x{before}{mark} z}").contains("put a | before this")
+    expect (c, is_refused) == (c, not unicode.is_letter(c))
+  }
+}
+
 test "what only looks like a mark is words" {
   words = each(
     "therefrom A: x",
