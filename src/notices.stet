@@ -1,7 +1,7 @@
 // The list of notices, which says when each one has effect.
 import scan
-import unicode
 import ./days { Day, Days, Period, day_text }
+import ./syntax { blanks, eat_name }
 
 // A later notice that moved one of a notice's days.
 pub data Move { moved_by: Text, was: Day }
@@ -266,29 +266,6 @@ fn Notice.standing_text(self, period: Period) -> Text {
   last = @acts.last() else return "{@id} has effect {period.text()}"
   "{@id} was to have effect {period.text()}, and was {last.text()}"
 }
-
-// Reads a notice's name or a rule's number, which is empty if none comes next.
-pub fn eat_name(edit input: scan.Scanner) -> Text {
-  input.skip_while(blanks)
-  start = input.offset()
-  name = input.eat_until_one_of(name_enders)
-
-  // A no-break space looks like the end of the name, so it can't pass as a part of it.
-  for (at, c) in unicode.char_indices(name) {
-    if c.is_space() {
-      code = Int(c).hex(4).upper_ascii()
-      fail input.error_at(
-        start + at,
-        "U+{code} is whitespace, but words here are separated by spaces or tabs",
-      )
-    }
-  }
-
-  name
-}
-
-pub const blanks = ascii_set(" \t")
-const name_enders = ascii_set(" \t\r\n:,|\{}\\")
 
 // Later lines act on what earlier lines have said, so a notice can be postponed again and again.
 pub fn parse(text: Str) -> Notices {

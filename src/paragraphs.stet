@@ -2,6 +2,7 @@
 import unicode
 import ./days { Days }
 import ./rulebook { Rulebook }
+import ./syntax { is_indent }
 
 // Returns the rule that a reference is checked against, which is `number` unless that cites a
 // paragraph.
@@ -159,7 +160,7 @@ fn Reader.could_be_cited(self, opening: Str) -> Bool {
 
 fn without_indent(line: Str) -> Text {
   for (at, c) in unicode.char_indices(line) {
-    if not rulebook.is_indent(c) { return line[at..] }
+    if not is_indent(c) { return line[at..] }
   }
 
   ""

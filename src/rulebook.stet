@@ -4,8 +4,9 @@ part empty_rules
 import scan
 import unicode
 import ./days { Day, Days }
-import ./notices { Notices, blanks, eat_name }
+import ./notices { Notices }
 import ./passages { Mark, Marks, Passage, PassageId, Passages }
+import ./syntax { blanks, eat_name, is_indent, whitespace }
 
 // A choice is one pair of braces, which holds one version of some words or several.
 pub type ChoiceId = Size
@@ -238,7 +239,6 @@ fn Parser.new(text: Str, notices: Notices) -> Parser {
 }
 
 const markup = ascii_set("\{}|#\\")
-const whitespace = ascii_set(" \t\r\n")
 
 fn Parser.parse_next(edit self) {
   words = @input.eat_until_one_of(markup)
@@ -369,9 +369,6 @@ fn Parser.expect_no_indented_heading(self) {
     start += line.size + 1
   }
 }
-
-// Someone who reads the line may not see these, and would take a `#` after them for a heading.
-pub fn is_indent(c: Char) -> Bool { c.is_space() or unicode.category(c) is :control | :format }
 
 // A mark that starts among a version's words has probably lost its bar.
 fn Parser.expect_no_mark(self, start: Size, end: Size) {
