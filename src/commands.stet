@@ -4,6 +4,7 @@ import ./history as rule_history
 import ./passages { PassageId }
 import ./problems { Problem, is_faultless, lacks_a_version, misleads }
 import ./rulebook { Piece, Rulebook }
+import ./two_lists
 import ./wording { ink, ink_of }
 
 // `warnings` are for standard error, so that they can't be taken for the rulebook's wording.
@@ -231,7 +232,7 @@ pub proof fn only_notices_change_the_text(
 // A line in the list changes no wording on a day when it leaves its notice's effect alone, as
 // suspending, resuming, withdrawing and adopting do on every day before their own.
 pub proof fn other_days_change_no_text(one: Rulebook, other: Rulebook, file_name: Str, day: Day) {
-  require rulebook.differ_only_on_other_days(one, other, day)
+  require two_lists.differ_only_on_other_days(one, other, day)
   claim if show(one, file_name, day, none) returns first
       and show(other, file_name, day, none) returns second {
     first.output == second.output
@@ -240,7 +241,7 @@ pub proof fn other_days_change_no_text(one: Rulebook, other: Rulebook, file_name
   prove every piece in one.pieces {
     one.passages.is_in_force(piece.passage, day) == other.passages.is_in_force(piece.passage, day)
   } by {
-    rulebook.same_passages_in_force(one, other, piece.passage, day)
+    two_lists.same_passages_in_force(one, other, piece.passage, day)
   }
 
   filter_same(

@@ -1,5 +1,5 @@
-// The rulebook's markup, read into a flat list of pieces that each belong to a passage.
-part empty_rules
+// A rulebook, as a flat list of pieces that each belong to a passage.
+part empty_rules, rulebook_parser
 
 import scan
 import unicode
@@ -21,6 +21,9 @@ pub type Content =
 
 // A piece is printed on the days when its passage is in force.
 pub data Piece { passage: PassageId, content: Content }
+
+// The passage that holds all the others, and is always in force.
+pub const whole_book: PassageId = 0
 
 // Where a passage begins, and the innermost rule that it's in or is a version of.
 pub data Place { line: Int, rule: Text? }
@@ -110,35 +113,6 @@ spec fn another_has_effect(marks: [Mark], name: Text, day: Day) -> Bool {
   any mark in marks { mark.notice != name and mark.effect.includes(day) }
 }
 
-// Whether they're one rulebook, read with two lists whose notices agree about this day.
-pub spec fn differ_only_on_other_days(one: Rulebook, other: Rulebook, day: Day) -> Bool {
-  identical(one.pieces, other.pieces)
-    and one.passages.all.size == other.passages.all.size
-    and (every id, passage in one.passages.all {
-      passage.parent == other.passages.all[id].parent
-        and name_the_same(passage.marks.began_by, other.passages.all[id].marks.began_by)
-        and name_the_same(passage.marks.ended_by, other.passages.all[id].marks.ended_by)
-    })
-    and every name, notice in one.notices {
-      other.notices.get(name) is some(twin)
-        and twin.effect.includes(day) == notice.effect.includes(day)
-    }
-}
-
-spec fn name_the_same(one: [Mark], other: [Mark]) -> Bool {
-  one.size == other.size and every i in 0..one.size { one[i].notice == other[i].notice }
-}
-
-pub proof fn same_passages_in_force(one: Rulebook, other: Rulebook, id: PassageId, day: Day) {
-  require differ_only_on_other_days(one, other, day)
-  claim one.passages.is_in_force(id, day) == other.passages.is_in_force(id, day)
-  decreases id
-
-  if id < one.passages.all.size and one.passages.all[id].parent is some(parent) {
-    same_passages_in_force(one, other, parent, day)
-  }
-}
-
 // Whether each mark has its notice's final days, after every line of the list.
 spec fn are_dated_by(marks: Marks, notices: Notices) -> Bool {
   (every mark in marks.began_by { is_dated_by(mark, notices) })
@@ -181,289 +155,4 @@ spec fn names_innermost_rules(
           place.rule is none
         }
     }
-}
-
-// The passage that holds all the others, and is always in force.
-pub const whole_book: PassageId = 0
-
-pub fn parse(text: Str, notices: Notices) -> Rulebook {
-  claim if succeeds { result.notices == notices }
-
-  var parser = Parser.new(text, notices)
-  parser.expect_no_indented_heading()
-  while not parser.input.is_at_end() { parser.parse_next() }
-  parser.expect_all_closed("the end of the file")
-
-  Parser { passages, places, pieces, choices, rules, .. } = take parser
-  Rulebook { notices, in_force: passages.days_in_force(), passages, places, pieces, choices, rules }
-}
-
-type OpenRule { level: Size, number: Text, passage: PassageId }
-type OpenChoice { id: ChoiceId, offset: Size, parent: PassageId }
-
-type Parser {
-  input: scan.Scanner,
-  lines: scan.LineIndex,
-  notices: read Notices,
-  current: PassageId = whole_book,
-  open_rules: List<OpenRule> = [],
-  open_choices: List<OpenChoice> = [],
-  passages: Passages,
-  places: List<Place>,
-  pieces: List<Piece> = [],
-  choices: List<List<PassageId>> = [],
-  rules: Map<Text, List<PassageId>> = Map(),
-}
-  claim @current < @passages.all.size and @places.size == @passages.all.size
-  claim every choice in @open_choices { choice.parent < @passages.all.size }
-  claim every piece in @pieces { piece.passage < @passages.all.size }
-  claim every ids in @choices {
-    every id in ids { id < @passages.all.size }
-  }
-  claim every id, passage in @passages.all { (passage.parent is none) == (id == whole_book) }
-  claim every passage in @passages.all { are_dated_by(passage.marks, @notices) }
-  claim lists_the_headings(@rules, @pieces)
-  claim names_innermost_rules(@places, @passages, @rules)
-  claim every method { identical(@notices, old @notices) }
-
-fn Parser.new(text: Str, notices: Notices) -> Parser {
-  var passages = Passages.new()
-  _ = passages.add(Passage { parent: none, marks: Marks {} })
-  Parser {
-    input: scan.new(text),
-    lines: scan.LineIndex.new(text),
-    notices,
-    passages,
-    places: [Place { line: 1, rule: none }],
-  }
-}
-
-const markup = ascii_set("\{}|#\\")
-
-fn Parser.parse_next(edit self) {
-  words = @input.eat_until_one_of(markup)
-  start = @input.offset()
-  if not @open_choices.is_empty() { @expect_no_mark(start - words.size, start) }
-  ends_version = not @open_choices.is_empty() and @input.peek_byte() is some('|' | '}')
-  @add_words(if ends_version { words.trim_end() } else { words })
-
-  if @input.eat("\{") {
-    @parse_braces(start)
-  } else if @input.eat("}") {
-    choice = @open_choices.pop() else fail @input.error_at(start, "this } closes nothing")
-    @current = choice.parent
-    @add(:choice_end(choice.id))
-  } else if @input.eat("|") {
-    if @open_choices.last() is some(choice) { @parse_version(choice) } else { @add_words("|") }
-  } else if @input.eat("#") {
-    if @starts_line(start) { @parse_heading(start) } else { @add_words("#") }
-  } else if @input.eat("\\") {
-    @parse_escape()
-  }
-}
-
-fn Parser.starts_line(self, offset: Size) -> Bool { offset == 0 or @input.text[offset - 1] == '\n' }
-
-fn Parser.add(edit self, take content: Content) {
-  proved require content is not :heading(_)
-
-  @pieces.push(Piece { passage: @current, content })
-}
-
-fn Parser.add_heading(edit self, number: Str) {
-  proved require @current == @passages.all.size - 1
-  proved require every _, ids in @rules { not ids.has(@current) }
-
-  @places[@current].rule = number
-  @rules.get_or_insert(number, []).push(@current)
-  @pieces.push(Piece { passage: @current, content: :heading(number) })
-}
-
-fn Parser.add_words(edit self, words: Str) {
-  if not words.is_empty() { @add(:words(words)) }
-}
-
-fn Parser.parse_escape(edit self) {
-  for symbol in ["\{", "}", "|", "#", ":", "\\"] {
-    if @input.eat(symbol) { return @add_words(symbol) }
-  }
-
-  @add_words("\\")
-}
-
-fn Parser.parse_braces(edit self, start: Size) {
-  if @eat_keyword("ref", whitespace) {
-    number = @parse_name("a rule's number", whitespace)
-    @expect_symbol("}", whitespace)
-    return @add(:reference(number, @lines.line_at(start)))
-  }
-
-  choice = OpenChoice { id: @choices.size, offset: start, parent: @current }
-  @choices.push([])
-  @open_choices.push(choice)
-  @add(:choice_start(choice.id))
-  @parse_version(choice)
-}
-
-fn Parser.parse_version(edit self, choice: OpenChoice) {
-  @input.skip_while(whitespace)
-  start = @input.offset()
-  marks = @parse_marks(whitespace)
-  if marks == Marks {} { fail @input.error("expected 'from' or 'until'") }
-  @expect_symbol(":", whitespace)
-  @skip_opening_space()
-
-  @begin_passage(choice.parent, marks, start)
-  @choices[choice.id].push(@current)
-  @add(:version_start(choice.id))
-}
-
-// Words that start a line keep the last line break and their indent.
-fn Parser.skip_opening_space(edit self) {
-  var ahead = copy @input
-  space = ahead.eat_while(whitespace)
-  _ = @input.eat(space[..space.find_last('\n') else space.size])
-}
-
-// A rule runs up to the next heading that has as many #s, or fewer.
-fn Parser.parse_heading(edit self, start: Size) {
-  level = 1 + @input.eat_while("#").size
-  if @input.peek_byte() is not some(' ' | '\t') {
-    fail @input.error(`put a space here if this is a heading, or write \# if it isn't`)
-  }
-
-  @expect_all_closed("the next heading")
-  number = @parse_name("a rule's number", blanks)
-  marks = @parse_marks(blanks)
-  @expect_symbol(":", blanks)
-
-  @open_rules.retain(rule => rule.level < level)
-  if @open_rules.any(rule => rule.number == number) {
-    fail @input.error_at(start, "rule {number} is inside itself")
-  }
-
-  parent = @open_rules.last()?.passage else whole_book
-  @open_rules.push(OpenRule { level, number, passage: @passages.all.size })
-  @begin_passage(parent, marks, start)
-  @add_heading(number)
-}
-
-fn Parser.begin_passage(edit self, parent: PassageId, take marks: Marks, start: Size) {
-  proved require are_dated_by(marks, @notices)
-
-  @current = @passages.add(Passage { parent, marks })
-  @places.push(Place { line: @lines.line_at(start), rule: @places[parent].rule })
-}
-
-// This looks at the lines by themselves, since markup can skip a line break and its indent.
-fn Parser.expect_no_indented_heading(self) {
-  var start = 0
-  for line in @input.text.split('\n') {
-    if line.find('#') is some(at) and at > 0 and line[..at].chars.all(is_indent) {
-      fail @input.error_at(
-        start + at,
-        `remove the indent if this is a heading, or write \# if it isn't`,
-      )
-    }
-
-    start += line.size + 1
-  }
-}
-
-// A mark that starts among a version's words has probably lost its bar.
-fn Parser.expect_no_mark(self, start: Size, end: Size) {
-  text = @input.text
-  for at in start..end {
-    if text[at] is not 'f' | 'u' or not starts_with_mark(text[at..], @notices) { continue }
-
-    // The end of a longer word, such as "therefrom", is no keyword.
-    var before = text[..at]
-    if before.next_back() is some(c) and unicode.is_letter(c) { continue }
-    fail @input.error_at(
-      at,
-      `put a | before this if it starts a version, or write \: if it's words`,
-    )
-  }
-}
-
-// Unlike `parse_marks`, this refuses nothing, since most text that starts like a mark is words.
-fn starts_with_mark(text: Str, notices: Notices) -> Bool {
-  var input = scan.new(text)
-  for keyword in ["from", "until"] {
-    if not input.eat(keyword) { continue }
-    if not (eat_spaces(edit input) and eat_dated_names(edit input, notices)) { return false }
-    if input.eat(":") { return true }
-  }
-
-  false
-}
-
-fn eat_dated_names(edit input: scan.Scanner, notices: Notices) -> Bool {
-  while notices.has(input.eat_chars_while(c => not c.is_space() and c is not ',' | ':')) {
-    _ = eat_spaces(edit input)
-    if not input.eat(",") { return true }
-    _ = eat_spaces(edit input)
-  }
-
-  false
-}
-
-fn eat_spaces(edit input: scan.Scanner) -> Bool {
-  not input.eat_chars_while(c => c.is_space()).is_empty()
-}
-
-fn Parser.expect_all_closed(self, limit: Str) {
-  if @open_choices.last() is some(choice) {
-    fail @input.error_at(choice.offset, "this \{ isn't closed before {limit}")
-  }
-}
-
-// `spaces` is what may come between words, since a heading's marks have to stay on its line.
-fn Parser.parse_marks(edit self, spaces: AsciiSet) -> Marks {
-  claim if succeeds { are_dated_by(result, @notices) }
-
-  var marks = Marks {}
-  if @eat_keyword("from", spaces) { marks.began_by = @parse_notices(spaces) }
-  if @eat_keyword("until", spaces) { marks.ended_by = @parse_notices(spaces) }
-  marks
-}
-
-fn Parser.parse_notices(edit self, spaces: AsciiSet) -> List<Mark> {
-  claim if succeeds {
-    every mark in result { is_dated_by(mark, @notices) }
-  }
-
-  var found = List<Mark>()
-  loop {
-    id = @parse_name("a notice's name", spaces)
-    notice = @notices.get(id)
-      else fail @input.error_at(@input.offset() - id.size, "the list of notices gives {id} no date")
-    found.push(Mark { notice: id, effect: notice.effect })
-    @input.skip_while(spaces)
-    if not @input.eat(",") { return found }
-  }
-}
-
-fn Parser.parse_name(edit self, expected: Str, spaces: AsciiSet) -> Text {
-  @input.skip_while(spaces)
-  if @input.peek_byte() == '#' and @starts_line(@input.offset()) {
-    fail @input.error("expected {expected}, but a line that starts with # is a heading")
-  }
-
-  name = eat_name(edit @input)
-  if name.is_empty() { fail @input.error("expected {expected}") }
-  name
-}
-
-fn Parser.eat_keyword(edit self, keyword: Str, spaces: AsciiSet) -> Bool {
-  @input.skip_while(spaces)
-  var ahead = @input
-  if eat_name(edit ahead) != keyword { return false }
-  @input = ahead
-  true
-}
-
-fn Parser.expect_symbol(edit self, symbol: Str, spaces: AsciiSet) {
-  @input.skip_while(spaces)
-  if not @input.eat(symbol) { fail @input.error("expected '{symbol}'") }
 }
