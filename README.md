@@ -67,7 +67,7 @@ break makes no entry, but the trial's "takes effect" line always tells of it:
 |-|-|
 | `## 4.1: Title` | A rule, which runs up to the next heading with as many `#`s or fewer. It starts a line. |
 | `## 4.1 from A until B: Title` | A dated rule. Use the number again for another version. |
-| `{from A until B: text}` | Dated words or paragraphs, which may nest. Either mark may be left out. |
+| `{from A until B: text}` | Dated words or paragraphs, which may nest. Either `from` or `until` may be left out. |
 | `{until A: old \| from A: new}` | Versions of the same words, of which one should be in force at a time. |
 | `from A, B` or `until A, B` | A passage that either notice begins, or ends. |
 | `{ref 7.2}` | A cross-reference, which prints as `7.2`. |

@@ -305,8 +305,8 @@ fn Model.gap_on(self, group: Str, day: Int) -> (Int?, Int?)? {
 }
 
 fn Model.label(self, node: Int) -> Text {
-  marks = @nodes[node].dates.text()
-  "\"{if marks == "" { "undated" } else { marks.trim() }}\" (line {@nodes[node].line})"
+  mark = @nodes[node].dates.text()
+  "\"{if mark == "" { "undated" } else { mark.trim() }}\" (line {@nodes[node].line})"
 }
 
 fn Model.place(self, node: Int) -> Text {
@@ -662,7 +662,8 @@ test "the last line that acts on a notice changes no wording before its day" (
   }
 }
 
-// main drops these marks, but the two commands have to agree on any text. `lines` would drop it.
+// main drops byte-order marks, but the two commands have to agree on any text. `lines` would drop
+// it.
 test "history keeps a byte-order mark in a rule's number, as show does" {
   book = rulebook.parse("# \u{feff}1: a", notices.parse(""))
   expect show(book, "book", 0, "\u{feff}1").output == "\u{feff}1 a\n"

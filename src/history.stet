@@ -80,7 +80,7 @@ spec fn acts_on(book: Rulebook, id: Text, day: Day) -> Bool {
     and (notice.effect.starts_on(day) or notice.effect.stops_on(day))
 }
 
-// A passage starts or stops because of its own marks, or because its parent does.
+// A passage starts or stops because of its own mark, or because its parent does.
 fn causes_on(book: Rulebook, ids: [PassageId], day: Day) -> List<Text> {
   claim every cause in result { acts_on(book, cause, day) }
 
@@ -92,9 +92,9 @@ fn causes_on(book: Rulebook, ids: [PassageId], day: Day) -> List<Text> {
     while next is some(at) and book.in_force[at].last_change(day) == day and not visited.has(at) {
       visited.add(at)
       passage = book.passages.all[at]
-      for marks in [passage.marks.began_by[..], passage.marks.ended_by[..]] {
-        for mark in marks {
-          if mark.effect.changes_on(day) { causes.add(mark.notice) }
+      for side in [passage.mark.began_by[..], passage.mark.ended_by[..]] {
+        for named in side {
+          if named.effect.changes_on(day) { causes.add(named.notice) }
         }
       }
 

@@ -28,7 +28,7 @@ Show is cli.Cli { rule as "--rule NUMBER" }
 data BadInput { message: Text }
 
 // Reads a file, with LF for each line ending and no byte-order marks, and parses it. Files that
-// were joined can have a mark at the start of each part.
+// were joined can have one at the start of each part.
 fn load<T: Owned>(file: cli.File, parse: fn(Str) -> T fails scan.ParseError) -> T {
   contents = io.read(file.path()) catch e { fail BadInput { message: e.unquoted().text() } }
   bytes = contents.replace("\r\n", "\n").replace("\r", "\n")

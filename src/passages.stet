@@ -1,15 +1,17 @@
 // Dated passages, which nest, and the days on which each is in force.
 import ./days { Day, Days }
+import ./notices { Notices }
 
-// A notice that a passage names, and the days on which that notice has effect.
-pub data Mark { notice: Text, effect: Days }
+// A notice that a mark names, and the days on which that notice has effect.
+pub data NamedNotice { notice: Text, effect: Days }
 
-pub data Marks { began_by: List<Mark> = [], ended_by: List<Mark> = [] }
+// What dates a passage, such as `from A, B until C`. An undated passage's mark names no notices.
+pub data Mark { began_by: List<NamedNotice> = [], ended_by: List<NamedNotice> = [] }
 
 // A passage's position among those of its rulebook.
 pub type PassageId = Size
 
-pub data Passage { parent: PassageId?, marks: Marks }
+pub data Passage { parent: PassageId?, mark: Mark }
 
 pub type Passages { pub readonly all: List<Passage> = [] }
   claim every id, passage in @all { passage.parent is not some(parent) or parent < id }
@@ -106,12 +108,12 @@ pub fn Passages.common_ancestor(self, one: PassageId, other: PassageId) -> Passa
   a
 }
 
-// Returns the marks as the rulebook has them, such as "from N1 until N2, N3".
-pub fn Marks.text(self) -> Text {
+// Returns the mark as the rulebook has it, such as "from N1 until N2, N3".
+pub fn Mark.text(self) -> Text {
   var parts = List<Text>()
-  for (keyword, marks) in [("from", @began_by), ("until", @ended_by)] {
-    if not marks.is_empty() {
-      parts.push("{keyword} {marks.map(mark => mark.notice).join(", ")}")
+  for (keyword, side) in [("from", @began_by), ("until", @ended_by)] {
+    if not side.is_empty() {
+      parts.push("{keyword} {side.map(named => named.notice).join(", ")}")
     }
   }
 
@@ -119,20 +121,30 @@ pub fn Marks.text(self) -> Text {
 }
 
 // Whether it has `from` notices, and none of them ever has effect.
-pub fn Marks.are_called_off(self) -> Bool {
-  not @began_by.is_empty() and @began_by.all(mark => mark.effect.is_empty())
+pub fn Mark.is_called_off(self) -> Bool {
+  not @began_by.is_empty() and @began_by.all(named => named.effect.is_empty())
 }
 
-pub spec fn Marks.allow(self, day: Day) -> Bool {
-  (@began_by.size == 0 or any mark in @began_by { mark.effect.includes(day) })
-    and not any mark in @ended_by { mark.effect.includes(day) }
+// Whether each notice that it names has its final days, after every line of the list.
+pub spec fn Mark.is_dated_by(self, notices: Notices) -> Bool {
+  (every named in @began_by { named.is_dated_by(notices) })
+    and every named in @ended_by { named.is_dated_by(notices) }
+}
+
+pub spec fn NamedNotice.is_dated_by(self, notices: Notices) -> Bool {
+  notices.get(@notice) is some(notice) and notice.effect == @effect
+}
+
+pub spec fn Mark.allows(self, day: Day) -> Bool {
+  (@began_by.size == 0 or any named in @began_by { named.effect.includes(day) })
+    and not any named in @ended_by { named.effect.includes(day) }
 }
 
 pub spec fn Passages.is_in_force(self, id: Int, day: Day) -> Bool {
   decreases id
 
   0 <= id < @all.size
-    and @all[id].marks.allow(day)
+    and @all[id].mark.allows(day)
     and (@all[id].parent is not some(parent) or @is_in_force(parent, day))
 }
 
@@ -153,7 +165,7 @@ pub fn Passages.days_in_force(self) -> List<Days> {
 
   var in_force = List<Days>()
   for passage in @all {
-    own = passage.marks.allowed_days()
+    own = passage.mark.allowed_days()
     in_force.push(
       if passage.parent is some(parent) { own.intersection(in_force[parent]) } else { own }
     )
@@ -162,20 +174,20 @@ pub fn Passages.days_in_force(self) -> List<Days> {
   in_force
 }
 
-pub fn Marks.allowed_days(self) -> Days {
-  claim every day: Day { result.includes(day) == @allow(day) }
+pub fn Mark.allowed_days(self) -> Days {
+  claim every day: Day { result.includes(day) == @allows(day) }
 
   begun = if @began_by.is_empty() { days.all_days() } else { days_of_any(@began_by) }
   begun.difference(days_of_any(@ended_by))
 }
 
-fn days_of_any(marks: [Mark]) -> Days {
+fn days_of_any(side: [NamedNotice]) -> Days {
   claim every day: Day {
-    result.includes(day) == any mark in marks { mark.effect.includes(day) }
+    result.includes(day) == any named in side { named.effect.includes(day) }
   }
 
   var found = days.no_days()
-  for mark in marks { found = found.union(mark.effect) }
+  for named in side { found = found.union(named.effect) }
 
   found
 }
@@ -205,7 +217,7 @@ pub proof fn inside_or_around(
 
 // The lemmas below state what a reader of the rulebook relies on, as a check on `is_in_force`.
 
-spec fn Mark.lasts_from(self, start: Day) -> Bool {
+spec fn NamedNotice.lasts_from(self, start: Day) -> Bool {
   every day: Day { @effect.includes(day) == (day >= start) }
 }
 
@@ -218,8 +230,8 @@ pub proof fn starts_and_ends_on_its_days(
   day: Day,
 ) {
   require id < passages.all.size
-  require passages.all[id].marks.began_by is [began] and began.lasts_from(start)
-  require passages.all[id].marks.ended_by is [ended] and ended.lasts_from(end)
+  require passages.all[id].mark.began_by is [began] and began.lasts_from(start)
+  require passages.all[id].mark.ended_by is [ended] and ended.lasts_from(end)
   require passages.all[id].parent is not some(parent) or passages.is_in_force(parent, day)
   claim passages.is_in_force(id, day) == (start <= day < end)
 }
@@ -249,15 +261,15 @@ pub proof fn never_outlives_what_holds_it(
 }
 
 // Whether the notice either misses both days, as a trial between them does, or has effect on both.
-spec fn Mark.is_same_on(self, before: Day, after: Day) -> Bool {
+spec fn NamedNotice.is_same_on(self, before: Day, after: Day) -> Bool {
   @effect.includes(before) == @effect.includes(after)
 }
 
 // If nothing but whole trials came between two days, the same passages are in force on both.
 pub proof fn earlier_wording_returns(passages: Passages, id: PassageId, before: Day, after: Day) {
   require every passage in passages.all {
-    (every mark in passage.marks.began_by { mark.is_same_on(before, after) })
-      and every mark in passage.marks.ended_by { mark.is_same_on(before, after) }
+    (every named in passage.mark.began_by { named.is_same_on(before, after) })
+      and every named in passage.mark.ended_by { named.is_same_on(before, after) }
   }
 
   claim passages.is_in_force(id, after) == passages.is_in_force(id, before)

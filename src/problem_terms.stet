@@ -46,13 +46,13 @@ spec fn is_never_in_force(book: Rulebook, id: Int) -> Bool {
   0 <= id < book.passages.all.size
     and book.passages.all[id].parent is some(parent)
     and (any day: Day { book.passages.is_in_force(parent, day) })
-    and is_ever_begun(book.passages.all[id].marks)
+    and is_ever_begun(book.passages.all[id].mark)
     and not any day: Day { book.passages.is_in_force(id, day) }
 }
 
-spec fn is_ever_begun(marks: passages.Marks) -> Bool {
-  marks.began_by.size == 0 or any mark in marks.began_by {
-    any day: Day { mark.effect.includes(day) }
+spec fn is_ever_begun(mark: passages.Mark) -> Bool {
+  mark.began_by.size == 0 or any named in mark.began_by {
+    any day: Day { named.effect.includes(day) }
   }
 }
 

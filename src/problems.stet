@@ -388,7 +388,7 @@ fn never_in_force(book: Rulebook) -> List<Problem> {
   var found = List<Problem>()
   for id, passage in book.passages.all {
     parent = passage.parent else continue
-    if passage.marks.are_called_off() { continue }
+    if passage.mark.is_called_off() { continue }
     if book.in_force[id].is_empty() and not book.in_force[parent].is_empty() {
       found.push(Problem {
         kind: :never_in_force,
@@ -404,7 +404,7 @@ fn never_in_force(book: Rulebook) -> List<Problem> {
 }
 
 fn label(book: Rulebook, id: PassageId) -> Text {
-  "\"{book.passages.all[id].marks.text()}\" (line {book.places[id].line})"
+  "\"{book.passages.all[id].mark.text()}\" (line {book.places[id].line})"
 }
 
 fn where_is(book: Rulebook, id: PassageId) -> Text {

@@ -5,7 +5,7 @@ import scan
 import unicode
 import ./days { Day, Days }
 import ./notices { Notices }
-import ./passages { Mark, Marks, Passage, PassageId, Passages }
+import ./passages { Mark, NamedNotice, Passage, PassageId, Passages }
 import ./syntax { blanks, eat_name, is_indent, whitespace }
 
 // A choice is one pair of braces, which holds one version of some words or several.
@@ -48,7 +48,7 @@ pub type Rulebook {
     every id in ids { id < @passages.all.size }
   }
   claim every id, passage in @passages.all { (passage.parent is none) == (id == whole_book) }
-  claim every passage in @passages.all { are_dated_by(passage.marks, @notices) }
+  claim every passage in @passages.all { passage.mark.is_dated_by(@notices) }
   claim lists_the_headings(@rules, @pieces)
   claim names_innermost_rules(@places, @passages, @rules)
 
@@ -99,28 +99,18 @@ pub proof fn idle_notice_does_nothing(book: Rulebook, name: Text, id: PassageId,
 
   spec passage = book.passages.all[id]
   claim if book.in_force[id].has(day) {
-    passage.marks.began_by.size == 0 or another_has_effect(passage.marks.began_by, name, day)
+    passage.mark.began_by.size == 0 or another_has_effect(passage.mark.began_by, name, day)
   }
 
   claim if (passage.parent is not some(parent) or book.in_force[parent].has(day))
-      and (passage.marks.began_by.size == 0
-        or another_has_effect(passage.marks.began_by, name, day)) {
-    book.in_force[id].has(day) or another_has_effect(passage.marks.ended_by, name, day)
+      and (passage.mark.began_by.size == 0
+        or another_has_effect(passage.mark.began_by, name, day)) {
+    book.in_force[id].has(day) or another_has_effect(passage.mark.ended_by, name, day)
   }
 }
 
-spec fn another_has_effect(marks: [Mark], name: Text, day: Day) -> Bool {
-  any mark in marks { mark.notice != name and mark.effect.includes(day) }
-}
-
-// Whether each mark has its notice's final days, after every line of the list.
-spec fn are_dated_by(marks: Marks, notices: Notices) -> Bool {
-  (every mark in marks.began_by { is_dated_by(mark, notices) })
-    and every mark in marks.ended_by { is_dated_by(mark, notices) }
-}
-
-spec fn is_dated_by(mark: Mark, notices: Notices) -> Bool {
-  notices.get(mark.notice) is some(notice) and notice.effect == mark.effect
+spec fn another_has_effect(side: [NamedNotice], name: Text, day: Day) -> Bool {
+  any named in side { named.notice != name and named.effect.includes(day) }
 }
 
 // Whether each rule's versions are just the passages that have a heading with its number.

@@ -32,13 +32,13 @@ test "braces hold versions, which nest" {
   ]
 }
 
-test "marks in braces may be wrapped over lines, and take their notices' final dates" {
+test "a mark in braces may be wrapped over lines, and takes its notices' final dates" {
   book = parsed("\{ from\nA ,\nB until\nB\n: x}")
   expect book.in_force[1].periods().map(period => period.text())
     == ["from 2020-01-01 until 2022-01-01 (731 days)"]
 }
 
-test "wrapped markup has the line where its first mark or its reference starts" {
+test "wrapped markup has the line where its mark or its reference starts" {
   book = parsed("\{\nfrom\nA:\na |\nuntil A:\n\{ref\n9\n}}")
   expect book.places.map(place => place.line) == [1, 2, 5]
   expect book.pieces.any(piece => piece.content == :reference("9", 6))
@@ -110,9 +110,9 @@ test "no whitespace of any kind gets into a notice's name" {
   }
 }
 
-test "every notice in a long list of marks is kept" {
-  marks = parsed(`{from A, A, A, B until B, B, B, A: x}`).passages.all[1].marks
-  expect marks.text() == "from A, A, A, B until B, B, B, A"
+test "every notice in a long mark is kept" {
+  mark = parsed(`{from A, A, A, B until B, B, B, A: x}`).passages.all[1].mark
+  expect mark.text() == "from A, A, A, B until B, B, B, A"
 }
 
 const all_markup = "a\n# 1 from A, B: b \{until A: \{ref 7} | from A until B: \\\{ c}\n## 2: d"

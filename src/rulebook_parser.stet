@@ -36,14 +36,14 @@ type Parser {
     every id in ids { id < @passages.all.size }
   }
   claim every id, passage in @passages.all { (passage.parent is none) == (id == whole_book) }
-  claim every passage in @passages.all { are_dated_by(passage.marks, @notices) }
+  claim every passage in @passages.all { passage.mark.is_dated_by(@notices) }
   claim lists_the_headings(@rules, @pieces)
   claim names_innermost_rules(@places, @passages, @rules)
   claim every method { identical(@notices, old @notices) }
 
 fn Parser.new(text: Str, notices: Notices) -> Parser {
   var passages = Passages.new()
-  _ = passages.add(Passage { parent: none, marks: Marks {} })
+  _ = passages.add(Passage { parent: none, mark: Mark {} })
   Parser {
     input: scan.new(text),
     lines: scan.LineIndex.new(text),
@@ -123,12 +123,12 @@ fn Parser.parse_braces(edit self, start: Size) {
 fn Parser.parse_version(edit self, choice: OpenChoice) {
   @input.skip_while(whitespace)
   start = @input.offset()
-  marks = @parse_marks(whitespace)
-  if marks == Marks {} { fail @input.error("expected 'from' or 'until'") }
+  mark = @parse_mark(whitespace)
+  if mark == Mark {} { fail @input.error("expected 'from' or 'until'") }
   @expect_symbol(":", whitespace)
   @skip_opening_space()
 
-  @begin_passage(choice.parent, marks, start)
+  @begin_passage(choice.parent, mark, start)
   @choices[choice.id].push(@current)
   @add(:version_start(choice.id))
 }
@@ -149,7 +149,7 @@ fn Parser.parse_heading(edit self, start: Size) {
 
   @expect_all_closed("the next heading")
   number = @parse_name("a rule's number", blanks)
-  marks = @parse_marks(blanks)
+  mark = @parse_mark(blanks)
   @expect_symbol(":", blanks)
 
   @open_rules.retain(rule => rule.level < level)
@@ -159,14 +159,14 @@ fn Parser.parse_heading(edit self, start: Size) {
 
   parent = @open_rules.last()?.passage else whole_book
   @open_rules.push(OpenRule { level, number, passage: @passages.all.size })
-  @begin_passage(parent, marks, start)
+  @begin_passage(parent, mark, start)
   @add_heading(number)
 }
 
-fn Parser.begin_passage(edit self, parent: PassageId, take marks: Marks, start: Size) {
-  proved require are_dated_by(marks, @notices)
+fn Parser.begin_passage(edit self, parent: PassageId, take mark: Mark, start: Size) {
+  proved require mark.is_dated_by(@notices)
 
-  @current = @passages.add(Passage { parent, marks })
+  @current = @passages.add(Passage { parent, mark })
   @places.push(Place { line: @lines.line_at(start), rule: @places[parent].rule })
 }
 
@@ -201,7 +201,7 @@ fn Parser.expect_no_mark(self, start: Size, end: Size) {
   }
 }
 
-// Unlike `parse_marks`, this refuses nothing, since most text that starts like a mark is words.
+// Unlike `parse_mark`, this refuses nothing, since most text that starts like a mark is words.
 fn starts_with_mark(text: Str, notices: Notices) -> Bool {
   var input = scan.new(text)
   for keyword in ["from", "until"] {
@@ -233,27 +233,27 @@ fn Parser.expect_all_closed(self, limit: Str) {
   }
 }
 
-// `spaces` is what may come between words, since a heading's marks have to stay on its line.
-fn Parser.parse_marks(edit self, spaces: AsciiSet) -> Marks {
-  claim if succeeds { are_dated_by(result, @notices) }
+// `spaces` is what may come between words, since a heading's mark has to stay on its line.
+fn Parser.parse_mark(edit self, spaces: AsciiSet) -> Mark {
+  claim if succeeds { result.is_dated_by(@notices) }
 
-  var marks = Marks {}
-  if @eat_keyword("from", spaces) { marks.began_by = @parse_notices(spaces) }
-  if @eat_keyword("until", spaces) { marks.ended_by = @parse_notices(spaces) }
-  marks
+  var mark = Mark {}
+  if @eat_keyword("from", spaces) { mark.began_by = @parse_notices(spaces) }
+  if @eat_keyword("until", spaces) { mark.ended_by = @parse_notices(spaces) }
+  mark
 }
 
-fn Parser.parse_notices(edit self, spaces: AsciiSet) -> List<Mark> {
+fn Parser.parse_notices(edit self, spaces: AsciiSet) -> List<NamedNotice> {
   claim if succeeds {
-    every mark in result { is_dated_by(mark, @notices) }
+    every named in result { named.is_dated_by(@notices) }
   }
 
-  var found = List<Mark>()
+  var found = List<NamedNotice>()
   loop {
     id = @parse_name("a notice's name", spaces)
     notice = @notices.get(id)
       else fail @input.error_at(@input.offset() - id.size, "the list of notices gives {id} no date")
-    found.push(Mark { notice: id, effect: notice.effect })
+    found.push(NamedNotice { notice: id, effect: notice.effect })
     @input.skip_while(spaces)
     if not @input.eat(",") { return found }
   }

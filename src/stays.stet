@@ -1,20 +1,20 @@
 // The days that a passage could have had, but for stays. A notice's stays are the lines that
 // suspend, resume or withdraw it.
 import ./days { Day, Days }
-import ./passages { Mark, Marks, PassageId }
+import ./passages { Mark, NamedNotice, PassageId }
 import ./rulebook { Rulebook }
 
 // Whether it would be in force if only the notices in `stayed` had their stays.
 pub spec fn would_be_in_force(book: Rulebook, stayed: Set<Text>, id: PassageId, day: Day) -> Bool {
   every outer, passage in book.passages.all {
-    if book.passages.holds(outer, id) { would_allow(book, stayed, passage.marks, day) }
+    if book.passages.holds(outer, id) { would_allow(book, stayed, passage.mark, day) }
   }
 }
 
-spec fn would_allow(book: Rulebook, stayed: Set<Text>, marks: Marks, day: Day) -> Bool {
-  (marks.began_by.size == 0
-      or any mark in marks.began_by { would_have_effect(book, stayed, mark.notice, day) })
-    and not any mark in marks.ended_by { would_have_effect(book, stayed, mark.notice, day) }
+spec fn would_allow(book: Rulebook, stayed: Set<Text>, mark: Mark, day: Day) -> Bool {
+  (mark.began_by.size == 0
+      or any named in mark.began_by { would_have_effect(book, stayed, named.notice, day) })
+    and not any named in mark.ended_by { would_have_effect(book, stayed, named.notice, day) }
 }
 
 spec fn would_have_effect(book: Rulebook, stayed: Set<Text>, name: Text, day: Day) -> Bool {
@@ -49,7 +49,7 @@ fn ending_notices(book: Rulebook, ids: [PassageId]) -> Set<Text> {
 
   var found = Set<Text>()
   for id in ids {
-    for mark in book.passages.all[id].marks.ended_by { found.add(mark.notice) }
+    for named in book.passages.all[id].mark.ended_by { found.add(named.notice) }
   }
 
   found
@@ -57,7 +57,7 @@ fn ending_notices(book: Rulebook, ids: [PassageId]) -> Set<Text> {
 
 spec fn ends(book: Rulebook, name: Text, id: PassageId) -> Bool {
   book.passages.all.get(id) is some(passage)
-    and any mark in passage.marks.ended_by { mark.notice == name }
+    and any named in passage.mark.ended_by { named.notice == name }
 }
 
 // A passage has the most days if just the notices that would end it keep their stays.
@@ -86,34 +86,32 @@ fn days_if_stayed(book: Rulebook, stayed: Set<Text>, id: PassageId) -> Days {
   for at, outer in holders {
     invariant every day: Day {
       found.includes(day) == every done in holders[..at] {
-        would_allow(book, stayed, book.passages.all[done].marks, day)
+        would_allow(book, stayed, book.passages.all[done].mark, day)
       }
     }
 
-    found = found.intersection(allowed_days(book, stayed, book.passages.all[outer].marks))
+    found = found.intersection(allowed_days(book, stayed, book.passages.all[outer].mark))
   }
 
   found
 }
 
-fn allowed_days(book: Rulebook, stayed: Set<Text>, marks: Marks) -> Days {
-  claim every day: Day {
-    result.includes(day) == would_allow(book, stayed, marks, day)
-  }
+fn allowed_days(book: Rulebook, stayed: Set<Text>, mark: Mark) -> Days {
+  claim every day: Day { result.includes(day) == would_allow(book, stayed, mark, day) }
 
-  Marks {
-    began_by: marks.began_by.map(mark => redated(book, stayed, mark.notice)),
-    ended_by: marks.ended_by.map(mark => redated(book, stayed, mark.notice)),
+  Mark {
+    began_by: mark.began_by.map(named => redated(book, stayed, named.notice)),
+    ended_by: mark.ended_by.map(named => redated(book, stayed, named.notice)),
   }.allowed_days()
 }
 
-fn redated(book: Rulebook, stayed: Set<Text>, name: Text) -> Mark {
+fn redated(book: Rulebook, stayed: Set<Text>, name: Text) -> NamedNotice {
   claim every day: Day {
     result.effect.includes(day) == would_have_effect(book, stayed, name, day)
   }
 
   notice = book.notices.get(name) else panic("the parser refuses a mark with no notice")
-  Mark {
+  NamedNotice {
     notice: name,
     effect: if stayed.has(name) { notice.effect } else { notice.planned_days() },
   }

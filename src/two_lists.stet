@@ -1,6 +1,6 @@
 // A proof that two lists of notices put the same passages in force on a day that they agree about.
 import ./days { Day }
-import ./passages { Mark, PassageId }
+import ./passages { NamedNotice, PassageId }
 import ./rulebook { Rulebook }
 
 // Whether they're one rulebook, read with two lists whose notices agree about this day.
@@ -9,8 +9,8 @@ pub spec fn differ_only_on_other_days(one: Rulebook, other: Rulebook, day: Day) 
     and one.passages.all.size == other.passages.all.size
     and (every id, passage in one.passages.all {
       passage.parent == other.passages.all[id].parent
-        and name_the_same(passage.marks.began_by, other.passages.all[id].marks.began_by)
-        and name_the_same(passage.marks.ended_by, other.passages.all[id].marks.ended_by)
+        and name_the_same(passage.mark.began_by, other.passages.all[id].mark.began_by)
+        and name_the_same(passage.mark.ended_by, other.passages.all[id].mark.ended_by)
     })
     and every name, notice in one.notices {
       other.notices.get(name) is some(twin)
@@ -18,7 +18,7 @@ pub spec fn differ_only_on_other_days(one: Rulebook, other: Rulebook, day: Day) 
     }
 }
 
-spec fn name_the_same(one: [Mark], other: [Mark]) -> Bool {
+spec fn name_the_same(one: [NamedNotice], other: [NamedNotice]) -> Bool {
   one.size == other.size and every i in 0..one.size { one[i].notice == other[i].notice }
 }
 
