@@ -1,5 +1,5 @@
 // A rulebook, as a flat list of pieces that each belong to a passage.
-part empty_rules, rulebook_parser
+part empty_rules, mark_syntax, rulebook_parser
 
 import scan
 import unicode

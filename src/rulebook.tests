@@ -204,6 +204,16 @@ test "a mark is refused straight after any character but a letter" {
   }
 }
 
+test "every mark that can start a version is refused among a version's words" {
+  space = each(" ", "\t", "\n", "")
+  keyword = each("from", "until")
+  for phrase in all_phrases(3) + all_phrases(4) {
+    mark = "{keyword} {phrase.join(space)}"
+    if refusal_of("\{{mark}: x}") != "accepted" { continue }
+    expect (mark, refusal_of("\{from B: x {mark}: y}")) != (mark, "accepted")
+  }
+}
+
 test "what only looks like a mark is words" {
   words = each(
     "therefrom A: x",
