@@ -1,23 +1,29 @@
-// References to lettered paragraphs, and the days on which those paragraphs are in force.
+// Which references are to lettered paragraphs, and the days on which those are in force.
 import unicode
 import ./days { Days }
 import ./rulebook { Rulebook }
 import ./syntax { is_indent }
 
-// Returns the rule that a reference is checked against, which is `number` unless that cites a
-// paragraph.
-pub fn cited_rule(book: Rulebook, number: Str) -> Str {
-  claim if book.rules.has(number) or not ends_with_label(number) { result == number }
+// What a reference points at. That depends on whether its number ends with a label, as 5.1(b) does.
+pub type Target =
+  // It has no label, so it needs the rule with that number.
+  | rule
+  // It has a label, and no heading has the whole number. It needs both the rule before its last
+  // label, and that rule's paragraph.
+  | paragraph(rule: Str)
+  // It has a label, but a heading has the whole number. It needs that heading's rule, except on the
+  // days when the paragraph stands in for it.
+  | heading_or_paragraph
 
+pub fn target_of(book: Rulebook, number: Str) -> Target {
+  claim (result is :rule) == not ends_with_label(number)
+  claim (result is :heading_or_paragraph) == (ends_with_label(number) and book.rules.has(number))
   claim every at in 1..number.size {
-    if not book.rules.has(number) and is_label_from(number, at) {
-      result.bytes == number.bytes[..at]
-    }
+    if result is :paragraph(rule) and is_label_from(number, at) { rule.bytes == number.bytes[..at] }
   }
 
-  if book.rules.has(number) { return number }
-  at = label_start(number) else return number
-  number[..at]
+  at = label_start(number) else return :rule
+  if book.rules.has(number) { :heading_or_paragraph } else { :paragraph(number[..at]) }
 }
 
 pub spec fn ends_with_label(number: Str) -> Bool {

@@ -13,21 +13,21 @@ fn days_of(number: Str, text: Str) -> Text {
 
 test "only the last label comes off, and only if no heading has the whole number" {
   book = parsed("# 5:\n## 5(b) from A:")
-  (number, rule) = each(
-    ("5(a)", "5"),
-    ("5(12)", "5"),
-    ("§9(Zz0)", "§9"),
-    ("5(B)", "5"),
-    ("5(b)", "5(b)"),
-    ("5(b)(ii)", "5(b)"),
-    ("5(a)(ii)", "5(a)"),
+  (number, target) = each(
+    ("5(a)", Target.paragraph("5")),
+    ("5(12)", Target.paragraph("5")),
+    ("§9(Zz0)", Target.paragraph("§9")),
+    ("5(B)", Target.paragraph("5")),
+    ("5(b)", Target.heading_or_paragraph),
+    ("5(b)(ii)", Target.paragraph("5(b)")),
+    ("5(a)(ii)", Target.paragraph("5(a)")),
   )
-  expect cited_rule(book, number) == rule
+  expect target_of(book, number) == target
 }
 
 test "a label is one or more ASCII letters or digits in round brackets, after a number" {
   number = each("5", "5()", "5(é)", "5(٣)", "5(a-1)", "5(a", "5a)", "5(a))", "5(a).", "5[a]", "(a)")
-  expect cited_rule(parsed("# 5:"), number) == number
+  expect target_of(parsed("# 5:"), number) == :rule
 }
 
 test "a paragraph is a line that starts with its label, after any indent" {

@@ -6,12 +6,16 @@ part of problems
 pub spec fn is_broken(book: Rulebook, piece: Piece, day: Day) -> Bool {
   piece.content is :reference(number, _)
     and book.passages.is_in_force(piece.passage, day)
-    and if book.rules.has(number) {
-      has_nothing_on(book, number, day) and not has_paragraph_on(book, number, day)
-    } else {
-      has_nothing_on(book, cited_rule(book, number), day)
-        or (cited_rule(book, number) != number and not has_paragraph_on(book, number, day))
+    and match target_of(book, number) {
+      :rule => has_nothing_on(book, number, day)
+      :paragraph(rule) => has_nothing_on(book, rule, day) or not has_paragraph_on(book, number, day)
+      :heading_or_paragraph =>
+        has_nothing_on(book, number, day) and not has_paragraph_on(book, number, day)
     }
+}
+
+spec fn rule_needed_by(book: Rulebook, number: Str) -> Str {
+  if target_of(book, number) is :paragraph(rule) { rule } else { number }
 }
 
 spec fn has_nothing_on(book: Rulebook, rule: Text, day: Day) -> Bool {
@@ -145,7 +149,7 @@ spec fn Problem.says_why(self, book: Rulebook, piece: Piece, day: Day) -> Bool {
 }
 
 spec fn absence_on(book: Rulebook, number: Text, day: Day) -> Absence {
-  rule = cited_rule(book, number)
+  rule = rule_needed_by(book, number)
   if not book.rules.has(rule) { return :unknown }
   if not book.has_rule_on(rule, day) { return :not_in_force }
   if book.is_empty_on(rule, day) { return :empty }
@@ -231,11 +235,13 @@ spec fn tells_of_every_break(book: Rulebook, found: [Problem]) -> Bool {
 
 spec fn tells_of_break(book: Rulebook, found: [Problem], piece: Piece) -> Bool {
   every day: Day {
-    if is_broken(book, piece, day) {
-      any problem in found {
-        problem.is_about(piece) and problem.is_on(day) and problem.says_why(book, piece, day)
-      }
-    }
+    if is_broken(book, piece, day) { tells_of_break_on(book, found, piece, day) }
+  }
+}
+
+spec fn tells_of_break_on(book: Rulebook, found: [Problem], piece: Piece, day: Day) -> Bool {
+  any problem in found {
+    problem.is_about(piece) and problem.is_on(day) and problem.says_why(book, piece, day)
   }
 }
 

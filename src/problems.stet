@@ -1,8 +1,8 @@
 // What's wrong with a rulebook, and on which days.
-part problem_terms
+part broken_references, problem_terms
 
 import ./days { Day, Days, Period }
-import ./paragraphs { cited_rule }
+import ./paragraphs { target_of }
 import ./passages { PassageId }
 import ./rulebook { Piece, Rulebook }
 import ./stays
@@ -13,13 +13,6 @@ table Kind         | label: Str {
   overlap          | "overlap"
   broken_reference | "broken reference"
   never_in_force   | "never in force"
-}
-
-// Why a reference points at nothing.
-table Absence  | text: Str {
-  unknown      | "not in the rulebook,"
-  not_in_force | "not in force"
-  empty        | "empty"
 }
 
 // What some versions are versions of. A rule can be added or repealed, so it only has gaps between
@@ -278,106 +271,6 @@ fn neighbors(book: Rulebook, ids: [PassageId], gap: Period) -> (PassageId?, Pass
   ended = ids.filter_map(id => (try book.in_force[id].last_change(gap.from), id))
   coming = ids.filter_map(id => (try book.in_force[id].next_change(gap.from), id))
   (ended.max().map(((_, id)) => id), coming.min().map(((_, id)) => id))
-}
-
-fn broken_references(book: Rulebook) -> List<Problem> {
-  claim every problem in result { is_true_break(book, problem) }
-  claim tells_of_every_break(book, result)
-
-  empty_days = book.empty_days_of_rules()
-  rule_days = book.days_of_rules()
-  paragraph_days = paragraphs.days_of_cited(book)
-  var found = List<Problem>()
-  for at, piece in book.pieces {
-    invariant every i in 0..at { tells_of_break(book, found, book.pieces[i]) }
-
-    :reference(number, _) = piece.content else continue
-    rule = cited_rule(book, number)
-    found.append(
-      breaks_of(book, piece, rule_days.get(rule), empty_days.get(rule), paragraph_days.get(number))
-    )
-  }
-
-  found
-}
-
-// `target` has the days of the rule that's cited, and `empty` those on which it's empty.
-// `paragraph` is none if the reference has no label.
-fn breaks_of(
-  book: Rulebook,
-  piece: Piece,
-  target: read Days?,
-  empty: read Days?,
-  paragraph: read Days?,
-) -> List<Problem> {
-  proved require book.pieces.has(piece)
-  proved require piece.content is :reference(number, _)
-    and (target is not none) == book.rules.has(cited_rule(book, number))
-    and paragraph == paragraphs.days_of_cited(book).get(number)
-    and (paragraph is not none) == paragraphs.ends_with_label(number)
-    and every day: Day {
-      (target is some(set) and set.includes(day)) == book.has_rule_on(cited_rule(book, number), day)
-        and (empty is some(set) and set.includes(day))
-          == book.is_empty_on(cited_rule(book, number), day)
-    }
-
-  claim every problem in result { is_true_break(book, problem) }
-  claim tells_of_break(book, result, piece)
-
-  // A heading with the whole number is only needed on the days when the paragraph isn't there.
-  :reference(cited, _) = piece.content else panic("only a reference can be broken")
-  has_heading = book.rules.has(cited)
-  var citing = book.in_force[piece.passage]
-  if has_heading and paragraph is some(instead) { citing = citing.difference(instead) }
-
-  in_force = target else return break_reports(book, piece, :unknown, citing)
-  var found = break_reports(book, piece, :not_in_force, citing.difference(in_force))
-  if empty is some(without_content) {
-    found.append(break_reports(book, piece, :empty, citing.intersection(without_content)))
-  }
-
-  if has_heading { return found }
-  present = paragraph else return found
-  with_content = in_force.difference(empty else days.no_days())
-  absence: Absence = if present.is_empty() { :unknown } else { :not_in_force }
-  found + break_reports(book, piece, absence, citing.intersection(with_content).difference(present))
-}
-
-fn break_reports(book: Rulebook, piece: Piece, absence: Absence, broken: Days) -> List<Problem> {
-  proved require book.pieces.has(piece)
-  proved require piece.content is :reference(cited, _) and every day: Day {
-    if broken.includes(day) {
-      is_broken(book, piece, day) and absence_on(book, cited, day) == absence
-    }
-  }
-
-  claim every problem in result { is_true_break(book, problem) }
-  claim every day: Day {
-    if broken.includes(day) {
-      any problem in result {
-        problem.is_about(piece) and problem.is_on(day) and problem.says_why(book, piece, day)
-      }
-    }
-  }
-
-  :reference(number, line) = piece.content else panic("only a reference can be broken")
-  broken.periods().map(period => Problem {
-    kind: :broken_reference,
-    line,
-    period,
-    passages: [piece.passage],
-    detail: broken_text(book, piece.passage, number, absence, period),
-  })
-}
-
-fn broken_text(
-  book: Rulebook,
-  citing: PassageId,
-  number: Str,
-  absence: Absence,
-  period: Period,
-) -> Text {
-  "{where_is(book, citing)} cites rule {number}, which is {absence.text} {period.text()}"
 }
 
 // This leaves out a passage whose parent is never in force either, and one that's called off.
