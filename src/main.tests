@@ -4,13 +4,19 @@ import server/scenarios { CommandResult, run_command, start_command, write_file 
 const example_book: Str = embed "../examples/rulebook.txt"
 const example_list: Str = embed "../examples/notices.txt"
 
-fn with_example(scene: fn()) {
-  scenarios.run(
-    main,
-    autostart: false,
-    files: [("book", example_book), ("list", example_list)],
-    scene,
-  )
+// Each notice is named for the month in which it takes effect.
+const months = """
+  Jan effective 2024-01-01
+  Feb effective 2024-02-01
+  Mar effective 2024-03-01
+  AlsoMar effective 2024-03-01
+  FebTrial trial 2024-02-01 until 2024-04-01
+
+  """
+
+// The scene's commands can name the two files as `book` and `list`.
+fn with_files(book: Str, list: Str, scene: fn()) {
+  scenarios.run(main, autostart: false, files: [("book", book), ("list", list)], scene)
 }
 
 fn refusal(message: Str) -> CommandResult {
@@ -39,7 +45,7 @@ test "show prints the whole rulebook for a day" with scenarios {
     A block trade must be reported within 15 minutes.
 
     """
-  with_example(() => {
+  with_files(example_book, example_list, () => {
     expect run_command("show book list 2021-02-28") == CommandResult { stdout: expected }
   })
 }
@@ -54,7 +60,7 @@ test "an extended trial's wording lasts up to its expiry, and the earlier one re
     An order that first set the best price is filled before all others.
 
     """
-  with_example(() => {
+  with_files(example_book, example_list, () => {
     expect run_command("show book list 2022-01-09 --rule 4.2") == CommandResult { stdout: usual }
     expect run_command("show book list 2022-01-10 --rule 4.2") == CommandResult { stdout: trial }
     expect run_command("show book list 2022-10-02 --rule 4.2") == CommandResult { stdout: trial }
@@ -63,19 +69,18 @@ test "an extended trial's wording lasts up to its expiry, and the earlier one re
 }
 
 test "a rule that isn't in force is told apart from one that never existed" with scenarios {
-  with_example(() => {
-    write_file("late", "# 1 from N21-04: Late")
-    expect run_command("show late list 2021-05-31 --rule 1")
+  with_files("# 1 from N21-04: Late", example_list, () => {
+    expect run_command("show book list 2021-05-31 --rule 1")
       == CommandResult { exit_code: 1, stderr: "rulebook: rule 1 is not in force on 2021-05-31\n" }
-    expect run_command("show late list 2021-06-01 --rule 1") == CommandResult { stdout: "1 Late\n" }
-    expect run_command("show late list 2021-06-01 --rule 2")
+    expect run_command("show book list 2021-06-01 --rule 1") == CommandResult { stdout: "1 Late\n" }
+    expect run_command("show book list 2021-06-01 --rule 2")
       == refusal("the rulebook has no rule 2")
   })
 }
 
 test "a byte-order mark and other line endings change nothing" with scenarios {
   ending = each("\r\n", "\r")
-  with_example(() => {
+  with_files(example_book, example_list, () => {
     expected = run_command("show book list 2022-02-01")
     write_file("book", "\u{feff}" + example_book.replace("\n", ending))
     write_file("list", "\u{feff}" + example_list.replace("\n", ending))
@@ -84,7 +89,7 @@ test "a byte-order mark and other line endings change nothing" with scenarios {
 }
 
 test "bad input is refused, and nothing is printed" with scenarios {
-  with_example(() => {
+  with_files(example_book, example_list, () => {
     expect run_command("show none list 2021-01-01") == refusal("none: no such file or folder")
     expect run_command("show book book 2021-01-01") == refusal(
       "book:1:11: expected effective, trial, postpones, extends, suspends, resumes, withdraws or adopts"
@@ -101,11 +106,10 @@ test "bad input is refused, and nothing is printed" with scenarios {
 
 test "a refusal names the right line, whatever the line ending" with scenarios {
   ending = each("\n", "\r\n", "\r")
-  with_example(() => {
-    write_file("bad", concat(["a", ending, ending, "b", [u8(0xff)], ending, "c"]))
-    expect run_command("check bad list") == refusal("bad:3: this line isn't UTF-8")
-    write_file("bad", "a{ending}{ending}b }{ending}c")
-    expect run_command("check bad list") == refusal("bad:3:3: this } closes nothing")
+  with_files("a{ending}{ending}b }{ending}c", months, () => {
+    expect run_command("check book list") == refusal("book:3:3: this } closes nothing")
+    write_file("book", concat(["a", ending, ending, "b", [u8(0xff)], ending, "c"]))
+    expect run_command("check book list") == refusal("book:3: this line isn't UTF-8")
   })
 }
 
@@ -119,7 +123,7 @@ test "output that's lost is reported, whatever printed it" with scenarios {
     "help",
     "show --help",
   )
-  with_example(() => {
+  with_files(example_book, example_list, () => {
     process = start_command(command)
     process.close_output()
     expect process.wait_for_exit(1m) == 3
@@ -131,7 +135,7 @@ const overlap = "book:18: overlap: a passage in rule 4.3 has 2 versions from 202
 const gap = "book:25: gap: rule 7.2 has no version from 2021-03-01 until 2021-06-01 (92 days), between \"until N20-11\" (line 22) and \"from N21-04\" (line 25)\n"
 
 test "check lists what a postponement broke, and an overlap" with scenarios {
-  with_example(() => {
+  with_files(example_book, example_list, () => {
     expect run_command("check book list")
       == CommandResult { exit_code: 1, stdout: broken_reference + overlap + gap }
     write_file("empty", "")
@@ -140,7 +144,7 @@ test "check lists what a postponement broke, and an overlap" with scenarios {
 }
 
 test "show warns of the problems with what it prints on that day" with scenarios {
-  with_example(() => {
+  with_files(example_book, example_list, () => {
     expect run_command("show book list 2023-02-12 --rule 4.3") == CommandResult {
       exit_code: 1,
       stdout: "4.3 Cancellation\nAn order may be canceled until \{16:30 | 17:00}.\n",
@@ -156,8 +160,8 @@ test "show warns of the problems with what it prints on that day" with scenarios
 }
 
 test "every warning is printed" with scenarios {
-  with_example(() => {
-    write_file("book", "# 1: \{ref 2} \{ref 3} \{ref 4}")
+  book = "# 1: \{ref 2} \{ref 3} \{ref 4}"
+  with_files(book, example_list, () => {
     warnings = [2, 3, 4].map(
       number => "rulebook: book:1: broken reference: rule 1 cites rule {number}, which is not in the rulebook, on every day\n"
     )
@@ -180,8 +184,8 @@ test "each chapter is warned of a gap or an overlap that it shares with another"
       `overlap: rule 9 has 2 versions from 2021-03-01 until 2021-06-01 (92 days): "until N21-04" (line 2), "from N20-11" (line 4)`,
     ),
   )
-  with_example(() => {
-    write_file("book", "# 1:\n## 9 {first}:\n# 2:\n## 9 {second}:\n# 3:")
+  book = "# 1:\n## 9 {first}:\n# 2:\n## 9 {second}:\n# 3:"
+  with_files(book, example_list, () => {
     for command in ["show book list 2021-03-01 --rule", "history book list"] {
       warned = run_command("{command} {chapter}")
       expect warned.exit_code == 1 and warned.stderr == "rulebook: book:4: {problem}\n"
@@ -210,7 +214,7 @@ test "history tells of a trial, its extension and the wording that returns" with
         Orders at the same price are filled in the order of their arrival.
 
     """
-  with_example(() => {
+  with_files(example_book, example_list, () => {
     expect run_command("history book list 4.2") == CommandResult { stdout: expected }
     expect run_command("history book list 4.9") == refusal("the rulebook has no rule 4.9")
   })
@@ -231,7 +235,7 @@ test "history tells of a postponement and the gap that it left" with scenarios {
         A block trade must be reported within 5 minutes.
 
     """
-  with_example(() => {
+  with_files(example_book, example_list, () => {
     expect run_command("history book list 7.2")
       == CommandResult { exit_code: 1, stdout: expected, stderr: "rulebook: {gap}" }
   })
@@ -240,11 +244,8 @@ test "history tells of a postponement and the gap that it left" with scenarios {
 test "a rule is warned of an overlap in its chapter, on the days when it's one side of it"
     with scenarios {
   warning = `rulebook: book:3: overlap: rule 4 has 2 versions from 2021-03-01 until 2021-06-01 (92 days): "until N21-04" (line 1), "from N20-11" (line 3)`
-  with_example(() => {
-    write_file(
-      "book",
-      "# 4 until N21-04:\n## 4.1: 500 lots\n# 4 from N20-11: No limit\n## 4.2 from N21-04: Later",
-    )
+  book = "# 4 until N21-04:\n## 4.1: 500 lots\n# 4 from N20-11: No limit\n## 4.2 from N21-04: Later"
+  with_files(book, example_list, () => {
     expect run_command("show book list 2021-03-01 --rule 4.1")
       == CommandResult { exit_code: 1, stdout: "4.1 500 lots\n", stderr: "{warning}\n" }
     history = run_command("history book list 4.1")
@@ -256,8 +257,8 @@ test "a rule is warned of an overlap in its chapter, on the days when it's one s
 }
 
 test "a rule's history warns that its chapter is never in force" with scenarios {
-  with_example(() => {
-    write_file("book", "# 4 from N21-04 until N20-11:\n## 4.1: 500 lots")
+  book = "# 4 from N21-04 until N20-11:\n## 4.1: 500 lots"
+  with_files(book, example_list, () => {
     expect run_command("history book list 4.1") == CommandResult {
       exit_code: 1,
       stdout: "Not in force on every day\n",
@@ -267,11 +268,8 @@ test "a rule's history warns that its chapter is never in force" with scenarios 
 }
 
 test "a chapter keeps its dates when files with byte-order marks are joined" with scenarios {
-  with_example(() => {
-    write_file(
-      "book",
-      "\u{feff}# 4: Orders\n" + "\u{feff}# 7 from N21-04: Trades\n## 7.2: Blocks\n",
-    )
+  book = "\u{feff}# 4: Orders\n" + "\u{feff}# 7 from N21-04: Trades\n## 7.2: Blocks\n"
+  with_files(book, example_list, () => {
     expect run_command("show book list 2021-05-31") == CommandResult { stdout: "4 Orders\n" }
   })
 }
@@ -293,7 +291,7 @@ test "byte-order marks change no answer, wherever they are" (
   in_list: List<Offset>,
 ) with scenarios {
   commands = ["show book list 2022-02-01", "history book list 4", "check book list"]
-  with_example(() => {
+  with_files(example_book, example_list, () => {
     expected = commands.map(command => run_command(command))
     write_file("book", with_byte_order_marks(example_book, in_book))
     write_file("list", with_byte_order_marks(example_list, in_list))
@@ -302,29 +300,20 @@ test "byte-order marks change no answer, wherever they are" (
 }
 
 test "show tells apart the days at each end of the calendar" with scenarios {
-  with_example(() => {
-    write_file("list", "First effective 0000-01-02\nLast effective 9999-12-31")
-    write_file("book", `{until First: a | from First until Last: b | from Last: c}`)
+  book = `{until First: a | from First until Last: b | from Last: c}`
+  with_files(book, "First effective 0000-01-02\nLast effective 9999-12-31", () => {
     (date, text) =
       each(("0000-01-01", "a"), ("0000-01-02", "b"), ("9999-12-30", "b"), ("9999-12-31", "c"))
     expect run_command("show book list {date}") == CommandResult { stdout: "{text}\n" }
   })
 }
 
-const short_list = """
-  A effective 2024-01-01
-  N effective 2024-02-01
-  B effective 2024-03-01
-  T trial 2024-02-01 until 2024-04-01
-  """
-
-fn with_book(book: Str, scene: fn()) { with_files(book, short_list, scene) }
-
 test "an indented heading is refused" with scenarios {
   advice = `remove the indent if this is a heading, or write \# if it isn't`
-  with_book("# 4: Orders\nAny size.\n\n # 7 from B: Blocks\nReport within 5 minutes.\n", () => {
+  book = "# 4: Orders\nAny size.\n\n # 7 from Mar: Blocks\nReport within 5 minutes.\n"
+  with_files(book, months, () => {
     expect run_command("show book list 2024-01-05") == refusal("book:4:2: {advice}")
-    write_file("book", "# 4: Orders\nAny size.\n\u{c}\u{a0}## 4.1 from B: Blocks\nReport it.\n")
+    write_file("book", "# 4: Orders\nAny size.\n\u{c}\u{a0}## 4.1 from Mar: Blocks\nReport it.\n")
     expect run_command("check book list") == refusal("book:3:3: {advice}")
   })
 }
@@ -333,16 +322,15 @@ test "a heading after a direction mark, a soft hyphen or a control character is 
     with scenarios {
   unseen = each("\u{200e}", "\u{ad}", "\u{1}", "\u{e0001}")
   advice = `remove the indent if this is a heading, or write \# if it isn't`
-  with_book(
-    "# 4: Orders\nAny size.\n{unseen}# 7 from T: Blocks\nReport within 5 minutes.\n",
-    () => {
-      expect run_command("check book list") == refusal("book:3:2: {advice}")
-    },
-  )
+  book = "# 4: Orders\nAny size.\n{unseen}# 7 from FebTrial: Blocks\nReport within 5 minutes.\n"
+  with_files(book, months, () => {
+    expect run_command("check book list") == refusal("book:3:2: {advice}")
+  })
 }
 
 test "a direction mark is words, anywhere but in an indent before a #" with scenarios {
-  with_book("# 4: \{ref 7}\n\u{200e}Form\u{200e}#2\n\u{200e}\\#3\n# 7:\n\u{200e}\n", () => {
+  book = "# 4: \{ref 7}\n\u{200e}Form\u{200e}#2\n\u{200e}\\#3\n# 7:\n\u{200e}\n"
+  with_files(book, months, () => {
     expect run_command("show book list 2024-01-05")
       == CommandResult { stdout: "4 7\n\u{200e}Form\u{200e}#2\n\u{200e}#3\n\n7\n\u{200e}\n" }
   })
@@ -350,8 +338,8 @@ test "a direction mark is words, anywhere but in an indent before a #" with scen
 
 test "a # that's escaped or follows other text is words, and a comment may be indented"
     with scenarios {
-  with_book("# 4: Orders\nUse form #2.\n  \\#1: Price comes first.\n", () => {
-    write_file("list", "  # Notices\n{short_list}")
+  book = "# 4: Orders\nUse form #2.\n  \\#1: Price comes first.\n"
+  with_files(book, "  # Notices\n{months}", () => {
     expect run_command("show book list 2024-01-05")
       == CommandResult { stdout: "4 Orders\nUse form #2.\n  #1: Price comes first.\n" }
   })
@@ -360,20 +348,20 @@ test "a # that's escaped or follows other text is words, and a comment may be in
 test "words that run out, or that start after their parent, leave a gap" with scenarios {
   book = """
     # 4: Size
-    At most \{until A: 500 | from A until B: 900} lots.
-    At least \{from A until B: 5 | from B: 10} lots.
+    At most \{until Jan: 500 | from Jan until Mar: 900} lots.
+    At least \{from Jan until Mar: 5 | from Mar: 10} lots.
 
-    # 5 from A: Prices
-    The tick is \{until N: 0.5 | from T: 0.1}.
-    The fee is \{from N until B: 1 | from B: 2}.
+    # 5 from Jan: Prices
+    The tick is \{until Feb: 0.5 | from FebTrial: 0.1}.
+    The fee is \{from Feb until Mar: 1 | from Mar: 2}.
     """
   gaps = [
-    `book:2: gap: a passage in rule 4 has no version from 2024-03-01 onward, after "from A until B" (line 2)`,
-    `book:3: gap: a passage in rule 4 has no version before 2024-01-01, ahead of "from A until B" (line 3)`,
-    `book:6: gap: a passage in rule 5 has no version from 2024-04-01 onward, after "from T" (line 6)`,
-    `book:7: gap: a passage in rule 5 has no version from 2024-01-01 until 2024-02-01 (31 days), ahead of "from N until B" (line 7)`,
+    `book:2: gap: a passage in rule 4 has no version from 2024-03-01 onward, after "from Jan until Mar" (line 2)`,
+    `book:3: gap: a passage in rule 4 has no version before 2024-01-01, ahead of "from Jan until Mar" (line 3)`,
+    `book:6: gap: a passage in rule 5 has no version from 2024-04-01 onward, after "from FebTrial" (line 6)`,
+    `book:7: gap: a passage in rule 5 has no version from 2024-01-01 until 2024-02-01 (31 days), ahead of "from Feb until Mar" (line 7)`,
   ]
-  with_book(book, () => {
+  with_files(book, months, () => {
     expect run_command("check book list")
       == CommandResult { exit_code: 1, stdout: "{gaps.join("\n")}\n" }
     expect run_command("show book list 2024-03-01 --rule 4") == CommandResult {
@@ -390,17 +378,17 @@ test "words that run out, or that start after their parent, leave a gap" with sc
 test "words and rules that are added or repealed on purpose leave no gap" with scenarios {
   book = """
     # 4: Size
-    Orders are \{until A: small | from A until B: large | from B: } ones.
-    \{from A: At least \{until B: 5 | from B: 10} lots.}
-    \{from A until B: No icebergs.}
+    Orders are \{until Jan: small | from Jan until Mar: large | from Mar: } ones.
+    \{from Jan: At least \{until Mar: 5 | from Mar: 10} lots.}
+    \{from Jan until Mar: No icebergs.}
 
-    # 5 from A until N: Fees
+    # 5 from Jan until Feb: Fees
     The fee is 1.
 
-    # 5 from N until B: Fees
+    # 5 from Feb until Mar: Fees
     The fee is 2.
     """
-  with_book(book, () => { expect run_command("check book list") == CommandResult {} })
+  with_files(book, months, () => { expect run_command("check book list") == CommandResult {} })
 }
 
 test "a reference to an empty rule is broken, apart from the days when it isn't in force"
@@ -409,20 +397,20 @@ test "a reference to an empty rule is broken, apart from the days when it isn't 
     # 4: Size
     Larger orders come under Rule \{ref 7}.
 
-    # 7 until A: Blocks
+    # 7 until Jan: Blocks
     Report within 15 minutes.
 
-    # 7 from A until N:
+    # 7 from Jan until Feb:
 
-    # 7 from B: Blocks
+    # 7 from Mar: Blocks
     Report within 5 minutes.
     """
   problems = [
     "book:2: broken reference: rule 4 cites rule 7, which is empty from 2024-01-01 until 2024-02-01 (31 days)",
     "book:2: broken reference: rule 4 cites rule 7, which is not in force from 2024-02-01 until 2024-03-01 (29 days)",
-    `book:9: gap: rule 7 has no version from 2024-02-01 until 2024-03-01 (29 days), between "from A until N" (line 7) and "from B" (line 9)`,
+    `book:9: gap: rule 7 has no version from 2024-02-01 until 2024-03-01 (29 days), between "from Jan until Feb" (line 7) and "from Mar" (line 9)`,
   ]
-  with_book(book, () => {
+  with_files(book, months, () => {
     expect run_command("check book list")
       == CommandResult { exit_code: 1, stdout: "{problems.join("\n")}\n" }
     expect run_command("show book list 2024-01-31 --rule 4") == CommandResult {
@@ -443,10 +431,10 @@ test "a rule is empty once its words and its inner rules have gone" with scenari
     See Rules \{ref 7}, \{ref 8} and \{ref 9}.
 
     # 7:
-    ## 7.1 until B: Blocks
+    ## 7.1 until Mar: Blocks
 
     # 8:
-    \{until T: Report within 5 minutes.}
+    \{until FebTrial: Report within 5 minutes.}
 
     # 9: [Deleted]
     """
@@ -455,7 +443,7 @@ test "a rule is empty once its words and its inner rules have gone" with scenari
     book:2: broken reference: rule 4 cites rule 7, which is empty from 2024-03-01 onward
 
     """
-  with_book(book, () => {
+  with_files(book, months, () => {
     expect run_command("check book list") == CommandResult { exit_code: 1, stdout: expected }
   })
 }
@@ -467,10 +455,6 @@ const priority_book = """
   """
 
 const pro_rata_trial = "T trial 2024-05-01 until 2024-08-01: Pro-rata\n"
-
-fn with_files(book: Str, list: Str, scene: fn()) {
-  scenarios.run(main, autostart: false, files: [("book", book), ("list", list)], scene)
-}
 
 test "history tells of a trial that's put off, extended and resumed" with scenarios {
   lines = """
@@ -647,8 +631,6 @@ test "history tells of a trial that expired before it was adopted" with scenario
   })
 }
 
-const triggers_list = "N1 effective 2024-03-01: New triggers\n"
-
 test "a reference to a paragraph prints with its label, but only a heading can be asked for"
     with scenarios {
   book = """
@@ -670,7 +652,7 @@ test "a reference to a paragraph prints with its label, but only a heading can b
         An order under Rule 5.1(b) is triggered by a quote.
 
     """
-  with_files(book, triggers_list, () => {
+  with_files(book, "N1 effective 2024-03-01: New triggers\n", () => {
     expect run_command("check book list") == CommandResult {}
     expect run_command("history book list 5.2") == CommandResult { stdout: expected }
     for command in ["show book list 2024-03-01 --rule", "history book list"] {
@@ -682,13 +664,13 @@ test "a reference to a paragraph prints with its label, but only a heading can b
 test "a label may be digits" with scenarios {
   book = """
     # 5: Fees
-    (1) A trade costs \{until N1: 10 | from N1: 12} cents.
+    (1) A trade costs \{until Mar: 10 | from Mar: 12} cents.
     (12) A correction is free.
 
     # 6: Invoices
     Fees under Rules \{ref 5(1)} and \{ref 5(12)} are billed monthly.
     """
-  with_files(book, triggers_list, () => {
+  with_files(book, months, () => {
     expect run_command("show book list 2024-03-01 --rule 6") == CommandResult {
       stdout: "6 Invoices\nFees under Rules 5(1) and 5(12) are billed monthly.\n",
     }
@@ -721,7 +703,7 @@ test "a reference to a paragraph of an empty or unknown rule is reported as it's
     with scenarios {
   book = """
     ## 5.1:
-    \{until N1: (a) Stop orders are accepted.}
+    \{until Mar: (a) Stop orders are accepted.}
 
     ## 5.2: Triggers
     See Rule \{ref 5.1(a)}.
@@ -734,7 +716,7 @@ test "a reference to a paragraph of an empty or unknown rule is reported as it's
     book:7: broken reference: rule 5.2 cites rule 5.1(), which is not in the rulebook, on every day
 
     """
-  with_files(book, triggers_list, () => {
+  with_files(book, months, () => {
     expect run_command("check book list") == CommandResult { exit_code: 1, stdout: expected }
   })
 }
@@ -742,7 +724,7 @@ test "a reference to a paragraph of an empty or unknown rule is reported as it's
 test "a heading's number may end with a label, and its paragraphs may be cited" with scenarios {
   book = """
     ## 5.1: Order types
-    ### 5.1(b) from N1: Stops
+    ### 5.1(b) from Mar: Stops
     (i) A stop order names a price.
     (ii) It lapses at the close.
 
@@ -755,16 +737,14 @@ test "a heading's number may end with a label, and its paragraphs may be cited" 
     book:8: broken reference: rule 5.2 cites rule 5.1(b)(ii), which is not in force before 2024-03-01
 
     """
-  with_files(book, triggers_list, () => {
+  with_files(book, months, () => {
     expect run_command("check book list") == CommandResult { exit_code: 1, stdout: expected }
   })
 }
 
-const three_notices = "N effective 2024-02-01\nA effective 2024-03-01\nB effective 2024-03-01\n"
-
 test "a version that has lost its bar is refused, with the line of its mark" with scenarios {
-  book = "# 4: Size\nAt most \{until N: 500\nfrom N until B: 900 | from B: 2,000} lots.\n"
-  with_files(book, three_notices, () => {
+  book = "# 4: Size\nAt most \{until Feb: 500\nfrom Feb until Mar: 900 | from Mar: 2,000} lots.\n"
+  with_files(book, months, () => {
     expect run_command("show book list 2024-02-15")
       == refusal(`book:3:1: put a | before this if it starts a version, or write \: if it's words`)
   })
@@ -773,20 +753,20 @@ test "a version that has lost its bar is refused, with the line of its mark" wit
 test "a time, a mark with an escaped colon and a mark outside braces are words" with scenarios {
   book = """
     # 4: Hours
-    \{until N: Trade from 9:00 until 16:30. Fees apply from B\\: see below. | from N: Closed.}
-    Changes from A: none.
+    \{until Feb: Trade from 9:00 until 16:30. Fees apply from AlsoMar\\: see below. | from Feb: Closed.}
+    Changes from Mar: none.
     """
-  with_files(book, three_notices, () => {
+  with_files(book, months, () => {
     expect run_command("show book list 2024-01-15") == CommandResult {
-      stdout: "4 Hours\nTrade from 9:00 until 16:30. Fees apply from B: see below.\nChanges from A: none.\n",
+      stdout: "4 Hours\nTrade from 9:00 until 16:30. Fees apply from AlsoMar: see below.\nChanges from Mar: none.\n",
     }
   })
 }
 
 test "a rule whose replacement is stayed has a gap, which each command tells of" with scenarios {
-  list = three_notices + "S suspends B on 2024-03-01\n"
-  problem = `book:1: gap: rule 7 has no version from 2024-03-01 onward, after "until A" (line 1)`
-  with_files("# 7 until A: Old\n# 7 from B: New\n", list, () => {
+  list = months + "S suspends AlsoMar on 2024-03-01\n"
+  problem = `book:1: gap: rule 7 has no version from 2024-03-01 onward, after "until Mar" (line 1)`
+  with_files("# 7 until Mar: Old\n# 7 from AlsoMar: New\n", list, () => {
     expect run_command("check book list") == CommandResult { exit_code: 1, stdout: "{problem}\n" }
     for command in ["show book list 2024-03-01", "history book list 7"] {
       warned = run_command(command)
@@ -797,49 +777,49 @@ test "a rule whose replacement is stayed has a gap, which each command tells of"
 
 test "a stay leaves a gap only while a rule with several versions has one to come" with scenarios {
   book = """
-    # 7 until A: Old
-    # 7 from B: New
-    # 8 until A: Old
+    # 7 until Mar: Old
+    # 7 from AlsoMar: New
+    # 8 until Mar: Old
     # 8 from N2: New
-    # 9 until T, A: Old
+    # 9 until T, Mar: Old
     # 9 from T: Trial
     # 10 from N2: Only version
-    # 11 until N: Old
-    # 11 from B until R: New
+    # 11 until Feb: Old
+    # 11 from AlsoMar until R: New
     """
   lines = """
     N2 effective 2024-03-01
     R effective 2024-04-01
     T trial 2024-01-08 until 2024-02-05
-    S suspends B on 2024-03-01
+    S suspends AlsoMar on 2024-03-01
     W withdraws T on 2024-01-22
     W withdraws N2 on 2024-06-03
     """
   expected = """
-    book:1: gap: rule 7 has no version from 2024-03-01 onward, after "until A" (line 1)
+    book:1: gap: rule 7 has no version from 2024-03-01 onward, after "until Mar" (line 1)
     book:4: gap: rule 8 has no version from 2024-06-03 onward, after "from N2" (line 4)
-    book:8: gap: rule 11 has no version from 2024-02-01 until 2024-04-01 (60 days), after "until N" (line 8)
+    book:8: gap: rule 11 has no version from 2024-02-01 until 2024-04-01 (60 days), after "until Feb" (line 8)
 
     """
-  with_files(book, three_notices + lines, () => {
+  with_files(book, months + lines, () => {
     expect run_command("check book list") == CommandResult { exit_code: 1, stdout: expected }
   })
 }
 
 test "a rule whose repeal was withdrawn has a gap when it's stayed" with scenarios {
-  lines = "R effective 2024-04-01\nW withdraws R on 2024-03-15\nS suspends B on 2024-06-03\n"
-  with_files("# 7 until A: Old\n# 7 from B until R: New\n", three_notices + lines, () => {
+  lines = "R effective 2024-04-01\nW withdraws R on 2024-03-15\nS suspends AlsoMar on 2024-06-03\n"
+  with_files("# 7 until Mar: Old\n# 7 from AlsoMar until R: New\n", months + lines, () => {
     expect run_command("check book list") == CommandResult {
       exit_code: 1,
-      stdout: "book:2: gap: rule 7 has no version from 2024-06-03 onward, after \"from B until R\" (line 2)\n",
+      stdout: "book:2: gap: rule 7 has no version from 2024-06-03 onward, after \"from AlsoMar until R\" (line 2)\n",
     }
   })
 }
 
 test "a list item that starts with # is refused, and frees no rule from its chapter"
     with scenarios {
-  book = "# 4 from N: Orders\n##\t4.1: Ties\n#1: Price.\n## 4.2: Icebergs\n"
-  with_files(book, three_notices, () => {
+  book = "# 4 from Feb: Orders\n##\t4.1: Ties\n#1: Price.\n## 4.2: Icebergs\n"
+  with_files(book, months, () => {
     expect run_command("show book list 2024-01-15")
       == refusal(`book:3:2: put a space here if this is a heading, or write \# if it isn't`)
   })
@@ -848,15 +828,15 @@ test "a list item that starts with # is refused, and frees no rule from its chap
 test "words that start a line after a version's colon start one when printed" with scenarios {
   book = """
     # 5.1: Order types
-    (a) Limit orders are accepted.\{from N:
-    (b) Stop orders are accepted. \{from N:
+    (a) Limit orders are accepted.\{from Feb:
+    (b) Stop orders are accepted. \{from Feb:
       (i) They name a price.}
     }
-    (c) Orders are filled \{until B: by time
-    | from B: pro rata}.
+    (c) Orders are filled \{until Mar: by time
+    | from Mar: pro rata}.
 
     # 5.2: Triggers
-    \{from N: See Rule \{ref 5.1(b)}.}
+    \{from Feb: See Rule \{ref 5.1(b)}.}
     """
   expected = """
     5.1 Order types
@@ -869,9 +849,9 @@ test "words that start a line after a version's colon start one when printed" wi
     See Rule 5.1(b).
 
     """
-  with_files(book, three_notices, () => {
+  with_files(book, months, () => {
     expect run_command("show book list 2024-02-15") == CommandResult { stdout: expected }
-    write_file("book", "5\{from N:\n10 lots}")
+    write_file("book", "5\{from Feb:\n10 lots}")
     expect run_command("show book list 2024-02-15") == CommandResult { stdout: "5\n10 lots\n" }
   })
 }
@@ -880,11 +860,11 @@ test "absent words leave no space in curly quotes, or before an ellipsis or a fo
     with scenarios {
   book = """
     # 4: Prices
-    The “\{until N: firm} best price \{until N: band}” applies.
-    At most 5 \{until N: lots}.[1]
-    Wait \{until N: here}… or pay \{until N: 1}.5 cents.
+    The “\{until Feb: firm} best price \{until Feb: band}” applies.
+    At most 5 \{until Feb: lots}.[1]
+    Wait \{until Feb: here}… or pay \{until Feb: 1}.5 cents.
     """
-  with_files(book, three_notices, () => {
+  with_files(book, months, () => {
     expect run_command("show book list 2024-02-15") == CommandResult {
       stdout: "4 Prices\nThe “best price” applies.\nAt most 5.[1]\nWait… or pay .5 cents.\n",
     }
@@ -895,14 +875,14 @@ test "an inner rule's wording doesn't hide a repealed paragraph" with scenarios 
   book = """
     ## 5.1: Order types
     (a) Limit orders are accepted.
-    \{until N: (b) Stop orders are accepted.}
+    \{until Feb: (b) Stop orders are accepted.}
     ### 5.1.01: Guidance
     (b) Sizes are in lots.
     ### (c): Icebergs
     ## 5.2: Triggers
     See Rules \{ref 5.1(b)}, \{ref 5.1.01(b)} and \{ref 5.1(c)}.
     """
-  with_files(book, three_notices, () => {
+  with_files(book, months, () => {
     expect run_command("check book list") == CommandResult {
       exit_code: 1,
       stdout: "book:8: broken reference: rule 5.2 cites rule 5.1(b), which is not in force from 2024-02-01 onward\n",
@@ -914,14 +894,14 @@ test "a heading with the whole number doesn't hide a paragraph that's in force" 
   book = """
     ## 5.1: Order types
     (a) Limit orders are accepted.
-    \{from B: (b) Stop orders are accepted.}
-    ### 5.1(b) until N: Stops
+    \{from Mar: (b) Stop orders are accepted.}
+    ### 5.1(b) until Feb: Stops
     Stop orders are accepted.
 
     ## 5.2: Triggers
     See Rule \{ref 5.1(b)}.
     """
-  with_files(book, three_notices, () => {
+  with_files(book, months, () => {
     expect run_command("check book list") == CommandResult {
       exit_code: 1,
       stdout: "book:8: broken reference: rule 5.2 cites rule 5.1(b), which is not in force from 2024-02-01 until 2024-03-01 (29 days)\n",
@@ -937,7 +917,7 @@ test "a top-level heading (b) is no paragraph of the rule before it" with scenar
     (a) Limit orders are accepted.
     # (b): Annex
     """
-  with_files(book, three_notices, () => {
+  with_files(book, months, () => {
     expect run_command("check book list") == CommandResult {
       exit_code: 1,
       stdout: "book:2: broken reference: rule 4 cites rule 5(b), which is not in the rulebook, on every day\n",
@@ -946,10 +926,10 @@ test "a top-level heading (b) is no paragraph of the rule before it" with scenar
 }
 
 test "a mark straight after a bracket is refused, even with a no-break space in it" with scenarios {
-  book = "# 4: Size\nAt most \{until N: 500 (net)from\u{a0}N: 900} lots.\n"
-  with_files(book, three_notices, () => {
+  book = "# 4: Size\nAt most \{until Feb: 500 (net)from\u{a0}Feb: 900} lots.\n"
+  with_files(book, months, () => {
     expect run_command("check book list")
-      == refusal(`book:2:28: put a | before this if it starts a version, or write \: if it's words`)
+      == refusal(`book:2:30: put a | before this if it starts a version, or write \: if it's words`)
   })
 }
 
@@ -957,14 +937,14 @@ test "an overlap, an apostrophe and a word that ends like a keyword all print as
     with scenarios {
   book = """
     # 4: Size
-    At most \{until B: 500 | from N: 900} lots.
-    Limits of the \{until N: late} ’90s apply\{from N: , and therefrom B: fees}.
+    At most \{until Mar: 500 | from Feb: 900} lots.
+    Limits of the \{until Feb: late} ’90s apply\{from Feb: , and therefrom Mar: fees}.
     """
-  problem = `book:2: overlap: a passage in rule 4 has 2 versions from 2024-02-01 until 2024-03-01 (29 days): "until B" (line 2), "from N" (line 2)`
-  with_files(book, three_notices, () => {
+  problem = `book:2: overlap: a passage in rule 4 has 2 versions from 2024-02-01 until 2024-03-01 (29 days): "until Mar" (line 2), "from Feb" (line 2)`
+  with_files(book, months, () => {
     expect run_command("show book list 2024-02-15") == CommandResult {
       exit_code: 1,
-      stdout: "4 Size\nAt most \{500 | 900} lots.\nLimits of the ’90s apply, and therefrom B: fees.\n",
+      stdout: "4 Size\nAt most \{500 | 900} lots.\nLimits of the ’90s apply, and therefrom Mar: fees.\n",
       stderr: "rulebook: {problem}\n",
     }
   })
@@ -973,19 +953,19 @@ test "an overlap, an apostrophe and a word that ends like a keyword all print as
 test "check reports a chapter that's postponed to its end, and a gap between two chapters"
     with scenarios {
   book = """
-    # 4 from N until A: Orders
-    ## 4.1 from B: Size
-    # 5 until A: Old trades
+    # 4 from Feb until Mar: Orders
+    ## 4.1 from AlsoMar: Size
+    # 5 until Mar: Old trades
     ## 9: Blocks
     # 6 from C: Trades
     ## 9: Blocks
     """
   expected = """
-    book:1: never in force: "from N until A" (line 1) in rule 4
+    book:1: never in force: "from Feb until Mar" (line 1) in rule 4
     book:6: gap: rule 9 has no version from 2024-03-01 until 2024-04-01 (31 days), between "undated" (line 4) and "undated" (line 6)
 
     """
-  with_files(book, three_notices + "C effective 2024-04-01\nX postpones N to 2024-03-01\n", () => {
+  with_files(book, months + "C effective 2024-04-01\nX postpones Feb to 2024-03-01\n", () => {
     expect run_command("check book list") == CommandResult { exit_code: 1, stdout: expected }
   })
 }
@@ -1024,10 +1004,9 @@ test "a trial can't be postponed to its new expiry, and the refusal has its old 
 }
 
 test "the two files may have different line endings" with scenarios {
-  book =
-    "\u{feff}# 4 until B: Orders\r\n## 4.1: Size\r\nAt most 500 lots.\r\n# 4 from N: No limit\r\n"
-  problem = `book:4: overlap: rule 4 has 2 versions from 2024-02-01 until 2024-03-01 (29 days): "until B" (line 1), "from N" (line 4)`
-  with_files(book, "\u{feff}" + three_notices.replace("\n", "\r"), () => {
+  book = "\u{feff}# 4 until Mar: Orders\r\n## 4.1: Size\r\nAt most 500 lots.\r\n# 4 from Feb: No limit\r\n"
+  problem = `book:4: overlap: rule 4 has 2 versions from 2024-02-01 until 2024-03-01 (29 days): "until Mar" (line 1), "from Feb" (line 4)`
+  with_files(book, "\u{feff}" + months.replace("\n", "\r"), () => {
     expect run_command("show book list 2024-02-15 --rule 4.1") == CommandResult {
       exit_code: 1,
       stdout: "4.1 Size\nAt most 500 lots.\n",
