@@ -1,5 +1,5 @@
 // Compares each command with a model that asks about one day at a time, on generated rulebooks.
-import ./notices
+import ./helpers { parsed }
 import ./timeline { Change, Line, Timeline, date }
 
 // Every date is in the first days of January 2020. The 1st is before them all, and the last of
@@ -193,7 +193,7 @@ fn model_of(datings: Datings, steps: [Step]) -> Model {
 
 fn Model.book(self) -> Rulebook {
   list = Name.all.map(name => @timelines[Int(name)].text(name.name)).join("")
-  rulebook.parse(@lines.join("\n"), notices.parse(list))
+  parsed(@lines.join("\n"), list)
 }
 
 fn Model.is_on(self, node: Int, day: Int) -> Bool { @is_on_with(@timelines, node, day) }
@@ -665,7 +665,7 @@ test "the last line that acts on a notice changes no wording before its day" (
 // main drops byte-order marks, but the two commands have to agree on any text. `lines` would drop
 // it.
 test "history keeps a byte-order mark in a rule's number, as show does" {
-  book = rulebook.parse("# \u{feff}1: a", notices.parse(""))
+  book = parsed("# \u{feff}1: a")
   expect show(book, "book", 0, "\u{feff}1").output == "\u{feff}1 a\n"
   expect history(book, "book", "\u{feff}1").output == "In force on every day\n    \u{feff}1 a\n"
 }

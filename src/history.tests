@@ -1,9 +1,7 @@
-import ./notices
-
-const list = "A effective 2020-01-01\nB effective 2020-02-01\nAlsoB effective 2020-02-01"
+import ./helpers { parsed, usual_list }
 
 fn history_of(rule: Str, text: Str) -> List<Text> {
-  book = rulebook.parse(text, notices.parse(list))
+  book = parsed(text)
   scope = wording.scope_of(book, book.rules.get(rule) else panic("the test has this rule"))
   entries(book, scope).map(entry => "{entry.period.text()} [{entry.causes.join(" ")}] {entry.text}")
 }
@@ -35,8 +33,8 @@ test "a notice that began a passage isn't blamed for ending it, or the other way
 }
 
 test "a trial that's suspended doesn't expire, even on a day when its passage changes" {
-  trial = "T trial 2019-12-01 until 2020-01-01\nS suspends T on 2019-12-31"
-  book = rulebook.parse("# 1 from A, T: a", notices.parse("{list}\n{trial}"))
+  trial = "U trial 2019-12-01 until 2020-01-01\nS suspends U on 2019-12-31"
+  book = parsed("# 1 from A, U: a", usual_list + trial)
   expect entries(book, wording.scope_of(book, [1])).map(entry => entry.causes.join(" "))
-    == ["", "T", "T", "A"]
+    == ["", "U", "U", "A"]
 }

@@ -1,14 +1,10 @@
+import ./helpers { refusal_of }
 import ./timeline { Change, Line, Timeline, date }
 
 fn effect_of(id: Str, list: Str) -> Text {
   notices = parse(list)
   notice = notices.get(id) else panic("the test dates this notice")
   notice.effect.periods().map(period => period.text()).join(", ")
-}
-
-fn refusal_of(list: Str) -> Text {
-  _ = parse(list) catch e { return "{e.line}:{e.column}: {e.message}" }
-  "accepted"
 }
 
 const base = "N1 effective 2021-03-01\nT1 trial 2022-01-10 until 2022-07-11\n"
@@ -62,56 +58,58 @@ test "tabs separate words as spaces do" {
 
 test "a name can't hold markup" {
   symbol = each(":", ",", "|", "\{", "}", "\\")
-  expect refusal_of("N{symbol}1 effective 2021-03-01")
+  expect refusal_of(list: "N{symbol}1 effective 2021-03-01")
     == "1:2: expected effective, trial, postpones, extends, suspends, resumes, withdraws or adopts"
 }
 
 test "a date that's left over after a move is refused, and not ignored" {
-  expect refusal_of(base + "P extends T1 until 2023-01-01 2024-01-01")
+  expect refusal_of(list: base + "P extends T1 until 2023-01-01 2024-01-01")
     == "3:31: expected ': TITLE' or the end of the line"
-  expect refusal_of(base + "P postpones T1 to 2022-02-01 until 2023-01-01 2024-01-01")
+  expect refusal_of(list: base + "P postpones T1 to 2022-02-01 until 2023-01-01 2024-01-01")
     == "3:47: expected ': TITLE' or the end of the line"
-  expect refusal_of(base + "P postpones N1 to 2022-02-01 2024-01-01") == "3:30: expected 'until'"
+  expect refusal_of(list: base + "P postpones N1 to 2022-02-01 2024-01-01")
+    == "3:30: expected 'until'"
 }
 
 test "a line that can't be read is refused" {
-  expect refusal_of(": x") == "1:1: expected a notice's name"
-  expect refusal_of("N starts 2021-01-01")
+  expect refusal_of(list: ": x") == "1:1: expected a notice's name"
+  expect refusal_of(list: "N starts 2021-01-01")
     == "1:3: expected effective, trial, postpones, extends, suspends, resumes, withdraws or adopts"
-  expect refusal_of("N effective 2021-02-29") == "1:13: expected a real date, written as YYYY-MM-DD"
-  expect refusal_of("N effective\n2021-02-28")
+  expect refusal_of(list: "N effective 2021-02-29")
+    == "1:13: expected a real date, written as YYYY-MM-DD"
+  expect refusal_of(list: "N effective\n2021-02-28")
     == "1:12: expected a real date, written as YYYY-MM-DD"
-  expect refusal_of("T trial 2021-01-01") == "1:19: expected 'until'"
-  expect refusal_of("N effective 2021-01-01 until 2022-01-01")
+  expect refusal_of(list: "T trial 2021-01-01") == "1:19: expected 'until'"
+  expect refusal_of(list: "N effective 2021-01-01 until 2022-01-01")
     == "1:24: expected ': TITLE' or the end of the line"
-  expect refusal_of(base + "P postpones") == "3:12: expected a notice's name"
-  expect refusal_of(base + "P postpones N1 2022-01-01") == "3:16: expected 'to'"
+  expect refusal_of(list: base + "P postpones") == "3:12: expected a notice's name"
+  expect refusal_of(list: base + "P postpones N1 2022-01-01") == "3:16: expected 'to'"
 }
 
 test "dates that contradict each other are refused" {
-  expect refusal_of(base + "N1 effective 2021-03-02") == "3:1: N1 already has a date"
-  expect refusal_of("P postpones N1 to 2022-01-01\n" + base)
+  expect refusal_of(list: base + "N1 effective 2021-03-02") == "3:1: N1 already has a date"
+  expect refusal_of(list: "P postpones N1 to 2022-01-01\n" + base)
     == "1:1: no earlier line gives N1 a date"
-  expect refusal_of("T trial 2021-01-01 until 2021-01-01")
+  expect refusal_of(list: "T trial 2021-01-01 until 2021-01-01")
     == "1:1: the trial would expire before it had a day in force"
 
   notice = "N1 has effect from 2021-03-01 onward"
   trial = "T1 has effect from 2022-01-10 until 2022-07-11 (182 days)"
-  expect refusal_of(base + "P postpones N1 to 2021-03-01")
+  expect refusal_of(list: base + "P postpones N1 to 2021-03-01")
     == "3:1: {Refusal.not_later.message}: {notice}"
-  expect refusal_of(base + "P extends N1 until 2030-01-01")
+  expect refusal_of(list: base + "P extends N1 until 2030-01-01")
     == "3:1: {Refusal.not_a_trial.message}: {notice}"
-  expect refusal_of(base + "P extends T1 until 2022-07-11")
+  expect refusal_of(list: base + "P extends T1 until 2022-07-11")
     == "3:1: {Refusal.not_later.message}: {trial}"
-  expect refusal_of(base + "P postpones T1 to 2022-07-11")
+  expect refusal_of(list: base + "P postpones T1 to 2022-07-11")
     == "3:1: {Refusal.no_days_left.message}: {trial}"
 }
 
 test "a refusal quotes no date from the line that it refuses" {
   trial = "T1 has effect from 2022-01-10 until 2022-07-11 (182 days)"
-  expect refusal_of(base + "P postpones T1 to 2022-01-01 until 2023-01-01")
+  expect refusal_of(list: base + "P postpones T1 to 2022-01-01 until 2023-01-01")
     == "3:1: {Refusal.not_later.message}: {trial}"
-  expect refusal_of(base + "P postpones T1 to 2023-01-01 until 2023-01-01")
+  expect refusal_of(list: base + "P postpones T1 to 2023-01-01 until 2023-01-01")
     == "3:1: {Refusal.no_days_left.message}: {trial}"
 }
 
@@ -138,16 +136,16 @@ test "a resumed trial keeps its expiry, and an extension doesn't resume one" {
 }
 
 test "a suspension or a resumption that makes no sense is refused" {
-  expect refusal_of("S suspends N1 on 2022-01-01\n" + base)
+  expect refusal_of(list: "S suspends N1 on 2022-01-01\n" + base)
     == "1:1: no earlier line gives N1 a date"
-  expect refusal_of(base + "S suspends N1 2022-01-01") == "3:15: expected 'on'"
-  expect refusal_of(base + "S suspends N1 on 2022-01-01 until 2022-02-01")
+  expect refusal_of(list: base + "S suspends N1 2022-01-01") == "3:15: expected 'on'"
+  expect refusal_of(list: base + "S suspends N1 on 2022-01-01 until 2022-02-01")
     == "3:29: expected ': TITLE' or the end of the line"
 
   trial = "T1 has effect from 2022-01-10 until 2022-07-11 (182 days)"
-  expect refusal_of(base + "S suspends T1 on {each("2022-01-09", "2022-07-11")}")
+  expect refusal_of(list: base + "S suspends T1 on {each("2022-01-09", "2022-07-11")}")
     == "3:1: {Refusal.no_effect.message}: {trial}"
-  expect refusal_of(base + "R resumes T1 on 2022-02-01")
+  expect refusal_of(list: base + "R resumes T1 on 2022-02-01")
     == "3:1: {Refusal.not_suspended.message}: {trial}"
 }
 
@@ -160,7 +158,7 @@ test "a line that contradicts a suspension is refused, and told of it" {
     ("P postpones T1 to 2023-01-01 until 2024-01-01", Refusal.too_late),
   )
   trial = "T1 was to have effect from 2022-01-10 until 2022-07-11 (182 days)"
-  expect refusal_of(base + "S suspends T1 on 2022-02-01\n{line}")
+  expect refusal_of(list: base + "S suspends T1 on 2022-02-01\n{line}")
     == "4:1: {refusal.message}: {trial}, and was suspended on 2022-02-01 by S"
 }
 
@@ -181,11 +179,11 @@ test "what a notice did to others stands, though it's suspended or withdrawn" {
 
 test "an expired trial can't be withdrawn, and nothing acts on a withdrawn one" {
   period = "from 2022-01-10 until 2022-07-11 (182 days)"
-  expect refusal_of(base + "W withdraws T1 on 2022-07-11")
+  expect refusal_of(list: base + "W withdraws T1 on 2022-07-11")
     == "3:1: {Refusal.expired.message}: T1 has effect {period}"
 
   line = each("extends T1 until", "suspends T1 on", "resumes T1 on", "withdraws T1 on")
-  expect refusal_of(base + "W withdraws T1 on 2022-02-01\nX {line} 2022-08-01")
+  expect refusal_of(list: base + "W withdraws T1 on 2022-02-01\nX {line} 2022-08-01")
     == "4:1: {Refusal.withdrawn.message}: T1 was to have effect {period}, and was withdrawn on 2022-02-01 by W"
 }
 
@@ -213,9 +211,9 @@ test "an adopted trial can be suspended, resumed and withdrawn past its old expi
 
 test "only a trial that has started can be adopted, and then it's no longer one" {
   period = "from 2022-01-10 until 2022-07-11 (182 days)"
-  expect refusal_of(base + "P adopts N1 on 2022-01-01")
+  expect refusal_of(list: base + "P adopts N1 on 2022-01-01")
     == "3:1: {Refusal.not_adoptable.message}: N1 has effect from 2021-03-01 onward"
-  expect refusal_of(base + "P adopts T1 on 2022-01-10")
+  expect refusal_of(list: base + "P adopts T1 on 2022-01-10")
     == "3:1: {Refusal.not_started.message}: T1 has effect {period}"
 
   (line, refusal) = each(
@@ -224,7 +222,7 @@ test "only a trial that has started can be adopted, and then it's no longer one"
     ("resumes T1 on", Refusal.not_suspended),
     ("postpones T1 to", Refusal.too_late),
   )
-  expect refusal_of(base + "P adopts T1 on 2022-02-01\nX {line} 2022-08-01")
+  expect refusal_of(list: base + "P adopts T1 on 2022-02-01\nX {line} 2022-08-01")
     == "4:1: {refusal.message}: T1 was to have effect {period}, and was adopted on 2022-02-01 by P"
 }
 
@@ -250,7 +248,8 @@ fn expect_like_model(model: Timeline) {
         expect_like_model(Timeline { ..model, lines: model.lines + [line] })
       } else {
         longer = list + line.text("N")
-        expect (longer, refusal_of(longer).cut(' ').0) == (longer, "{model.lines.size + 2}:1:")
+        expect (longer, refusal_of(list: longer).cut(' ').0)
+          == (longer, "{model.lines.size + 2}:1:")
       }
     }
   }

@@ -1,9 +1,5 @@
-import ./notices
+import ./helpers { parsed }
 import ./wording
-
-const list = "A effective 2020-01-01\nB effective 2020-02-01\nT trial 2020-01-10 until 2020-02-10"
-
-fn parsed(text: Str) -> Rulebook { rulebook.parse(text, notices.parse(list)) }
 
 // Returns the days of a paragraph, once a reference to it is put ahead of the text.
 fn days_of(number: Str, text: Str) -> Text {

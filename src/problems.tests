@@ -1,10 +1,7 @@
-import ./notices
+import ./helpers { parsed, usual_list }
 
-const list = """
-  A effective 2020-01-01
-  B effective 2020-02-01
-  C effective 2020-03-01
-  T trial 2020-01-10 until 2020-02-10
+// Neither of these notices ever has effect.
+const called_off = """
   Withdrawn effective 2020-01-01
   X withdraws Withdrawn on 2020-01-01
   PutOff effective 2020-01-01
@@ -12,7 +9,7 @@ const list = """
   """
 
 fn report(text: Str) -> List<Text> {
-  find(rulebook.parse(text, notices.parse(list))).map(problem => problem.text("book"))
+  find(parsed(text, usual_list + called_off)).map(problem => problem.text("book"))
 }
 
 test "replacements, insertions, repeals and suspensions are no problem" {

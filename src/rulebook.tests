@@ -1,11 +1,4 @@
-const list = "A effective 2020-01-01\nB effective 2021-01-01\nP postpones B to 2022-01-01"
-
-fn parsed(text: Str) -> Rulebook { parse(text, notices.parse(list)) }
-
-fn refusal_of(text: Str) -> Text {
-  _ = parsed(text) catch e { return "{e.line}:{e.column}: {e.message}" }
-  "accepted"
-}
+import ./helpers { parsed, refusal_of, usual_list }
 
 test "headings nest by their level, and a repeated number is another version" {
   book = parsed("Title\n# 1: a\n### 1.1 until A: b\n## 1.1 from A: c\n# §2(a):")
@@ -35,7 +28,7 @@ test "braces hold versions, which nest" {
 test "a mark in braces may be wrapped over lines, and takes its notices' final dates" {
   book = parsed("\{ from\nA ,\nB until\nB\n: x}")
   expect book.in_force[1].periods().map(period => period.text())
-    == ["from 2020-01-01 until 2022-01-01 (731 days)"]
+    == ["from 2020-01-01 until 2020-02-01 (31 days)"]
 }
 
 test "wrapped markup has the line where its mark or its reference starts" {
@@ -66,7 +59,7 @@ test "mistakes in the markup are refused where they are" {
 }
 
 test "a notice with no date is refused, even one that postpones another" {
-  expect refusal_of(`{from C: b}`) == "1:7: the list of notices gives C no date"
+  expect refusal_of(`{from Z: b}`) == "1:7: the list of notices gives Z no date"
   expect refusal_of("# 1 until A, P: b") == "1:14: the list of notices gives P no date"
 }
 
@@ -191,7 +184,7 @@ test "a lost bar is refused, whatever comes before it and however its mark is sp
   mark = each("from_A:", "until_B_:", "from_A,B_,_A_until_B,_A:", "from_N#1:", "until_(é):")
   spaced = mark.replace("_", each(" ", "\t", " \n ", "\u{a0}"))
   (open, close) = each((`{until A:`, "}"), (`{from A: y | until A: {from B: y | until B:`, "}}"))
-  odd_names = notices.parse("{list}\nN#1 effective 2020-01-01\n(é) effective 2020-01-01")
+  odd_names = notices.parse("{usual_list}N#1 effective 2020-01-01\n(é) effective 2020-01-01")
   expect parse("\n{open}{before}{spaced} z{close}", odd_names) fails scan.ParseError { line: 2, .. }
 }
 

@@ -1,10 +1,10 @@
-import ./notices
+import ./helpers { parsed }
 
 // On the day that these tests ask about, Past has effect and Future doesn't.
 const list = "Past effective 2020-01-01\nFuture effective 2030-01-01"
 
 fn printed(text: Str, rule: Str? = none) -> Text {
-  book = rulebook.parse(text, notices.parse(list))
+  book = parsed(text, list)
   tops = if rule is some(number) { book.rules.get(number) else [] } else { [rulebook.whole_book] }
   text_on(book, scope_of(book, tops), days.parse_day("2025-01-01") else panic("that's a date"))
 }
