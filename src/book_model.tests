@@ -80,30 +80,42 @@ fn Dates.text(self) -> Text {
   text
 }
 
+fn Dates.is_undated(self) -> Bool { @from.is_empty() and @until.is_empty() }
+
+// What a node is a version of. Braces are known by the id of their first node.
+pub type Group = book | rule(number: Text) | braces(Int)
+
 // A version of a rule or of a passage. `path` has its ancestors and then itself.
 pub data Node {
   line: Int,
-  group: Text,
+  group: Group,
   dates: Dates,
   path: List<Int>,
   level: Int = 0,
   has_words: Bool = true,
 }
 
-// A reference's number is its `stem` and then its last label, which may be empty.
-pub data Citation { stem: Text, label: Text = "" }
+// A reference's number is its `stem` and then its last label, if it has one.
+pub data Citation { stem: Text, letter: Letter? = none }
 
-pub data Word { text: Text, node: Int, line: Int, cites: Citation? = none }
+fn Citation.number(self) -> Text { @stem + (@letter.map(letter => letter.label()) else "") }
 
-// These stand around each version in braces. What they print depends on the other versions.
-const version_start = "<"
-const version_end = ">"
+pub type Saying =
+  | plain(Text)
+  | heading(number: Text)
+  | label(Letter)
+  | reference(Citation)
+  // These stand around each version in braces. What they print depends on the other versions.
+  | version_start
+  | version_end
+
+pub data Word { says: Saying, node: Int, line: Int }
 
 pub data Model {
   timelines: List<Timeline>,
   lines: List<Text> = [],
   nodes: List<Node> = [
-    Node { line: 0, group: "book", dates: Dates { from: [], until: [] }, path: [0] },
+    Node { line: 0, group: :book, dates: Dates { from: [], until: [] }, path: [0] },
   ],
   words: List<Word> = [],
   path: List<Int> = [0],
@@ -111,43 +123,42 @@ pub data Model {
 
 fn Model.top(self) -> Int { @path[@path.size - 1] }
 
-fn Model.is_in_braces(self) -> Bool { @nodes[@top()].group.starts_with("braces") }
+fn Model.is_in_braces(self) -> Bool { @nodes[@top()].group is :braces(_) }
 
-fn Model.say(edit self, text: Str, cites: Citation? = none) {
-  @words.push(Word { text, node: @top(), line: @lines.size, cites })
+fn Model.say(edit self, take says: Saying) {
+  @words.push(Word { says, node: @top(), line: @lines.size })
 }
 
-fn Model.begin(edit self, markup: Str, group: Str, version: Version, level: Int = 0) {
+fn Model.begin(edit self, markup: Str, group: Group, version: Version, level: Int = 0) {
   Version { dates, has_words } = version
   word = if has_words { "w{@nodes.size}" } else { "" }
   @lines.push("{markup}{dates.text()}: {word}")
   @path.push(@nodes.size)
   @nodes.push(Node { line: @lines.size, group, dates, path: @path, level, has_words })
-  @say(if level > 0 { group } else { version_start })
-  if has_words { @say(word) }
+  @say(if group is :rule(number) { :heading(number) } else { :version_start })
+  if has_words { @say(:plain(word)) }
 }
 
 fn Model.close(edit self) {
-  @say(version_end)
+  @say(:version_end)
   _ = @path.pop()
   has_words = @nodes[@top()].has_words
   @lines.push(if has_words { "} after" } else { "}" })
-  if has_words { @say("after") }
+  if has_words { @say(:plain("after")) }
 }
 
 // Skips a heading that would put a rule inside itself.
 fn Model.head(edit self, level: Level, number: Str, version: Version) {
   while @is_in_braces() { @close() }
   outer = @path.filter(id => @nodes[id].level < level)
-  if outer.any(id => @nodes[id].group == number) { return }
+  if outer.any(id => @nodes[id].group == :rule(number)) { return }
   @path = outer
-  @begin("{"#".repeat(level)} {number}", number, version, level)
+  @begin("{"#".repeat(level)} {number}", :rule(number), version, level)
 }
 
 pub fn Model.cite(edit self, citation: Citation) {
-  number = citation.stem + citation.label
-  @lines.push("\{ref {number}}")
-  @say(number, cites: citation)
+  @lines.push("\{ref {citation.number()}}")
+  @say(:reference(citation))
 }
 
 // Skips a step that the format doesn't allow where it comes.
@@ -156,14 +167,14 @@ fn Model.take_step(edit self, step: Step) {
     :heading(level, number, version) => @head(level, "{number}", version)
     :lettered_heading(level, number, letter, version) =>
       @head(level, "{number}{letter.label()}", version)
-    :alternative(version) if @is_in_braces() and version.dates.text() != "" => {
+    :alternative(version) if @is_in_braces() and not version.dates.is_undated() => {
       group = @nodes[@top()].group
-      @say(version_end)
+      @say(:version_end)
       _ = @path.pop()
       @begin("|", group, version)
     }
-    :open(version) | :alternative(version) => if version.dates.text() != "" {
-      @begin("\{", "braces {@nodes.size}", version)
+    :open(version) | :alternative(version) => if not version.dates.is_undated() {
+      @begin("\{", :braces(@nodes.size), version)
     }
     :pair(first, second) => {
       @take_step(:open(first))
@@ -172,13 +183,12 @@ fn Model.take_step(edit self, step: Step) {
     :close => if @is_in_braces() { @close() }
     :paragraph(letter) => {
       @lines.push(letter.label())
-      @say(letter.label())
+      @say(:label(letter))
     }
     :reference(number) => @cite(Citation { stem: "{number}" })
-    :lettered_reference(number, letter, none) =>
-      @cite(Citation { stem: "{number}", label: letter.label() })
+    :lettered_reference(number, letter, none) => @cite(Citation { stem: "{number}", letter })
     :lettered_reference(number, letter, some(inner)) =>
-      @cite(Citation { stem: "{number}{letter.label()}", label: inner.label() })
+      @cite(Citation { stem: "{number}{letter.label()}", letter: inner })
   }
 }
 
@@ -212,32 +222,41 @@ pub fn other_lists(timelines: [Timeline]) -> List<List<Timeline>> {
   other_lists(timelines[..timelines.size - 1]).flat_map(start => choices.map(end => start + [end]))
 }
 
-fn Model.members(self, group: Str) -> List<Int> {
+fn Model.members(self, group: Group) -> List<Int> {
   List.filled_by(@nodes.size, id => id).filter(id => @nodes[id].group == group)
 }
 
-pub fn Model.members_on(self, group: Str, day: Int) -> List<Int> {
+pub fn Model.members_on(self, group: Group, day: Int) -> List<Int> {
   @members(group).filter(id => @is_on(id, day))
 }
 
-fn Model.is_inside(self, node: Int, group: Str) -> Bool {
+fn Model.is_inside(self, node: Int, group: Group) -> Bool {
   @nodes[node].path.any(id => @nodes[id].group == group)
 }
 
 fn Model.spell(self, word: Word, day: Int) -> Text {
-  if word.text != version_start and word.text != version_end { return word.text }
-  present = @members_on(@nodes[word.node].group, day)
-  if present.size == 1 { return "" }
-  if word.text == version_start {
-    return if present.first() == word.node { "\{" } else { "|" }
-  }
+  match word.says {
+    :plain(text) | :heading(text) => text
+    :label(letter) => letter.label()
+    :reference(citation) => citation.number()
+    :version_start | :version_end => {
+      present = @members_on(@nodes[word.node].group, day)
+      if present.size == 1 { return "" }
+      if word.says == :version_start {
+        return if present.first() == word.node { "\{" } else { "|" }
+      }
 
-  if present.last() == word.node { "}" } else { "" }
+      if present.last() == word.node { "}" } else { "" }
+    }
+  }
 }
 
-pub fn Model.words_on(self, group: Str, day: Int) -> Text {
-  shown = @words.filter(word => @is_on(word.node, day) and @is_inside(word.node, group))
-  plain_words(shown.map(word => @spell(word, day)).join(" "))
+fn Model.shown_on(self, group: Group, day: Int) -> List<Word> {
+  @words.filter(word => @is_on(word.node, day) and @is_inside(word.node, group))
+}
+
+pub fn Model.words_on(self, group: Group, day: Int) -> Text {
+  plain_words(@shown_on(group, day).map(word => @spell(word, day)).join(" "))
 }
 
 // Leaves one space between words, where each brace is a word.
@@ -270,7 +289,7 @@ pub fn runs<T: Equal + Owned>(answer_on: fn(Int) -> T) -> List<Run<T>> {
 }
 
 // Whether there are several versions, and none is in force though their parent is.
-fn Model.lacks_a_version(self, group: Str, day: Int) -> Bool {
+fn Model.lacks_a_version(self, group: Group, day: Int) -> Bool {
   members = @members(group)
   parents = @nodes[members[0]].path.filter(
     id => members.all(member => member != id and @nodes[member].path.has(id))
@@ -278,8 +297,8 @@ fn Model.lacks_a_version(self, group: Str, day: Int) -> Bool {
   members.size > 1 and @members_on(group, day).is_empty() and parents.all(id => @is_on(id, day))
 }
 
-fn Model.has_version_to_come(self, rule: Str, day: Int) -> Bool {
-  members = @members(rule)
+fn Model.has_version_to_come(self, group: Group, day: Int) -> Bool {
+  members = @members(group)
   for timelines in other_lists(@timelines) {
     for later in day..=day_count {
       if members.any(id => @is_on_with(timelines, id, later)) { return true }
@@ -290,109 +309,131 @@ fn Model.has_version_to_come(self, rule: Str, day: Int) -> Bool {
 }
 
 // If this day is in a gap, returns the version on each side of it that has one.
-fn Model.gap_on(self, group: Str, day: Int) -> (Int?, Int?)? {
+fn Model.gap_on(self, group: Group, day: Int) -> (Int?, Int?)? {
   if not @lacks_a_version(group, day) { return none }
 
   var before: Int? = none, after: Int? = none
   for earlier in 1..day { before = @members_on(group, earlier).last() else before }
   for later in day..=day_count { after = after else @members_on(group, later).first() }
-  if not group.starts_with("braces") and (before is none or not @has_version_to_come(group, day)) {
-    return none
-  }
+  if group is :rule(_) and (before is none or not @has_version_to_come(group, day)) { return none }
 
   (before, after)
 }
 
-fn Model.label(self, node: Int) -> Text {
-  mark = @nodes[node].dates.text()
-  "\"{if mark == "" { "undated" } else { mark.trim() }}\" (line {@nodes[node].line})"
+fn Model.version_text(self, node: Int) -> Text {
+  Node { dates, line, .. } = @nodes[node]
+  "\"{if dates.is_undated() { "undated" } else { dates.text().trim() }}\" (line {line})"
+}
+
+// Returns the number of the innermost rule that the node is in, or is a version of.
+fn Model.rule_of(self, node: Int) -> Text? {
+  for id in reverse @nodes[node].path {
+    if @nodes[id].group is :rule(number) { return number }
+  }
+
+  none
 }
 
 fn Model.place(self, node: Int) -> Text {
-  rule = @nodes[node].path.last_where(id => @nodes[id].level > 0) else return "the preamble"
-  "rule {@nodes[rule].group}"
+  if @rule_of(node) is some(number) { "rule {number}" } else { "the preamble" }
+}
+
+pub table Kind     | text: Str {
+  gap              | "gap"
+  overlap          | "overlap"
+  broken_reference | "broken reference"
+  never_in_force   | "never in force"
 }
 
 // A problem with some nodes, on the days from `first` to `last`.
-pub data Finding { line: Int, first: Int, last: Int, nodes: List<Int>, message: Text }
+pub data Finding { kind: Kind, line: Int, first: Int, last: Int, nodes: List<Int>, detail: Text }
 
-pub fn Finding.text(self) -> Text { "book:{@line}: {@message}" }
+pub fn Finding.text(self) -> Text { "book:{@line}: {@kind.text}: {@detail}" }
 
-fn Run.finding(self, line: Int, nodes: [Int], message: Str) -> Finding {
-  Finding { line, first: @first, last: @last, nodes, message }
+fn Run.finding(self, kind: Kind, line: Int, nodes: [Int], detail: Str) -> Finding {
+  Finding { kind, line, first: @first, last: @last, nodes, detail }
 }
 
-fn Model.gaps_and_overlaps(self, group: Str) -> List<Finding> {
+fn Model.gaps_and_overlaps(self, group: Group) -> List<Finding> {
   one = @members(group)[0]
-  subject = if @nodes[one].level > 0 { "rule {group}" } else { "a passage in {@place(one)}" }
+  subject = if group is :rule(number) { "rule {number}" } else { "a passage in {@place(one)}" }
   var found = List<Finding>()
   for run in runs(day => @gap_on(group, day)) {
     (before, after) = run.answer else continue
     (sides, nodes): (Text, List<Int>) = match (before, after) {
-      (some(a), some(b)) => (", between {@label(a)} and {@label(b)}", [b, a])
-      (some(a), none) => (", after {@label(a)}", [a])
-      (none, some(b)) => (", ahead of {@label(b)}", [b])
+      (some(a), some(b)) => (", between {@version_text(a)} and {@version_text(b)}", [b, a])
+      (some(a), none) => (", after {@version_text(a)}", [a])
+      (none, some(b)) => (", ahead of {@version_text(b)}", [b])
       (none, none) => ("", [one])
     }
 
-    message = "gap: {subject} has no version {run.dates()}{sides}"
-    found.push(run.finding(@nodes[nodes[0]].line, nodes, message))
+    detail = "{subject} has no version {run.dates()}{sides}"
+    found.push(run.finding(:gap, @nodes[nodes[0]].line, nodes, detail))
   }
 
   for run in runs(day => @members_on(group, day)) {
     if run.answer.size < 2 { continue }
-    labels = run.answer.map(id => @label(id)).join(", ")
-    message = "overlap: {subject} has {run.answer.size} versions {run.dates()}: {labels}"
-    found.push(run.finding(@nodes[run.answer[1]].line, run.answer, message))
+    versions = run.answer.map(id => @version_text(id)).join(", ")
+    detail = "{subject} has {run.answer.size} versions {run.dates()}: {versions}"
+    found.push(run.finding(:overlap, @nodes[run.answer[1]].line, run.answer, detail))
   }
 
   found
 }
 
-// Says why there's nothing to read under a rule's number, if there isn't.
-pub fn Model.absence_on(self, rule: Str, day: Int) -> Text? {
-  if @members(rule).is_empty() { return "not in the rulebook," }
-  headings = @members_on(rule, day).size
-  if headings == 0 { return "not in force" }
-  printed = @words_on(rule, day).words().filter(word => not ["\{", "|", "}"].has(word))
-  if printed.size == headings { "empty" } else { none }
+pub table Absence | text: Str {
+  unknown         | "not in the rulebook,"
+  not_in_force    | "not in force"
+  empty           | "empty"
 }
 
-// Only a paragraph has a word that's just a label.
+// Says why there's nothing to read under a rule's number, if there isn't.
+pub fn Model.absence_on(self, number: Str, day: Int) -> Absence? {
+  rule = Group.rule(number)
+  if @members(rule).is_empty() { return :unknown }
+  headings = @members_on(rule, day).size
+  if headings == 0 { return :not_in_force }
+  printed = @shown_on(rule, day).count(word => word.says is not :version_start | :version_end)
+  if printed == headings { :empty } else { none }
+}
+
 fn Model.has_paragraph_on(self, citation: Citation, day: Int) -> Bool {
+  letter = citation.letter else return false
   @words.any(
-    word => word.text == citation.label
-      and @place(word.node) == "rule {citation.stem}"
+    word => word.says == :label(letter)
+      and @rule_of(word.node) == citation.stem
       and @is_on(word.node, day)
   )
 }
 
 // Says why a paragraph is missing, if it is though its rule has something to read.
-fn Model.paragraph_absence_on(self, citation: Citation, day: Int) -> Text? {
+fn Model.paragraph_absence_on(self, citation: Citation, day: Int) -> Absence? {
   if @absence_on(citation.stem, day) is not none or @has_paragraph_on(citation, day) { return none }
   is_ever_there = runs(other => @has_paragraph_on(citation, other)).any(run => run.answer)
-  if is_ever_there { "not in force" } else { "not in the rulebook," }
+  if is_ever_there { :not_in_force } else { :unknown }
 }
 
-fn Model.breaks(self, word: Word, absence_on: fn(Int) -> Text?) -> List<Finding> {
-  start = "broken reference: {@place(word.node)} cites rule {word.text}, which is"
-  runs(day => if @is_on(word.node, day) { absence_on(day) } else { none }).filter_map(
-    run => run.finding(word.line, [word.node], "{start} {try run.answer} {run.dates()}")
-  )
+fn Model.breaks(self, word: Word, number: Str, absence_on: fn(Int) -> Absence?) -> List<Finding> {
+  runs(day => if @is_on(word.node, day) { absence_on(day) } else { none }).filter_map(run => {
+    absence = try run.answer
+    detail = "{@place(word.node)} cites rule {number}, which is {absence.text} {run.dates()}"
+    run.finding(:broken_reference, word.line, [word.node], detail)
+  })
 }
 
 fn Model.broken_references(self, word: Word) -> List<Finding> {
-  citation = word.cites else return []
-  if citation.label == "" or not @members(word.text).is_empty() {
-    return @breaks(word, day => if @has_paragraph_on(citation, day) {
+  :reference(citation) = word.says else return []
+  number = citation.number()
+  if citation.letter is none or not @members(:rule(number)).is_empty() {
+    return @breaks(word, number, day => if @has_paragraph_on(citation, day) {
       none
     } else {
-      @absence_on(word.text, day)
+      @absence_on(number, day)
     })
   }
 
-  @breaks(word, day => @absence_on(citation.stem, day))
-    + @breaks(word, day => @paragraph_absence_on(citation, day))
+  @breaks(word, number, day => @absence_on(citation.stem, day))
+    + @breaks(word, number, day => @paragraph_absence_on(citation, day))
 }
 
 fn Model.is_ever_on(self, node: Int) -> Bool {
@@ -416,8 +457,15 @@ pub fn Model.findings(self) -> List<Finding> {
     if not @is_ever_on(id)
         and @is_ever_on(node.path[node.path.size - 2])
         and not @is_called_off(id) {
-      message = "never in force: {@label(id)} in {@place(id)}"
-      found.push(Finding { line: node.line, first: 1, last: 0, nodes: [id], message })
+      detail = "{@version_text(id)} in {@place(id)}"
+      found.push(Finding {
+        kind: :never_in_force,
+        line: node.line,
+        first: 1,
+        last: 0,
+        nodes: [id],
+        detail,
+      })
     }
   }
 
@@ -427,19 +475,19 @@ pub fn Model.findings(self) -> List<Finding> {
 pub fn Finding.is_on(self, day: Int) -> Bool { @first <= day <= @last }
 
 // Whether someone who reads this group on this day has to hear of the finding.
-pub fn Model.is_told(self, finding: Finding, group: Str, day: Int) -> Bool {
+pub fn Model.is_told(self, finding: Finding, group: Group, day: Int) -> Bool {
   if finding.nodes.any(node => @is_inside(node, group)) { return true }
 
   held = @members(group).filter(id => finding.nodes.any(node => @nodes[id].path.has(node)))
-  match finding.message.cut(':').0 {
-    "overlap" => finding.is_on(day) and held.any(id => @is_on(id, day))
-    "never in force" => not held.is_empty()
-    else => false
+  match finding.kind {
+    :overlap => finding.is_on(day) and held.any(id => @is_on(id, day))
+    :never_in_force => not held.is_empty()
+    :gap | :broken_reference => false
   }
 }
 
 pub fn Model.rules(self) -> Set<Text> {
-  Set.of(@nodes.filter(node => node.level > 0).map(node => node.group))
+  Set.of(@nodes.filter_map(node => if node.group is :rule(number) { number } else { none }))
 }
 
 fn Model.changes_on(self, node: Int, day: Int) -> Bool {
@@ -450,7 +498,7 @@ fn Model.changes_on(self, node: Int, day: Int) -> Bool {
 pub fn Model.cause_lines(self, rule: Str, day: Int) -> Text {
   var lines = List<Text>()
   for id, node in @nodes {
-    if not @is_inside(id, rule) or not @changes_on(id, day) { continue }
+    if not @is_inside(id, :rule(rule)) or not @changes_on(id, day) { continue }
     for changed in node.path.reversed().filter(outer => @changes_on(outer, day)) {
       for name in @nodes[changed].dates.from + @nodes[changed].dates.until {
         event = @timelines[Int(name)].event_on(day) else continue

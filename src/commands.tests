@@ -1,6 +1,6 @@
 // Compares each command with the model in book_model.tests, on generated rulebooks.
 import ./book_model {
-  Citation, Dates, Datings, Letter, Model, Step, Version, day_count, model_of, other_lists,
+  Citation, Dates, Datings, Group, Letter, Model, Step, Version, day_count, model_of, other_lists,
   plain_words, runs,
 }
 import ./helpers { parsed }
@@ -11,14 +11,14 @@ fn day_number(day: Int) -> Day { days.parse_day(date(day)) else panic("that's a 
 fn Model.book(self) -> Rulebook { parsed(@book_text(), @list_text()) }
 
 fn expect_shown(model: Model, book: Rulebook, rule: Str?) {
-  group = rule else "book"
+  group: Group = if rule is some(number) { :rule(number) } else { :book }
   findings = model.findings()
   for day in 1..=day_count {
     var warnings = findings
       .filter(finding => finding.is_on(day) and model.is_told(finding, group, day))
       .map(finding => finding.text())
-    if model.members_on(group, day).is_empty() {
-      warnings.push("rule {group} is not in force on {date(day)}")
+    if rule is some(number) and model.members_on(group, day).is_empty() {
+      warnings.push("rule {number} is not in force on {date(day)}")
     }
 
     answer = show(book, "book", day_number(day), rule)
@@ -59,7 +59,7 @@ test "check prints just the model's problems when each rule's paragraphs are cit
 ) {
   var model = model_of(datings, steps)
   for rule in model.rules() {
-    for letter in Letter.all { model.cite(Citation { stem: rule, label: letter.label() }) }
+    for letter in Letter.all { model.cite(Citation { stem: rule, letter }) }
   }
 
   expect_checked(model)
@@ -113,7 +113,7 @@ test "history prints what show does on each day, with the model's causes" (
       causes = model.cause_lines(rule, run.first)
       expect causes.is_empty() == (run.first == 1)
 
-      status = if model.members_on(rule, run.first).is_empty() {
+      status = if model.members_on(:rule(rule), run.first).is_empty() {
         "Not in force"
       } else {
         "In force"
@@ -135,7 +135,9 @@ test "history warns of just the model's problems with its rule" (
   book = model.book()
   for rule in model.rules() {
     warnings = model.findings()
-      .filter(finding => runs(day => model.is_told(finding, rule, day)).any(run => run.answer))
+      .filter(
+        finding => runs(day => model.is_told(finding, :rule(rule), day)).any(run => run.answer)
+      )
       .map(finding => finding.text())
     answer = history(book, "book", rule)
     expect answer.warnings == warnings and answer.is_clean == warnings.is_empty()
