@@ -30,7 +30,7 @@ pub fn entries(book: Rulebook, scope: Scope) -> List<Entry> {
   }
 
   claim every entry in result {
-    every cause in entry.causes { acts_on(book, cause, entry.period.from) }
+    every cause in entry.causes { changes_effect_on(book, cause, entry.period.from) }
   }
 
   ids = scope.passages()
@@ -75,18 +75,18 @@ pub fn entries(book: Rulebook, scope: Scope) -> List<Entry> {
 }
 
 // Whether the list of notices has this one start or stop having effect on the day.
-spec fn acts_on(book: Rulebook, id: Text, day: Day) -> Bool {
+spec fn changes_effect_on(book: Rulebook, id: Text, day: Day) -> Bool {
   book.notices.get(id) is some(notice)
     and (notice.effect.starts_on(day) or notice.effect.stops_on(day))
 }
 
 // A passage starts or stops because of its own mark, or because its parent does.
 fn causes_on(book: Rulebook, ids: [PassageId], day: Day) -> List<Text> {
-  claim every cause in result { acts_on(book, cause, day) }
+  claim every cause in result { changes_effect_on(book, cause, day) }
 
   var causes = Set<Text>(), visited = Set<PassageId>()
   for id in ids {
-    invariant every cause in causes { acts_on(book, cause, day) }
+    invariant every cause in causes { changes_effect_on(book, cause, day) }
 
     var next: PassageId? = id
     while next is some(at) and book.in_force[at].last_change(day) == day and not visited.has(at) {

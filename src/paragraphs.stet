@@ -81,8 +81,9 @@ pub fn days_of_cited(book: Rulebook) -> Map<Text, Days> {
 // that can no longer start with a cited label is left out.
 type Openings = Map<Text, Days>
 
-// `after` has what's left by the versions that have been read, and by the days that have none.
-type OpenChoice { before: Openings, after: Openings }
+// The openings on each side of some braces that are being read. `after` has what's left by the
+// versions so far, and by the days that have none.
+type ChoiceOpenings { before: Openings, after: Openings }
 
 // Reads the wording of all days at once, since dated words can move a label or be a part of one.
 type Reader {
@@ -96,7 +97,7 @@ type Reader {
   }
 
 fn Reader.read_book(edit self, book: Rulebook) {
-  var open_choices = List<OpenChoice>()
+  var open_choices = List<ChoiceOpenings>()
   for piece in book.pieces {
     in_force = book.in_force[piece.passage]
     match piece.content {
@@ -113,7 +114,7 @@ fn Reader.read_book(edit self, book: Rulebook) {
       :choice_start(choice) => {
         filled = days.union_of(book.choices[choice].map(id => book.in_force[id]))
         after = only_on(@openings, in_force.difference(filled))
-        open_choices.push(OpenChoice { before: replace(edit @openings, Map()), after })
+        open_choices.push(ChoiceOpenings { before: replace(edit @openings, Map()), after })
       }
       :version_start(_) => {
         edit choice = open_choices.last() else panic("a version is inside braces")

@@ -8,7 +8,7 @@ import ./rulebook { Piece, Rulebook }
 import ./stays
 import ./versions
 
-table Kind         | label: Str {
+table Kind         | text: Str {
   gap              | "gap"
   overlap          | "overlap"
   broken_reference | "broken reference"
@@ -28,9 +28,7 @@ pub type Problem {
   detail: Text,
 }
 
-pub fn Problem.text(self, file_name: Str) -> Text {
-  "{file_name}:{@line}: {@kind.label}: {@detail}"
-}
+pub fn Problem.text(self, file_name: Str) -> Text { "{file_name}:{@line}: {@kind.text}: {@detail}" }
 
 pub fn Problem.is_on(self, day: Day) -> Bool { @period is some(period) and period.has(day) }
 
@@ -119,7 +117,7 @@ fn among_versions(book: Rulebook, subject: Str, group: Group, ids: [PassageId]) 
   claim every problem in result { is_true_among(book, problem, group, ids) }
   claim tells_of_all_among(book, result, group, ids)
 
-  // A lone passage that a trial suspends isn't between versions.
+  // A lone passage isn't between versions, even while a trial interrupts it.
   if ids.size < 2 { return [] }
 
   in_force = ids.map(id => book.in_force[id])
@@ -144,7 +142,7 @@ fn gaps_among(
     // Most rules end with a version that's later than any gap, so their stays needn't be looked at.
     :rule if in_force.any(set => set.is_endless()) =>
       versions.gaps(in_force, days.no_days(), parent)
-    :rule => versions.gaps(in_force, possible_days(book, ids), parent)
+    :rule => versions.gaps(in_force, days_that_could_have_version(book, ids), parent)
     :braces => parent.difference(days.union_of(in_force))
   }
 
@@ -156,7 +154,7 @@ fn gaps_among(
   gaps.periods().map(period => gap_report(book, subject, ids, period))
 }
 
-fn possible_days(book: Rulebook, ids: [PassageId]) -> Days {
+fn days_that_could_have_version(book: Rulebook, ids: [PassageId]) -> Days {
   claim every day: Day {
     result.includes(day) == could_have_version_on(book, ids, day)
   }
@@ -170,9 +168,9 @@ fn gap_report(book: Rulebook, subject: Str, ids: [PassageId], period: Period) ->
 
   (named, sides): (List<PassageId>, Text) = match neighbors(book, ids, period) {
     (some(before), some(after)) =>
-      ([before, after], ", between {label(book, before)} and {label(book, after)}")
-    (some(before), none) => ([before], ", after {label(book, before)}")
-    (none, some(after)) => ([after], ", ahead of {label(book, after)}")
+      ([before, after], ", between {version_text(book, before)} and {version_text(book, after)}")
+    (some(before), none) => ([before], ", after {version_text(book, before)}")
+    (none, some(after)) => ([after], ", ahead of {version_text(book, after)}")
     (none, none) => ([ids[0]], "")
   }
 
@@ -203,12 +201,12 @@ fn overlaps_among(
 
   versions.overlaps(in_force).map(overlap => {
     together = ids_at(ids, overlap.positions)
-    labels = together.map(id => label(book, id)).join(", ")
+    listed = together.map(id => version_text(book, id)).join(", ")
     Problem {
       kind: :overlap,
       line: book.places[together[1]].line,
       period: overlap.period,
-      detail: "{subject} has {together.size} versions {overlap.period.text()}: {labels}",
+      detail: "{subject} has {together.size} versions {overlap.period.text()}: {listed}",
       passages: together,
     }
   })
@@ -288,7 +286,7 @@ fn never_in_force(book: Rulebook) -> List<Problem> {
         line: book.places[id].line,
         period: none,
         passages: [id],
-        detail: "{label(book, id)} in {where_is(book, id)}",
+        detail: "{version_text(book, id)} in {where_is(book, id)}",
       })
     }
   }
@@ -296,7 +294,8 @@ fn never_in_force(book: Rulebook) -> List<Problem> {
   found
 }
 
-fn label(book: Rulebook, id: PassageId) -> Text {
+// Says which version a report means, as in `"from A" (line 3)`.
+fn version_text(book: Rulebook, id: PassageId) -> Text {
   "\"{book.passages.all[id].mark.text()}\" (line {book.places[id].line})"
 }
 

@@ -12,7 +12,7 @@ fn report(text: Str) -> List<Text> {
   find(parsed(text, usual_list + called_off)).map(problem => problem.text("book"))
 }
 
-test "replacements, insertions, repeals and suspensions are no problem" {
+test "replacements, insertions, repeals and breaks for a trial are no problem" {
   expect report(`{until A: a | from A until B: b | from B: c} {until T: d | from T: e}`) == []
   expect report(`{from A until C: {until B: a | from B: b}} {until T: c}`) == []
   expect report("# 1 from A until B: a\n# 1 from B until C: b") == []
@@ -40,7 +40,7 @@ test "a gap has no sides if no version is ever in force" {
   ]
 }
 
-test "a gap after the last version stops while its parent is suspended" {
+test "a gap after the last version stops while a trial interrupts its parent" {
   expect report("# 1 until T:\n\{until A: a | from T: b}").filter(line => line.contains("gap")) == [
     "book:2: gap: a passage in rule 1 has no version from 2020-01-01 until 2020-01-10 (9 days), after \"until A\" (line 2)",
     "book:2: gap: a passage in rule 1 has no version from 2020-02-10 onward, after \"until A\" (line 2)",

@@ -90,13 +90,13 @@ fn days_if_stayed(book: Rulebook, stayed: Set<Text>, id: PassageId) -> Days {
       }
     }
 
-    found = found.intersection(allowed_days(book, stayed, book.passages.all[outer].mark))
+    found = found.intersection(days_allowed_if_stayed(book, stayed, book.passages.all[outer].mark))
   }
 
   found
 }
 
-fn allowed_days(book: Rulebook, stayed: Set<Text>, mark: Mark) -> Days {
+fn days_allowed_if_stayed(book: Rulebook, stayed: Set<Text>, mark: Mark) -> Days {
   claim every day: Day { result.includes(day) == would_allow(book, stayed, mark, day) }
 
   Mark {
