@@ -6,16 +6,16 @@ import ./syntax { blanks, eat_name }
 // A later notice that moved one of a notice's days.
 pub data Move { moved_by: Text, was: Day }
 
-// `gives_effect` says whether the notice that's acted on has effect on the line's day.
-pub table Verb | participle: Str | gives_effect: Bool {
-  suspends     | "suspended"     | false
-  resumes      | "resumed"       | true
-  withdraws    | "withdrawn"     | false
-  adopts       | "adopted"       | true
+// `gives_effect` says whether the notice that's acted on has effect on the act's day.
+pub table ActKind | participle: Str | gives_effect: Bool {
+  suspension      | "suspended"     | false
+  resumption      | "resumed"       | true
+  withdrawal      | "withdrawn"     | false
+  adoption        | "adopted"       | true
 }
 
 // A line that changes a notice's effect from its day onward.
-pub data Act { verb: Verb, day: Day, made_by: Text }
+pub data Act { kind: ActKind, day: Day, made_by: Text }
 
 pub type Notice {
   pub readonly id: Text,
@@ -32,23 +32,23 @@ pub type Notice {
   claim every j in 0..@acts.size {
     every i in 0..j { @acts[i].day < @acts[j].day }
   }
-  claim every i in 1..@acts.size { @acts[i - 1].verb != :withdraws }
+  claim every i in 1..@acts.size { @acts[i - 1].kind != :withdrawal }
   claim every day: Day {
     if day < @period.from { not @effect.includes(day) }
   }
-  claim every act in @acts { @effect.includes(act.day) == act.verb.gives_effect }
+  claim every act in @acts { @effect.includes(act.day) == act.kind.gives_effect }
   claim every act in @acts {
-    if act.verb == :adopts { @adoption == act }
+    if act.kind == :adoption { @adoption == act }
   }
   claim if @adoption is some(act) {
-    @acts.has(act) and act.verb == :adopts and @period.until is not none
+    @acts.has(act) and act.kind == :adoption and @period.until is not none
   }
   claim every day: Day {
     if @acts.last() is not some(last) or day >= last.day {
       @effect.includes(day) == @is_due_on(day)
     }
   }
-  claim if @acts.last() is some(last) and last.verb != :withdraws { last.day >= @period.from }
+  claim if @acts.last() is some(last) and last.kind != :withdrawal { last.day >= @period.from }
   claim if @acts.last() is some(last) { not @has_expired(last.day) }
   claim every day: Day {
     if not any act in @acts { act.day == day } { @changes_as_dated(day) }
@@ -57,7 +57,9 @@ pub type Notice {
     if @effect.includes(day) { @is_planned_on(day) }
   }
   claim every day: Day {
-    if @is_planned_on(day) and every act in @acts { act.verb == :adopts } { @effect.includes(day) }
+    if @is_planned_on(day) and every act in @acts { act.kind == :adoption } {
+      @effect.includes(day)
+    }
   }
 
 // Whether it would have effect if no line suspended, resumed or withdrew it.
@@ -150,9 +152,9 @@ fn Notice.extend(edit self, moved_by: Str, expiry: Day) {
   @effect.set_from(expiry, false)
 }
 
-fn Notice.is_suspended(self) -> Bool { @acts.last()?.verb == :suspends }
+fn Notice.is_suspended(self) -> Bool { @acts.last()?.kind == :suspension }
 
-fn Notice.is_withdrawn(self) -> Bool { @acts.last()?.verb == :withdraws }
+fn Notice.is_withdrawn(self) -> Bool { @acts.last()?.kind == :withdrawal }
 
 // Once a trial is adopted, it's no longer one for later lines.
 fn Notice.expiry(self) -> Day? {
@@ -164,26 +166,27 @@ fn Notice.has_expired(self, day: Day) -> Bool { @expiry() is some(expiry) and ex
 fn Notice.refusal(self, act: Act) -> Refusal? {
   if @is_withdrawn() { return :withdrawn }
   if @acts.last() is some(last) and act.day <= last.day { return :out_of_order }
-  match act.verb {
-    :suspends if not @effect.has(act.day) => :no_effect
-    :resumes if not @is_suspended() => :not_suspended
-    :resumes | :withdraws if @has_expired(act.day) => :expired
-    :adopts if @expiry() is none => :not_adoptable
-    :adopts if act.day <= @period.from => :not_started
-    :suspends | :resumes | :withdraws | :adopts => none
+  match act.kind {
+    :suspension if not @effect.has(act.day) => :no_effect
+    :resumption if not @is_suspended() => :not_suspended
+    :resumption | :withdrawal if @has_expired(act.day) => :expired
+    :adoption if @expiry() is none => :not_adoptable
+    :adoption if act.day <= @period.from => :not_started
+    :suspension | :resumption | :withdrawal | :adoption => none
   }
 }
 
 // Whether the act may be the notice's next line.
 spec fn Notice.can_take(self, act: Act) -> Bool {
-  is_trial = @period.until is not none and not any earlier in @acts { earlier.verb == :adopts }
+  is_trial = @period.until is not none and not any earlier in @acts { earlier.kind == :adoption }
   is_expired_trial = is_trial and @period.until is some(expiry) and act.day >= expiry
-  (every earlier in @acts { earlier.verb != :withdraws and earlier.day < act.day })
-    and match act.verb {
-      :suspends => @effect.includes(act.day)
-      :resumes => @acts.last() is some(last) and last.verb == :suspends and not is_expired_trial
-      :withdraws => not is_expired_trial
-      :adopts => is_trial and act.day > @period.from
+  (every earlier in @acts { earlier.kind != :withdrawal and earlier.day < act.day })
+    and match act.kind {
+      :suspension => @effect.includes(act.day)
+      :resumption =>
+        @acts.last() is some(last) and last.kind == :suspension and not is_expired_trial
+      :withdrawal => not is_expired_trial
+      :adoption => is_trial and act.day > @period.from
     }
 }
 
@@ -199,20 +202,20 @@ fn Notice.apply(edit self, take act: Act) {
   claim if succeeds {
     every day: Day {
       if day >= act.day {
-        @effect.includes(day) == match act.verb {
-          :suspends | :withdraws => false
-          :resumes => not (old self).has_expired(day)
-          :adopts => true
+        @effect.includes(day) == match act.kind {
+          :suspension | :withdrawal => false
+          :resumption => not (old self).has_expired(day)
+          :adoption => true
         }
       }
     }
   }
 
   if @refusal(act) is some(refusal) { fail refusal }
-  until = if act.verb == :resumes { @expiry() } else { none }
-  @effect.set_from(act.day, act.verb.gives_effect)
+  until = if act.kind == :resumption { @expiry() } else { none }
+  @effect.set_from(act.day, act.kind.gives_effect)
   if until is some(expiry) { @effect.set_from(expiry, false) }
-  if act.verb == :adopts { @adoption = act }
+  if act.kind == :adoption { @adoption = act }
   @acts.push(act)
 }
 
@@ -226,7 +229,7 @@ fn Notice.reason_on(self, day: Day) -> Reason {
     :expires => @effect.stops_on(day) and @expires_on(day)
     :act(act) => @acts.has(act)
       and act.day == day
-      and if act.verb is :resumes | :adopts {
+      and if act.kind is :resumption | :adoption {
         @effect.starts_on(day)
       } else {
         @effect.stops_on(day)
@@ -249,17 +252,17 @@ pub fn Notice.event_text(self, day: Day) -> Text {
       "takes effect{manner}{moves_text("postponed", @postponements)}{adoption}"
     }
     :expires => "expires{moves_text("extended", @extensions)}"
-    :act(act) => "is {act.verb.participle} by {act.made_by}"
+    :act(act) => "is {act.kind.participle} by {act.made_by}"
   }
 
   if @title.is_empty() { "{@id} {event}" } else { "{@id} {event}: {@title}" }
 }
 
-fn moves_text(verb: Str, moves: [Move]) -> Text {
-  moves.map(move => ", {verb} from {day_text(move.was)} by {move.moved_by}").join("")
+fn moves_text(participle: Str, moves: [Move]) -> Text {
+  moves.map(move => ", {participle} from {day_text(move.was)} by {move.moved_by}").join("")
 }
 
-fn Act.text(self) -> Text { "{@verb.participle} on {day_text(@day)} by {@made_by}" }
+fn Act.text(self) -> Text { "{@kind.participle} on {day_text(@day)} by {@made_by}" }
 
 // For a refusal, says what the earlier lines made of the notice. They gave it `period`.
 fn Notice.standing_text(self, period: Period) -> Text {
@@ -274,60 +277,96 @@ pub fn parse(text: Str) -> Notices {
   notices
 }
 
+// A line's second word, which says what it does.
+type Verb = effective | trial | postpones | extends | suspends | resumes | withdraws | adopts
+
+// Where a line starts, and the notice that it belongs to, which is its first word.
+type LineStart { offset: Size, id: Text }
+
 fn parse_line(edit input: scan.Scanner, edit notices: Notices) {
-  line_start = input.offset()
-  id = eat_name(edit input)
-  if id.is_empty() { fail input.error("expected a notice's name") }
-
-  input.skip_while(blanks)
-  verb_start = input.offset()
-  verb = eat_name(edit input)
-  match verb {
-    "effective" | "trial" => {
-      if notices.has(id) { fail input.error_at(line_start, "{id} already has a date") }
-      from = parse_day(edit input)
-      until = if verb == "trial" { parse_day_after(edit input, "until") } else { none }
-      if until is some(expiry) and expiry <= from {
-        fail input.error_at(line_start, Refusal.no_days_left.message)
-      }
-
-      notices[id] = Notice.new(id, parse_title(edit input), Period { from, until })
-    }
-    _ if verb is "postpones" | "extends" or Verb.from_name(verb) is not none => {
-      target = eat_name(edit input)
-      if target.is_empty() { fail input.error("expected a notice's name") }
-      edit notice = notices.get(target)
-        else fail input.error_at(line_start, "no earlier line gives {target} a date")
-
-      // A move that's refused may have changed the expiry already.
-      was = notice.period
-      parse_change(edit input, edit notice, id, verb) catch Refusal(refusal) {
-        fail input.error_at(line_start, "{refusal.message}: {notice.standing_text(was)}")
-      }
-
-      _ = parse_title(edit input)
-    }
-    else => fail input.error_at(
-      verb_start,
-      "expected effective, trial, postpones, extends, suspends, resumes, withdraws or adopts",
-    )
+  line = LineStart { offset: input.offset(), id: parse_name(edit input) }
+  match parse_verb(edit input) {
+    :effective => parse_new_notice(edit input, edit notices, line, is_trial: false)
+    :trial => parse_new_notice(edit input, edit notices, line, is_trial: true)
+    :postpones => parse_change(edit input, edit notices, line, parse_postponement)
+    :extends => parse_change(edit input, edit notices, line, parse_extension)
+    :suspends => parse_act(edit input, edit notices, line, :suspension)
+    :resumes => parse_act(edit input, edit notices, line, :resumption)
+    :withdraws => parse_act(edit input, edit notices, line, :withdrawal)
+    :adopts => parse_act(edit input, edit notices, line, :adoption)
   }
 }
 
-fn parse_change(edit input: scan.Scanner, edit notice: Notice, id: Str, word: Str) {
-  if Verb.from_name(word) is some(verb) {
-    return notice.apply(Act { verb, day: parse_day_after(edit input, "on"), made_by: id })
+fn parse_new_notice(
+  edit input: scan.Scanner,
+  edit notices: Notices,
+  line: LineStart,
+  is_trial: Bool,
+) {
+  if notices.has(line.id) {
+    fail input.error_at(line.offset, "{line.id} already has a date")
   }
 
-  if word == "extends" {
-    return notice.extend(id, parse_day_after(edit input, "until"))
+  from = parse_day(edit input)
+  until = if is_trial { parse_day_after(edit input, "until") } else { none }
+  if until is some(expiry) and expiry <= from {
+    fail input.error_at(line.offset, Refusal.no_days_left.message)
   }
 
+  notices[line.id] = Notice.new(line.id, parse_title(edit input), Period { from, until })
+}
+
+// Reads which notice the line changes, and then has `change` read the days and apply them to it.
+fn parse_change(
+  edit input: scan.Scanner,
+  edit notices: Notices,
+  line: LineStart,
+  change: fn(edit scan.Scanner, edit Notice, Str) fails scan.ParseError | Refusal,
+) {
+  target = parse_name(edit input)
+  edit notice = notices.get(target)
+    else fail input.error_at(line.offset, "no earlier line gives {target} a date")
+
+  // A move that's refused may have changed the expiry already.
+  was = notice.period
+  change(edit input, edit notice, line.id) catch Refusal(refusal) {
+    fail input.error_at(line.offset, "{refusal.message}: {notice.standing_text(was)}")
+  }
+
+  _ = parse_title(edit input)
+}
+
+fn parse_postponement(edit input: scan.Scanner, edit notice: Notice, moved_by: Str) {
   start = parse_day_after(edit input, "to")
 
   // The expiry moves first, since the new start may be past the old one.
-  if not is_at_title(edit input) { notice.extend(id, parse_day_after(edit input, "until")) }
-  notice.postpone(id, start)
+  if not is_at_title(edit input) { parse_extension(edit input, edit notice, moved_by) }
+  notice.postpone(moved_by, start)
+}
+
+fn parse_extension(edit input: scan.Scanner, edit notice: Notice, moved_by: Str) {
+  notice.extend(moved_by, parse_day_after(edit input, "until"))
+}
+
+fn parse_act(edit input: scan.Scanner, edit notices: Notices, line: LineStart, kind: ActKind) {
+  parse_change(edit input, edit notices, line, (edit rest, edit notice, made_by) => {
+    notice.apply(Act { kind, day: parse_day_after(edit rest, "on"), made_by })
+  })
+}
+
+fn parse_name(edit input: scan.Scanner) -> Text {
+  name = eat_name(edit input)
+  if name.is_empty() { fail input.error("expected a notice's name") }
+  name
+}
+
+fn parse_verb(edit input: scan.Scanner) -> Verb {
+  input.skip_while(blanks)
+  start = input.offset()
+  Verb.from_name(eat_name(edit input)) else {
+    others = Verb.all[..Verb.all.size - 1].map(verb => verb.name).join(", ")
+    fail input.error_at(start, "expected {others} or {Verb.all[Verb.all.size - 1].name}")
+  }
 }
 
 fn parse_day_after(edit input: scan.Scanner, keyword: Str) -> Day {
@@ -361,6 +400,6 @@ fn parse_title(edit input: scan.Scanner) -> Text {
 
 // No later line brings a withdrawn notice back.
 pub proof fn stays_withdrawn(notice: Notice, act: Act, day: Day) {
-  require notice.acts.has(act) and act.verb == :withdraws and day >= act.day
+  require notice.acts.has(act) and act.kind == :withdrawal and day >= act.day
   claim not notice.effect.includes(day)
 }
