@@ -17,42 +17,62 @@ pub table ActKind | participle: Str | gives_effect: Bool {
 // A line that changes a notice's effect from its day onward.
 pub data Act { kind: ActKind, day: Day, made_by: Text }
 
+// A notice's days are told in five ways. The first is the answer, and the others explain it.
+// - `effect` has the days on which it really has effect. Passages go by this.
+// - `period` has the days that its first line gave it, as postponed and extended. Acts leave it
+//   alone, since a history tells of a trial as one even after it's adopted.
+// - `expiry` is the end of `period` as the next line sees it, so an adopted trial has none.
+// - `is_planned_on` is `period` and every day from an adoption onward. That's what `effect` would
+//   be if no line suspended, resumed or withdrew it.
+// - `is_due_on` is what the lines so far leave for the future: the days from its start up to any
+//   `expiry`, or none if it's suspended or withdrawn. It's the same as `effect` from the last act
+//   onward.
 pub type Notice {
   pub readonly id: Text,
   pub readonly title: Text,
-  // Its starting day and a trial's expiry, after every postponement and extension. The acts leave
-  // this alone, since a history tells of a trial as one even after it's adopted.
   pub readonly period: Period,
-  pub readonly effect: Days,  // the days on which it has effect
+  pub readonly effect: Days,
   pub readonly postponements: List<Move> = [],
   pub readonly extensions: List<Move> = [],
   pub readonly acts: List<Act> = [],  // in order of their days
   pub readonly adoption: Act? = none,
 }
+  // The acts are in order, none follows a withdrawal, and `adoption` is the one that adopted a
+  // trial. So a new line can be judged by `adoption` and the last act alone.
   claim every j in 0..@acts.size {
     every i in 0..j { @acts[i].day < @acts[j].day }
   }
   claim every i in 1..@acts.size { @acts[i - 1].kind != :withdrawal }
-  claim every day: Day {
-    if day < @period.from { not @effect.includes(day) }
-  }
-  claim every act in @acts { @effect.includes(act.day) == act.kind.gives_effect }
   claim every act in @acts {
     if act.kind == :adoption { @adoption == act }
   }
   claim if @adoption is some(act) {
     @acts.has(act) and act.kind == :adoption and @period.until is not none
   }
+
+  // The last act falls between its start and its expiry, though a withdrawal may come earlier. From
+  // then on it has just the days that it's due. So a new line adds or takes away just the days that
+  // `postpone`, `extend` and `apply` claim, and a withdrawn notice never comes back.
+  claim if @acts.last() is some(last) and last.kind != :withdrawal { last.day >= @period.from }
+  claim if @acts.last() is some(last) { not @has_expired(last.day) }
   claim every day: Day {
     if @acts.last() is not some(last) or day >= last.day {
       @effect.includes(day) == @is_due_on(day)
     }
   }
-  claim if @acts.last() is some(last) and last.kind != :withdrawal { last.day >= @period.from }
-  claim if @acts.last() is some(last) { not @has_expired(last.day) }
+
+  // It has no effect before its start, each act holds on its day, and on other days it only starts
+  // or stops as it's dated. So `reason_on` can give a history the true reason for each change.
+  claim every day: Day {
+    if day < @period.from { not @effect.includes(day) }
+  }
+  claim every act in @acts { @effect.includes(act.day) == act.kind.gives_effect }
   claim every day: Day {
     if not any act in @acts { act.day == day } { @changes_as_dated(day) }
   }
+
+  // It only has effect on planned days, and has them all unless it's been suspended or withdrawn.
+  // stays.stet relies on this, to find the days that a passage could have had.
   claim every day: Day {
     if @effect.includes(day) { @is_planned_on(day) }
   }
@@ -61,6 +81,16 @@ pub type Notice {
       @effect.includes(day)
     }
   }
+
+fn Notice.expiry(self) -> Day? {
+  if @adoption is none { @period.until } else { none }
+}
+
+fn Notice.has_expired(self, day: Day) -> Bool { @expiry() is some(expiry) and expiry <= day }
+
+fn Notice.is_suspended(self) -> Bool { @acts.last()?.kind == :suspension }
+
+fn Notice.is_withdrawn(self) -> Bool { @acts.last()?.kind == :withdrawal }
 
 // Whether it would have effect if no line suspended, resumed or withdrew it.
 pub spec fn Notice.is_planned_on(self, day: Day) -> Bool {
@@ -151,17 +181,6 @@ fn Notice.extend(edit self, moved_by: Str, expiry: Day) {
   @effect.set_from(was, gains_days)
   @effect.set_from(expiry, false)
 }
-
-fn Notice.is_suspended(self) -> Bool { @acts.last()?.kind == :suspension }
-
-fn Notice.is_withdrawn(self) -> Bool { @acts.last()?.kind == :withdrawal }
-
-// Once a trial is adopted, it's no longer one for later lines.
-fn Notice.expiry(self) -> Day? {
-  if @adoption is none { @period.until } else { none }
-}
-
-fn Notice.has_expired(self, day: Day) -> Bool { @expiry() is some(expiry) and expiry <= day }
 
 fn Notice.refusal(self, act: Act) -> Refusal? {
   if @is_withdrawn() { return :withdrawn }
