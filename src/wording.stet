@@ -1,4 +1,6 @@
 // The text of a rulebook, or of one of its rules, on a day.
+part punctuation
+
 import unicode
 import ./days { Day }
 import ./passages { PassageId }
@@ -125,10 +127,10 @@ pub fn lay_out(pieces: [Piece]) -> Text {
       :choice_start(choice) => if version_counts.get(choice) is some(count) and count > 1 {
         page.add("\{")
       }
-      :version_start(_) => if pieces[at - 1].content is not :choice_start(_) { page.add(" | ") }
+      :version_start(_) => if follows_a_version(pieces, at) { page.add(" | ") }
       :choice_end(choice) => if version_counts.get(choice) is some(count) and count > 1 {
         page.add("}")
-      } else if pieces[at - 1].content is :choice_start(_) | :version_start(_) {
+      } else if follows_no_words(pieces, at) {
         page.is_at_hole = true
       }
     }
@@ -137,17 +139,24 @@ pub fn lay_out(pieces: [Piece]) -> Text {
   page.text
 }
 
+// Whether the version that starts here comes after another that's in force in the same braces.
+fn follows_a_version(pieces: [Piece], at: Size) -> Bool {
+  pieces[at - 1].content is not :choice_start(_)
+}
+
+// Whether the braces that end here have no version in force, or end with an empty one.
+fn follows_no_words(pieces: [Piece], at: Size) -> Bool {
+  pieces[at - 1].content is :choice_start(_) | :version_start(_)
+}
+
 // Whitespace is held back until more words come, so that absent words leave no trace.
 type Page {
   text: Text = "",
-  line_breaks: Size = 0,
-  indent: Text = "",         // the blanks that are held back, after any line breaks
+  held_breaks: Size = 0,
+  held_spaces: Text = "",    // the indent after those breaks, or with none, the space in mid-line
   is_at_hole: Bool = false,  // whether the last thing seen was a passage with no words in force
 }
-  claim every byte in @indent.bytes { byte.is_space() }
-
-const closing_punctuation = ['.', ',', ';', ':', '!', '?', ')', ']', '”', '’', '…']
-const opening_punctuation = ['(', '[', '“', '‘']
+  claim every byte in @held_spaces.bytes { byte.is_space() }
 
 fn Page.add(edit self, text: Str) {
   claim ink(@text) == ink(old @text) + ink(text)
@@ -161,13 +170,13 @@ fn Page.add(edit self, text: Str) {
   @hold(text[..text.size - rest.size])
   if words.is_empty() { return }
 
-  if not @text.is_empty() { @text.add("\n".repeat(@line_breaks)) }
+  if not @text.is_empty() { @text.add("\n".repeat(@held_breaks)) }
   prove ink(@text) == ink(old @text)
-  prove ink(@indent) == []
-  @text.add(@indent)
+  prove ink(@held_spaces) == []
+  @text.add(@held_spaces)
   @text.add(words)
-  @line_breaks = 0
-  @indent.clear()
+  @held_breaks = 0
+  @held_spaces.clear()
   @is_at_hole = false
   @hold(rest[words.size..])
 }
@@ -179,10 +188,10 @@ fn Page.hold(edit self, space: Str) {
   if space.is_empty() { return }
 
   if space.find_last('\n') is some(last_break) {
-    @line_breaks = max(@line_breaks, space.count("\n"))
-    @indent = space[last_break + 1..]
-  } else if @line_breaks == 0 and @indent.is_empty() and not @is_at_opening_hole() {
-    @indent = space
+    @held_breaks = max(@held_breaks, space.count("\n"))
+    @held_spaces = space[last_break + 1..]
+  } else if @held_breaks == 0 and @held_spaces.is_empty() and not @is_at_opening_hole() {
+    @held_spaces = space
   }
 
   @is_at_hole = false
@@ -191,43 +200,17 @@ fn Page.hold(edit self, space: Str) {
 // Whether absent words would have been the first in the text, a bracket or a quotation.
 fn Page.is_at_opening_hole(self) -> Bool {
   var text = @text[..]
-  @is_at_hole and (text.next_back() is not some(last) or opening_punctuation.has(last))
+  @is_at_hole and (text.next_back() is not some(last) or is_on_side(last, :opening))
 }
 
 // Punctuation after absent words joins the word before it, unless that's in another paragraph.
 fn Page.can_close_up(self) -> Bool {
-  @is_at_hole and (@line_breaks == 1 or (@line_breaks == 0 and not @indent.is_empty()))
+  @is_at_hole and (@held_breaks == 1 or (@held_breaks == 0 and not @held_spaces.is_empty()))
 }
 
 fn Page.drop_space(edit self) {
-  @line_breaks = 0
-  @indent.clear()
-}
-
-// A mark that runs on into a letter or a digit, as in .5, starts a word and isn't punctuation.
-// It doesn't run on past a closing quotation mark, an ellipsis or the bracket of a footnote.
-fn starts_with_punctuation(pieces: [Piece]) -> Bool {
-  :words(first) = pieces[0].content else return false
-  if first.chars.first() is not some(mark) or not closing_punctuation.has(mark) { return false }
-
-  var previous = ' '
-  for at, piece in pieces {
-    match piece.content {
-      :words(words) => for c in words.chars {
-        if unicode.is_letter(c) or unicode.is_digit(c) { return false }
-
-        // Straight before a letter or a digit, as in ’90s, ’ is an apostrophe.
-        if c.is_space() or c is '”' | '…' | '[' or previous == '’' { return true }
-        previous = c
-      }
-      :reference(_, _) => return false
-      :heading(_) => return true
-      :version_start(_) => if pieces[at - 1].content is not :choice_start(_) { return true }
-      :choice_start(_) | :choice_end(_) => {}
-    }
-  }
-
-  true
+  @held_breaks = 0
+  @held_spaces.clear()
 }
 
 fn Page.add_heading(edit self, number: Str) {
@@ -235,7 +218,7 @@ fn Page.add_heading(edit self, number: Str) {
 
   if not @text.is_empty() { @text.add("\n\n") }
   @text.add(number)
-  @line_breaks = 0
-  @indent = " "
+  @held_breaks = 0
+  @held_spaces = " "
   @is_at_hole = false
 }

@@ -161,7 +161,7 @@ test "a phrase with absent words at either end prints as if they'd never been wr
   expect printed("{start}{absent} b {absent}{end}") == "{start}b{end}"
 }
 
-test "an apostrophe that starts a word keeps its space, and so do marks with no absent words" {
+test "an apostrophe that starts a word keeps its space, and so does punctuation with no absent words" {
   word = each("’90s", "’tis", `’{from Past: em}`)
   expect printed("the \{from Future: late} {word}") == printed("the {word}")
   expect printed("the \{from Future: late}{word}") == printed("the {word}")
