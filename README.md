@@ -141,6 +141,15 @@ unknown rule, and 3 if output was lost.
 - A bare label counts as a paragraph. With `(b) {until N: Stops.}`, a reference to (b) isn't
   reported from N onward. Put the label inside the braces.
 - An amendment inside a withdrawn notice's version isn't reported, though it's never in force.
+- Any line that starts with a label counts as that paragraph. So a sentence that happens to wrap just
+  before `(b)` hides a repealed paragraph (b), and a roman `(i)` hides a repealed letter `(i)`.
+- Inner rules belong only to the version just above them. If you retitle a chapter with a second
+  heading, and write its rules only below that one, they aren't in force before it.
+- A line of the list that starts with `#` is a comment, even if it's from a notice named `#12`.
+- A vertical tab, a form feed or U+2028 doesn't end a line, though some editors show it so. After
+  words and one of those, a heading is read as more words and a notice's line as more of a title, so
+  its dates are lost. The same happens when you join two files and the first has no last line break.
+- A zero-width space in a rule's number makes it another rule, so an overlap between the two is missed.
 
 ## What's proved, and what's tested
 
