@@ -1,26 +1,63 @@
 # Rulebook on Any Date
 
-`rulebook` reads a trading rulebook that has dated passages, and the list of notices that dates
-them. It prints the wording in force on any day or the history of one rule, and finds gaps,
-overlaps and references to nothing.
+When an order is disputed, you need to know what the exchange's rules said on the day that it was
+placed. That's hard to see by eye, since notices change the wording, and are themselves postponed,
+extended or withdrawn. `rulebook` works it out for you, and prints the rule as it stood that day.
 
-Build it with `stet release -o out/rulebook`, and try it on the example:
+It reads two text files. The *rulebook* has every wording that a rule has had, each marked with the
+notices that began or ended it. The *list of notices* gives those notices their dates.
 
-    out/rulebook show examples/rulebook.txt examples/notices.txt 2022-03-15
-    out/rulebook show examples/rulebook.txt examples/notices.txt 2021-05-31 --rule 4.1
+## What did the rule say that day?
+
+Build the program, from the top of this project:
+
+    stet release -o out/rulebook
+
+Say that a member disputes how an order was filled on 2022-08-15, which is a matter for rule 4.2. In
+examples/rulebook.txt, that rule has one wording for while notice T22-01 has effect, and another for
+all other days:
+
+    ## 4.2: Priority
+    Orders at the same price are filled {until T22-01: in the order of their arrival
+    | from T22-01: in proportion to their size}.
+
+    {from T22-01:
+    An order that first set the best price is filled before all others.
+    }
+
+These two lines of examples/notices.txt say when T22-01 has effect:
+
+    T22-01 trial 2022-01-10 until 2022-07-11: Pro-rata matching
+    N22-09 extends T22-01 until 2022-10-03
+
+Give `show` the two files, the day and the rule:
+
+    out/rulebook show examples/rulebook.txt examples/notices.txt 2022-08-15 --rule 4.2
+
+It prints the trial's wording. The trial was to expire in July, but N22-09 extended it to October:
+
+    4.2 Priority
+    Orders at the same price are filled in proportion to their size.
+
+    An order that first set the best price is filled before all others.
+
+**`until` always excludes its day,** in both files and in all output. So the trial's last day is
+2022-10-02, and the earlier wording is back on 2022-10-03. Without `--rule`, `show` prints the whole
+rulebook for the day.
+
+To see each wording that the rule has had, with its dates and the notices behind it, run `history`:
+
     out/rulebook history examples/rulebook.txt examples/notices.txt 4.2
+
+An answer can be in doubt, as when two wordings are in force at once, or a rule cites one that isn't
+in force. Both commands then warn you. To list all such [problems](#problems), run `check`. The
+example has three on purpose:
+
     out/rulebook check examples/rulebook.txt examples/notices.txt
 
-The second command prints the rule as it stood before a postponed notice, and then a warning:
-
-    4.1 Order size
-    An order may be for at most 500 lots.
-    A larger one is a block trade under Rule 7.2.
-    rulebook: examples/rulebook.txt:7: broken reference: rule 4.1 cites rule 7.2, which is not in force from 2021-03-01 until 2021-06-01 (92 days)
-
-**`until` always excludes its day,** in both files and in all output.
-
 ## The list of notices
+
+Each line starts with a notice's name, and says what that notice does:
 
     # A comment
     N21-04 effective 2021-03-01: Larger orders
@@ -58,6 +95,9 @@ break makes no entry, but the trial's "takes effect" line always tells of it:
 
 ## The rulebook
 
+The rulebook is plain text, with a heading for each rule. A *passage* is a rule, or some words in
+braces. A *mark* dates it, such as `from N21-04` or `from A until B`:
+
     # 4: Orders
 
     ## 4.1 from N21-04: Order size
@@ -74,13 +114,14 @@ break makes no entry, but the trial's "takes effect" line always tells of it:
 | `{ref 5.1(b)}` | A reference to paragraph (b) of rule 5.1, which prints as `5.1(b)`. |
 
 A passage is in force on a day if one of its `from` notices has effect (or it names none), none of
-its `until` notices does, and its parent is in force. So wording that a trial ended returns when
-the trial expires. To print a brace, a bar, a `#`, a colon or a backslash that would be markup, put
-a backslash before it.
+its `until` notices does, and its *parent*, which is the passage around it, is in force. So wording
+that a trial ended returns when the trial expires. To print a brace, a bar, a `#`, a colon or a
+backslash that would be markup, put a backslash before it.
 
 A version whose words hold a mark, as in `{until N: 500 from N: 900}`, is refused, since it has
-probably lost a bar. A mark is `from` or `until`, then only notices that the list dates, then a
-colon. So `until 16:30` is words, and so are `from N\:` and anything outside dated braces.
+probably lost a bar. To count as a mark there, it has to name only notices that the list dates, and
+end with a colon. So `until 16:30` is words, and so are `from N\:` and anything outside dated
+braces.
 
 A line that has only whitespace, or control or format characters such as a direction mark, before a
 `#` is refused. So is one whose opening `#`s have no space or tab after them, such as the list item
@@ -100,9 +141,9 @@ ASCII letters or digits in round brackets. It needs no heading:
 An inner rule's wording doesn't count for the rule around it, but a heading that's numbered `(b)`
 directly inside 5.1 does.
 
-If any heading has the whole number, as in `### 5.1(b): Stops`, the reference is to that rule, except
-on days when rule 5.1 has the paragraph. Only the last label comes off, so `{ref 5.1(b)(ii)}` needs
-a heading `5.1(b)`. `show --rule` and `history` take only a heading's number.
+If any heading has the whole number, as in `### 5.1(b): Stops`, the reference is to that rule,
+except on days when rule 5.1 has the paragraph. Only the last label comes off, so `{ref 5.1(b)(ii)}`
+needs a heading `5.1(b)`. `show --rule` and `history` take only a heading's number.
 
 ## Problems
 
@@ -123,8 +164,8 @@ repealed on purpose, give those days an empty version, or put dated braces aroun
 Braces or a rule with one version have no gaps, and a rule whose last version ends is repealed. But
 a version is still *to come* if it would be in force, that day or later, were it not for the
 `suspends`, `resumes` and `withdraws` lines of some or all of the notices. So a rule whose
-replacement is stayed has a gap. The report names only versions that really are in force at some
-time.
+replacement is suspended or withdrawn has a gap. The report names only versions that really are in
+force at some time.
 
 A rule is *empty* on a day when it's in force, but no title, words, reference or inner rule is in
 force in any of its versions. An empty version closes a gap, but a reference to it is still broken.
@@ -141,58 +182,111 @@ unknown rule, and 3 if output was lost.
 - A bare label counts as a paragraph. With `(b) {until N: Stops.}`, a reference to (b) isn't
   reported from N onward. Put the label inside the braces.
 - An amendment inside a withdrawn notice's version isn't reported, though it's never in force.
-- Any line that starts with a label counts as that paragraph. So a sentence that happens to wrap just
-  before `(b)` hides a repealed paragraph (b), and a roman `(i)` hides a repealed letter `(i)`.
+- Any line that starts with a label counts as that paragraph. So a sentence that happens to wrap
+  just before `(b)` hides a repealed paragraph (b), and a roman `(i)` hides a repealed letter `(i)`.
 - Inner rules belong only to the version just above them. If you retitle a chapter with a second
   heading, and write its rules only below that one, they aren't in force before it.
 - A line of the list that starts with `#` is a comment, even if it's from a notice named `#12`.
 - A vertical tab, a form feed or U+2028 doesn't end a line, though some editors show it so. After
   words and one of those, a heading is read as more words and a notice's line as more of a title, so
   its dates are lost. The same happens when you join two files and the first has no last line break.
-- A zero-width space in a rule's number makes it another rule, so an overlap between the two is missed.
+- A zero-width space in a rule's number makes it another rule, so an overlap between the two is
+  missed.
 
-## What's proved, and what's tested
+## What's proved, and what's only tested
 
-The proofs cover every rulebook and every day, but not every step. For all of the rules below,
-these steps are only tested:
+What's *proved* has been shown by Stet's prover to hold for every rulebook, list and day. What's
+*only tested* has been tried on many cases, so a mistake there could still have been missed.
 
-- **Reading the files:** the words, dates and numbers, which notice a line or a mark names, what's
-  inside what, which versions share a pair of braces, and refusing bad input, such as a lost bar or
-  a list item that looks like a heading, with its line.
-- **Finding the days when a lettered paragraph is in force.** The proofs take those days on trust. So
-  it's tested, and not proved, that a missing paragraph is always reported and that one in force
-  never is.
-- **Printing the answer:** that every problem, warning and history entry is printed, with the right
-  words and dates. The command line and the exit codes are also only tested.
+### What's proved
 
-| Proved | Only tested |
-|-|-|
-| A passage is in force on exactly the days that its notices give: with its starting day, without its ending day, and never without its parent. | |
-| A postponement takes away exactly the days before its new one. An extension adds exactly the days up to its new expiry, or none if the trial is suspended. Passages follow the dates as they stand at the end of the list. | That other notices are left alone, here and in the next row. |
-| A notice can be suspended, resumed, withdrawn or adopted just when "The list of notices" allows it, and then has exactly the days given there. Nothing changes for it before the line's day, and a withdrawn notice never comes back. | |
-| On a day when a notice has no effect, it neither begins nor ends any passage. | |
-| `show` prints the same text for two days when the same notices have effect. So, other notices aside, the earlier wording returns after a trial, and a postponed notice changes nothing early. | |
-| A change to the list leaves the whole book's text alone on any day when the same notices still have effect. | That the rulebook is read in the same way with both lists. |
-| `show` prints just the words in force in the book or the rule, each once and in order, with braces around words that overlap. A reference prints its whole number, label included. | Spaces and line breaks, and so that words don't run together. Which words a brace or a bar stands beside. |
-| Every gap, overlap and broken reference is found on exactly its days, including a gap that a suspension or withdrawal leaves in a rule. A gap in a rule names only versions that are in force at some time, and an overlap names exactly those in force. A broken reference has its line and the right reason: not in the rulebook, not in force or empty. | That the days found for a notice without its `suspends`, `resumes` and `withdraws` lines are those of the shorter list. That a gap names the nearest versions, the lines of the other problems, and that a run of days makes one report. |
-| A reference with a label is checked against the rule before its last label, unless a heading has the whole number. Then it's checked against that heading, except on the days found for the paragraph. | |
-| Every outermost passage that's never in force is found, unless it has `from` notices and none of them ever has effect. | |
-| `check` finds nothing but those four kinds of problem, and calls a book clean just when it has none. Problems are in order of line, and then of date. | |
-| `show` and `history` give at least one warning if their wording has a broken reference or a gap in braces, or is in one side of an overlap, even a whole chapter's. A clean book gets no warning, unless the rule isn't in force on the day. | Which warnings are given. That they warn of a gap in a rule, or of a passage that's never in force. |
-| A history's entries cover the calendar in order. Each has the text that `show` prints on every one of its days, which differs from that of the entry before. | |
-| A notice that a history's entry lists did start or stop having effect on the entry's first day, for the reason given. | Which of that day's notices are listed, and so that none is left out. |
+The proofs start once the files have been read, and end before the answer is written out. They're
+about runs that finish, so they don't rule out a crash or a hang. Some indexes and sums are checked
+as the program runs, as is that a period ends after it starts, and it stops if such a check fails.
 
-The proofs are about runs that finish, and don't rule out a crash or a hang. Some indexes and sums
-are checked at run time, as is that a period ends after it starts. If such a check fails, the
-program stops.
+**When a notice has effect**
 
-All three commands are compared with a day-by-day model on generated rulebooks: `check` and every
-warning word for word, `show` but for its whitespace, and `history` against `show` and the model's
-notices. A notice's days, reasons and refusals are compared with the model for every sequence of
-later lines within six days. A paragraph's days are also compared with the lines that `show` prints,
-and the gaps in a replaced rule with what it prints for shorter lists. test/large.sh runs the
-commands on 50,000 rules (7 MB), with and without paragraphs or stayed replacements, and on a notice
-that's suspended 100,000 times. Measured by hand, each takes under a second and about 200 MB at most.
+- A postponement takes away exactly the notice's days before its new start. An extension adds
+  exactly the days up to the new expiry, or none if the trial is suspended.
+- A notice can be suspended, resumed, withdrawn or adopted just when
+  [The list of notices](#the-list-of-notices) allows it, and then has exactly the days given there.
+  Nothing changes for it before the line's day, and a withdrawn notice never comes back.
+
+**What was in force**
+
+- A passage is in force on exactly the days that its notices give, as they stand at the end of the
+  list. That includes its starting day, but not its ending day or any day without its parent.
+- On a day when a notice has no effect, it neither begins nor ends any passage.
+- `show` prints just the words that are in force in the book or the rule, each once and in order,
+  with braces around words that overlap. A reference prints its whole number, label included.
+- `show` prints the same text for any two days on which the same notices have effect. So unless
+  another notice intervenes, the earlier wording returns after a trial, and a postponed notice
+  changes nothing early.
+- Changing the list leaves the whole book's text alone on any day when the same notices still have
+  effect, provided that the rulebook is read in the same way with both lists.
+
+**A rule's history**
+
+- The entries cover the whole calendar in order. Each has the text that `show` prints on every one
+  of its days, and that text differs from the previous entry's.
+- Each notice that an entry lists did start or stop having effect on the entry's first day, for the
+  reason given.
+
+**Problems and warnings**
+
+- Every gap, overlap and broken reference is found, on exactly its days. That includes a gap that a
+  suspension or a withdrawal leaves in a rule.
+- A gap in a rule names only versions that are in force at some time, and an overlap names exactly
+  those that are in force. A broken reference has its line and the right reason.
+- A reference with a label is checked against the rule before its last label, and against the days
+  that were found for the paragraph. If a heading has the whole number, it's checked against that
+  heading instead, except on the paragraph's days.
+- Every outermost passage that's never in force is found, unless it has `from` notices and none of
+  them ever has effect.
+- `check` finds only those four kinds of problem, in order of line and then of date. It calls a
+  rulebook clean just when it has none.
+- `show` and `history` give at least one warning if their wording has a broken reference or a gap in
+  braces, or is in one side of an overlap, even a whole chapter's. A clean rulebook gets no warning,
+  unless you ask for a rule that isn't in force on the day.
+
+### What's only tested
+
+- **Reading the files is only tested.** That covers the words, dates and numbers, which notice a
+  line or a mark names, what's inside what, and which versions share a pair of braces. It also
+  covers refusing bad input with its line, such as a lost bar or a list item that looks like a
+  heading.
+- **Two things about the list are only tested.** One is that a line which changes one notice leaves
+  all the others alone. The other is that the rulebook is read in the same way when the list
+  changes.
+- **Finding the days when a lettered paragraph is in force is only tested.** The proofs take those
+  days on trust. So it isn't proved that a missing paragraph is always reported, or that one in
+  force never is.
+- **Finding the days that a notice would have had is only tested.** A gap in a rule can depend on
+  what would have happened with no `suspends`, `resumes` or `withdraws` lines. The tests compare
+  those days with the ones from a list that really lacks the lines.
+- **The layout of the text is only tested.** That covers spaces and line breaks, and so that words
+  don't run together. It also covers which words an overlap's braces and bars stand beside.
+- **Some details of a report are only tested.** They are that a gap names the nearest versions, that
+  an unbroken run of days makes one report, and the line of any problem but a broken reference.
+- **Which warnings you get is only tested.** In particular, it isn't proved that `show` and
+  `history` warn of a gap in a rule, or that `history` warns of a passage that's never in force.
+- **Which notices a history lists is only tested,** so it isn't proved that none is left out.
+- **Writing out the answer is only tested.** That covers printing every problem, warning and history
+  entry with the right words and dates, as well as the command line and the exit codes.
+
+The tests compare all three commands with a separate, day-by-day model on generated rulebooks. They
+compare `check` and every warning word for word, `show` apart from its whitespace, and `history`
+with `show` and the model's notices. They compare a notice's days, reasons and refusals with the
+model's for every sequence of later lines within six days. They also compare a paragraph's days with
+the lines that `show` prints, and the gaps in a replaced rule with what it prints for shorter lists.
+
+To run the proofs and the tests, use `stet prove` and `stet test --scripts`.
+
+## Speed
+
+test/large.sh runs the commands on 50,000 rules (7 MB), with and without paragraphs or suspended
+replacements, and on a notice that's suspended 100,000 times. Measured by hand, each takes under a
+second and about 200 MB at most.
 
 Thousands of versions of one rule are slow, since the time grows with the square of their number.
 With 8,000, `check` takes about 2 s, and that rule's `history` about 10 s. Time and memory also grow

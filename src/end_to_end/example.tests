@@ -121,3 +121,38 @@ test "check lists what a postponement broke, and an overlap" with scenarios {
     expect run_command("check empty empty") == CommandResult {}
   })
 }
+
+const readme: Str = embed "../../README.md"
+
+// Returns each run of indented lines in the README's worked example, less the indent.
+fn readme_samples() -> List<Text> {
+  section = readme.split_text("\n## ").get(1) else panic("the README starts with its example")
+  var samples: List<Text> = [""]
+  for line in section.lines() {
+    edit sample = samples.last() else panic("there's always one")
+    if line.is_empty() or line.starts_with("    ") {
+      sample.add("{line.trim_prefix("    ")}\n")
+    } else {
+      samples.push("")
+    }
+  }
+
+  samples.map(sample => Text(sample.trim())).filter(sample => not sample.is_empty())
+}
+
+test "the README's example quotes both files, and runs as it's shown" with scenarios {
+  samples = readme_samples()
+  [_, book_lines, list_lines, show, shown, history, check] =
+    samples else panic("the example has seven samples")
+  expect example_book.contains(book_lines) and example_list.contains(list_lines)
+
+  commands = [show, history, check].map(
+    command => command.trim_prefix("out/rulebook ")
+      .replace("examples/rulebook.txt examples/notices.txt", "book list")
+  )
+  with_files(example_book, example_list, () => {
+    expect run_command(commands[0]) == CommandResult { stdout: "{shown}\n" }
+    expect run_command(commands[1]).exit_code == 0
+    expect run_command(commands[2]).stdout.lines().size == 3
+  })
+}
