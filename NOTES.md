@@ -10,16 +10,17 @@
    resuming, withdrawing or adopting one changes nothing before the day that the line names.
 4. I'm told of every overlap, gap and broken reference, with its exact dates, and of no false one.
    - Braces with several versions have a gap on every day when none is in force but their parent is.
-   - So does a rule with several versions, if it had one before and a suspension or withdrawal leaves
-     it with none. That holds even after the day of a repeal that was itself suspended or withdrawn.
+   - So does a rule with several versions, if it had one before and a suspension or withdrawal
+     leaves it with none. That holds even after the day of a repeal that was itself suspended or
+     withdrawn.
    - A reference is broken on just the days when it points at a missing or empty rule, or at a
      missing paragraph. An inner rule's wording never hides a repealed paragraph, and I'm never
      warned of a paragraph that's in force, even if a heading has its number.
 5. A rule's history never disagrees with its text on any one day. Every notice that it lists did
    start or stop having effect that day, for the reason given.
-6. A file that can't be understood is refused, with its line, and no date is ever guessed. A rulebook
-   line that starts with `#`, indented or not, is a heading or is refused. A mark that's written
-   inside dated braces is never printed as words, unless I escape its colon.
+6. A file that can't be understood is refused, with its line, and no date is ever guessed. A
+   rulebook line that starts with `#`, indented or not, is a heading or is refused. A mark that's
+   written inside dated braces is never printed as words, unless I escape its colon.
 7. A reference prints its number exactly as it's written, label included.
 
 ## Other rules
@@ -47,13 +48,13 @@
 
 ### The rulebook
 
-- A rule's parent comes from its `#`s, and never from its number. A rule can't be inside one with its
-  own number, and braces have to close before the next heading.
+- A rule's parent comes from its `#`s, and never from its number. A rule can't be inside one with
+  its own number, and braces have to close before the next heading.
 - An indented `#` is refused ahead of any other mistake in the markup. A reference that's wrapped
   over lines can't start one with `#`, even if its rule's number does.
 - A mark among a version's words may be spaced by any whitespace, and may come straight after
-  anything but a letter. So `500from N:` is refused, and `therefrom N:` is words. `\:` prints a colon
-  outside braces too.
+  anything but a letter. So `500from N:` is refused, and `therefrom N:` is words. `\:` prints a
+  colon outside braces too.
 - A paragraph goes by its rule's lines as they're printed that day. Its label may be indented, begin
   the title or be put together from dated words. Spaces beside braces inside a label are ignored. In
   an overlap, each version is read as if it were the only one.
@@ -65,9 +66,9 @@
   after its colon start one when they're printed, with their indent.
 - Absent words leave no doubled space, no blank line, and no space before punctuation or just inside
   brackets or curly quotation marks. A straight quotation mark keeps its space. So does punctuation
-  that runs on into a letter or a digit, as in `.5` or `’90s`, unless a closing curly quotation mark,
-  `…` or `[` comes first, as in `.[1]`. A line break is kept after an opening bracket or quotation
-  mark and absent words.
+  that runs on into a letter or a digit, as in `.5` or `’90s`, unless a closing curly quotation
+  mark, `…` or `[` comes first, as in `.[1]`. A line break is kept after an opening bracket or
+  quotation mark and absent words.
 - `show --rule` and `history` include the rules inside the one that's named.
 
 ### Problems
@@ -77,8 +78,9 @@
 - If a rule's versions are in different chapters, their parent is the innermost passage that holds
   them all. So a break in one of those chapters can be a gap in the rule.
 - A gap names the version that was last in force before it and the next one after it, and has the
-  line of the later one, or of the only one. If no version in some braces is ever in force, their gap
-  names none and has the first one's line. Each is still reported as never in force, unless excused.
+  line of the later one, or of the only one. If no version in some braces is ever in force, their
+  gap names none and has the first one's line. Each is still reported as never in force, unless
+  excused.
 - Neither wording wins an overlap. It's reported again whenever a version joins or leaves it.
 - Unicode's whitespace and zero-width spaces and joiners aren't words, so they leave a rule empty.
   Other control and format characters are words. An inner rule that's in force keeps the rule around
@@ -89,7 +91,8 @@
   that one is excused because its `from` notices never have effect, so is all that's inside it. That
   includes a notice that's suspended on its starting day and never resumed.
 - `show --rule` and `history` warn of a problem if a passage that it names is in that rule: any
-  version in an overlap, or either side of a gap. A gap in braces is in the rule that has the braces.
+  version in an overlap, or either side of a gap. A gap in braces is in the rule that has the
+  braces.
 - They also warn of an overlap in a rule around it, if the named rule is in force inside one of its
   sides, and `history` warns if a rule around it is reported as never in force. They don't warn of
   such a rule's gaps or references.
